@@ -1,0 +1,195 @@
+// Polynomials in the pass number whose values are whole numbers.
+//
+// One is kept as its value at pass 0, how much that grows in the next pass, how much the growth
+// grows, and so on. So n^2, which goes 0, 1, 4, 9, is [0, 1, 2]. In this form there are no
+// fractions, and a running total just has one more number at the front.
+import big { Integer }
+
+part proofs/polynomial
+
+// A number of passes, with no upper limit, so that a claim can be about all of them.
+pub spec data Pass { number: Int } where number >= 0
+
+pub data Polynomial { differences: List<Integer> }
+
+// The value after n passes.
+pub spec fn Polynomial.at(self, n: Int) -> Int { @difference_at(0, n) }
+
+// On each pass, every difference grows by the next one.
+pub spec fn Polynomial.difference_at(self, order: Int, n: Int) -> Int {
+  if n <= 0 { return @entry(order) }
+  @difference_at(order, n - 1) + @difference_at(order + 1, n - 1)
+}
+
+pub spec fn Polynomial.entry(self, order: Int) -> Int {
+  if 0 <= order < @differences.size { @differences[order].value() } else { 0 }
+}
+
+pub fn Polynomial.constant(value: Integer) -> Polynomial {
+  claim every pass: Pass { result.at(pass.number) == value.value() }
+
+  constant = trimmed([value])
+  prove every pass: Pass { constant.at(pass.number) == value.value() } by {
+    constant_values(constant, pass.number)
+  }
+
+  constant
+}
+
+// Drops the zeros at the end, so that equal polynomials are `==`.
+fn trimmed(take differences: List<Integer>) -> Polynomial {
+  claim result.differences.size <= differences.size
+  claim every order in 0..differences.size { result.entry(order) == differences[order].value() }
+
+  var size = differences.size
+  while size > 0 and differences[size - 1].is_zero() { size -= 1 }
+  differences.truncate(size)
+  Polynomial { differences }
+}
+
+fn Polynomial.difference(self, order: Size) -> Integer {
+  claim result.value() == @entry(order)
+
+  if order < @differences.size { @differences[order] } else { Integer.from_int(0) }
+}
+
+// The value is the sum of each difference times "n choose its order".
+pub fn Polynomial.value_at(self, n: Integer) -> Integer {
+  proved require n.value() >= 0
+  claim result.value() == @at(n.value())
+
+  var total = Integer.from_int(0), ways = Integer.from_int(1)
+  for order, difference in @differences {
+    invariant ways.value() == choose(n.value(), order)
+    invariant total.value() == newton_sum(self, 0, n.value(), order)
+
+    total = total.add(difference.mul(ways))
+    proof next_choice(n.value(), order)
+    ways = divided_exactly(ways.mul(n.sub_int(order)), Integer.from_int(order + 1))
+  }
+
+  proof newton_formula(self, 0, n.value(), @differences.size)
+  total
+}
+
+pub fn divided_exactly(number: Integer, divisor: Integer) -> Integer {
+  claim divisor.value() != 0 and result.value() * divisor.value() == number.value()
+
+  division = number.div_rem_floor(divisor) else panic("the divisor isn't zero")
+  if not division.remainder.is_zero() { panic("the division is exact") }
+  division.quotient
+}
+
+pub fn Polynomial.plus(self, other: Polynomial) -> Polynomial {
+  claim every pass: Pass {
+    result.at(pass.number) == @at(pass.number) + other.at(pass.number)
+  }
+
+  size = max(@differences.size, other.differences.size)
+  sum = trimmed(List.filled_by(size, order => @difference(order).add(other.difference(order))))
+  prove every pass: Pass {
+    sum.at(pass.number) == @at(pass.number) + other.at(pass.number)
+  } by {
+    sum_values(self, other, sum, 0, pass.number)
+  }
+
+  sum
+}
+
+// Multiplies the first few values, and takes their differences.
+pub fn Polynomial.times(self, other: Polynomial) -> Polynomial {
+  claim every pass: Pass {
+    result.at(pass.number) == @at(pass.number) * other.at(pass.number)
+  }
+
+  size = @differences.size + other.differences.size
+  var row = List<Integer>()
+  for n in 0..size {
+    invariant row.size == n
+    invariant every i in 0..n {
+      row[i].value() == product_difference(self, other, 0, 0, 0, i)
+    }
+
+    pass = Integer.from_int(n)
+    row.push(@value_at(pass).mul(other.value_at(pass)))
+  }
+
+  var differences = List<Integer>()
+  for order in 0..size {
+    invariant differences.size == order and row.size == size - order
+    invariant every k in 0..order {
+      differences[k].value() == product_difference(self, other, 0, 0, k, 0)
+    }
+
+    invariant every i in 0..row.size {
+      row[i].value() == product_difference(self, other, 0, 0, order, i)
+    }
+
+    differences.push(row[0])
+    row = steps_between(row)
+    prove every i in 0..row.size {
+      row[i].value() == product_difference(self, other, 0, 0, order + 1, i)
+    } by {
+      product_grows(self, other, 0, 0, order, i)
+    }
+  }
+
+  product = trimmed(differences)
+  prove every pass: Pass {
+    product.at(pass.number) == @at(pass.number) * other.at(pass.number)
+  } by {
+    product_values(self, other, product, 0, pass.number)
+  }
+
+  product
+}
+
+fn steps_between(values: [Integer]) -> List<Integer> {
+  require values.size > 0
+  claim result.size == values.size - 1
+  claim every i in 0..result.size {
+    result[i].value() == values[i + 1].value() - values[i].value()
+  }
+
+  List.filled_by(values.size - 1, i => values[i + 1].sub(values[i]))
+}
+
+// The running total of the values so far, which starts at 0.
+pub fn Polynomial.summed(self) -> Polynomial {
+  claim result.at(0) == 0
+  claim every pass: Pass {
+    result.at(pass.number + 1) == result.at(pass.number) + @at(pass.number)
+  }
+
+  var differences = copy @differences
+  differences.insert(0, Integer.from_int(0))
+  total = trimmed(differences)
+  prove every pass: Pass {
+    total.at(pass.number + 1) == total.at(pass.number) + @at(pass.number)
+  } by {
+    shifted_values(total, self, 0, pass.number)
+  }
+
+  total
+}
+
+// The polynomial that has each of these values one pass later.
+pub fn Polynomial.delayed(self) -> Polynomial {
+  claim every pass: Pass { result.at(pass.number + 1) == @at(pass.number) }
+
+  var earlier = copy self
+  for order in reverse 0..@differences.size {
+    invariant earlier.differences.size == @differences.size
+    invariant every k in order..@differences.size {
+      earlier.entry(k) + earlier.entry(k + 1) == @entry(k)
+    }
+
+    earlier.differences[order] = @differences[order].sub(earlier.difference(order + 1))
+  }
+
+  prove every pass: Pass { earlier.at(pass.number + 1) == @at(pass.number) } by {
+    delayed_values(self, earlier, 0, pass.number)
+  }
+
+  earlier
+}
