@@ -36,6 +36,20 @@ pub fn Polynomial.constant(value: Integer) -> Polynomial {
   constant
 }
 
+pub fn Polynomial.is_zero(self) -> Bool {
+  claim if result {
+    every pass: Pass { @at(pass.number) == 0 }
+  }
+
+  prove if @differences.is_empty() {
+    every pass: Pass { @at(pass.number) == 0 }
+  } by {
+    prove every pass: Pass { @at(pass.number) == 0 } by { constant_values(self, pass.number) }
+  }
+
+  @differences.is_empty()
+}
+
 // Drops the zeros at the end, so that equal polynomials are `==`.
 fn trimmed(take differences: List<Integer>) -> Polynomial {
   claim result.differences.size <= differences.size
