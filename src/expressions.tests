@@ -1,0 +1,46 @@
+import ./helpers { whole }
+
+fn read(text: Str) -> Expression {
+  var input = scan.new(text)
+  expression = read_expression(edit input, Map.of_pairs([("x", 0), ("größe_2", 1)]))
+  expect input.is_at_end()
+  expression
+}
+
+test "times comes before plus, unless there are brackets" {
+  (x, two) = (Expression.variable(0), Expression.number(whole(2)))
+  expect read("x + 2 * x") == :sum(x, :product(two, x))
+  expect read("(x+2)*x") == :product(:sum(x, two), x)
+  expect read("x - 2 - x") == :sum(x, :sum(:negation(two), :negation(x)))
+  expect read("x * -2") == :product(x, :negation(two))
+}
+
+test "names and numbers" {
+  expect read("größe_2") == :variable(1)
+  expect read("1_000_000") == :number(whole(1_000_000))
+  expect read("1" + "0".repeat(6000)) == :number(whole(10).pow(6000))
+}
+
+test "what can't be solved is still read" {
+  expect read("0.5") == :unsupported(:fraction)
+  expect read("max(x, 2 )") == :unsupported(:call)
+  expect read("random()") == :unsupported(:call)
+  operator = each(UnsupportedOperator.all)
+  expect read("x {operator.symbol} x")
+    == :product(:variable(0), :product(:unsupported(operator.feature), :variable(0)))
+}
+
+test "a mistake says what was expected" {
+  expect read("x +") fails Mistake {
+    message: "expected a number or a variable at the end of the line",
+  }
+
+  expect read("(x 2") fails Mistake { message: "expected `)` before `2`" }
+  expect read("f(x") fails Mistake { message: "expected `)` at the end of the line" }
+  expect read("--x") fails Mistake { message: "expected a number or a variable before `-x`" }
+  expect read("y") fails Mistake {
+    message: "`y` has no starting value. Add a line such as `y = 0` above the loop",
+  }
+
+  expect read("(".repeat(5000)) fails TooDeep {}
+}

@@ -1,0 +1,116 @@
+// A student's loop, and what it means to run it.
+import big { Integer }
+
+pub data Program { variables: List<Variable>, updates: List<Update>, stop: Stop }
+
+pub data Variable { name: Text, start: Integer }
+
+// `target` is a position in the list of variables. `x += 1` is kept as `x = x + 1`.
+pub data Update { target: Size, value: Expression, line: Int, source: Text }
+
+// The loop stops when this is true. It's tested before each pass.
+pub data Stop { left: Side, comparison: Comparison, right: Side }
+pub data Side { value: Expression, source: Text }
+
+pub type Expression =
+  | number(Integer)
+  | variable(Size)
+  | negation(Expression)
+  | sum(Expression, Expression)
+  | product(Expression, Expression)
+  | unsupported(Feature)
+
+// What can be read but not solved.
+pub table Feature | description: Str {
+  division        | "uses division"
+  remainder       | "uses a remainder"
+  power           | "uses a power (write a square as i * i)"
+  bits            | "uses a bit operation"
+  fraction        | "uses a number with a decimal point"
+  call            | "calls a function"
+  branch          | "depends on an `if`"
+}
+
+// A symbol comes before any that it starts with, since the parser tries them in order.
+pub table Comparison | symbol: Str {
+  equal              | "=="
+  unequal            | "!="
+  at_most            | "<="
+  at_least           | ">="
+  less               | "<"
+  greater            | ">"
+}
+
+pub spec fn Comparison.holds(self, left: Int, right: Int) -> Bool {
+  match self {
+    :equal => left == right
+    :unequal => left != right
+    :at_most => left <= right
+    :at_least => left >= right
+    :less => left < right
+    :greater => left > right
+  }
+}
+
+pub fn Comparison.opposite(self) -> Comparison {
+  claim every left: Int {
+    every right: Int { result.holds(left, right) == not @holds(left, right) }
+  }
+
+  match self {
+    :equal => :unequal
+    :unequal => :equal
+    :at_most => :greater
+    :at_least => :less
+    :less => :at_least
+    :greater => :at_most
+  }
+}
+
+// The rest of this file is the plain way to run a loop, which the claims compare the solver with.
+// An unsupported expression is unknown, and so is anything that's worked out from one.
+pub spec type Value = known(Int) | unknown
+
+pub spec fn Expression.evaluate(self, state: [Value]) -> Value {
+  match self {
+    :number(number) => :known(number.value())
+    :variable(index) => state.get(index) else :unknown
+    :negation(inner) => {
+      :known(x) = inner.evaluate(state) else return :unknown
+      :known(-x)
+    }
+    :sum(left, right) => {
+      :known(x) = left.evaluate(state) else return :unknown
+      :known(y) = right.evaluate(state) else return :unknown
+      :known(x + y)
+    }
+    :product(left, right) => {
+      :known(x) = left.evaluate(state) else return :unknown
+      :known(y) = right.evaluate(state) else return :unknown
+      :known(x * y)
+    }
+    :unsupported(_) => :unknown
+  }
+}
+
+// Runs the first `count` updates, in their written order.
+pub spec fn Program.after_updates(self, state: [Value], count: Int) -> [Value] {
+  claim result.size == state.size
+
+  if count <= 0 or count > @updates.size { return state }
+  earlier = @after_updates(state, count - 1)
+  update = @updates[count - 1]
+  if update.target >= earlier.size { return earlier }
+  earlier.with_item_at(update.target, update.value.evaluate(earlier))
+}
+
+// The value of each variable after n passes.
+pub spec fn Program.after_passes(self, n: Int) -> [Value] {
+  claim result.size == @variables.size
+
+  if n <= 0 {
+    return @variables.map(variable => Value.known(variable.start.value()))
+  }
+
+  @after_updates(@after_passes(n - 1), @updates.size)
+}
