@@ -1,0 +1,174 @@
+// Reads a loop: starting values, then a `while` or `until` line, then indented updates.
+import big
+import scan { Scanner }
+import ./expressions { Mistake, Names, expected, read_expression, read_name }
+import ./program { Comparison, Expression, Program, Side, Stop, Update, Variable }
+
+// `line` is none if the fault is something that's missing.
+pub data Refusal { line: Int?, message: Text }
+
+const keywords: List<Text> = ["while", "until", "if", "elif", "else"]
+
+type Reader {
+  variables: List<Variable> = [],
+  names: Names = Map(),
+  stop: Stop? = none,
+  updates: List<Update> = [],
+  loop_indent: Text = "",
+  body_indent: Text? = none,
+}
+
+pub fn parse(text: Str) -> Program {
+  var reader = Reader {}
+  for index, line in text.trim_prefix("\u{feff}").lines() {
+    (code, _) = line.cut('#')
+    if code.is_blank() { continue }
+    reader.read_line(code.trim_end(), index + 1) catch e {
+      message = match e {
+        Mistake(mistake) => mistake.message
+        TooDeep(_) => "the brackets are nested too deeply"
+      }
+
+      fail Refusal { line: index + 1, message }
+    }
+  }
+
+  stop = reader.stop else fail Refusal {
+    line: none,
+    message: "there's no loop. Add a line such as `while i < 10:` and indent the updates below it",
+  }
+
+  Program { variables: reader.variables, updates: reader.updates, stop }
+}
+
+fn Reader.read_line(edit self, code: Str, line: Int) {
+  var input = scan.new(code.trim_start())
+  indent = code[..code.size - input.remaining()]
+  if @stop is not none {
+    @check_indent(indent)
+    @updates.push(read_update(input.rest, @names, line))
+  } else if read_keyword(edit input) is some(keyword) {
+    if keyword is not "while" | "until" {
+      fail Mistake { message: "`{keyword}` is outside the loop" }
+    }
+
+    @stop = read_stop(input.rest, @names, keyword == "while")
+    @loop_indent = indent
+  } else {
+    @read_start(input.rest)
+  }
+}
+
+fn read_keyword(edit input: Scanner) -> Text? {
+  var ahead = input
+  word = try read_name(edit ahead)
+  if not keywords.has(word) { return none }
+  input = ahead
+  word
+}
+
+fn Reader.read_start(edit self, code: Str) {
+  var input = scan.new(code)
+  form = "expected a starting value such as `i = 0`, or a loop such as `while i < 10:`"
+  name = read_name(edit input) else fail Mistake { message: form }
+  if not input.eat_token("=") { fail Mistake { message: form } }
+  if @names.has(name) {
+    fail Mistake { message: "`{name}` already has a starting value" }
+  }
+
+  is_negative = input.eat_token("-")
+  not_whole = Mistake { message: "`{name}` has to start as a whole number, such as -3 or 1_000" }
+  magnitude = expressions.read_digits(edit input) else fail not_whole
+  if input.skip_to_token() is not none { fail not_whole }
+
+  @names[name] = @variables.size
+  @variables.push(Variable { name, start: if is_negative { magnitude.neg() } else { magnitude } })
+}
+
+// A `while` loop stops when its comparison is false, so that's kept as the opposite one.
+fn read_stop(code: Str, names: Names, is_while: Bool) -> Stop {
+  var input = scan.new(without_outer_brackets(code.trim_suffix(":").trim()))
+  left = read_side(edit input, names)
+  comparison = read_comparison(edit input)
+  right = read_side(edit input, names)
+  if input.skip_to_token() is not none { fail expected(input, "`:` after one comparison") }
+  Stop { left, comparison: if is_while { comparison.opposite() } else { comparison }, right }
+}
+
+// Strips the brackets of `(a < b)`, but not those of `(a) < (b)`.
+fn without_outer_brackets(text: Str) -> Str {
+  inner = text.strip_prefix("(")?.strip_suffix(")") else return text
+  var depth = 0
+  for byte in inner.bytes {
+    if byte == '(' { depth += 1 }
+    if byte == ')' { depth -= 1 }
+    if depth < 0 { return text }
+  }
+
+  inner
+}
+
+fn read_side(edit input: Scanner, names: Names) -> Side {
+  start = input.offset()
+  value = read_expression(edit input, names)
+  Side { value, source: single_spaced(input.text_since(start)) }
+}
+
+fn read_comparison(edit input: Scanner) -> Comparison {
+  for comparison in Comparison.all {
+    if input.eat_token(comparison.symbol) { return comparison }
+  }
+
+  fail expected(input, "one of ==, !=, <, <=, > and >=")
+}
+
+fn Reader.check_indent(edit self, indent: Str) {
+  if not is_deeper(indent, @loop_indent) {
+    fail Mistake { message: "this line is outside the loop. Indent it, or leave it out" }
+  }
+
+  if indent != (@body_indent else indent) {
+    fail Mistake { message: "this line doesn't line up with the first update" }
+  }
+
+  @body_indent = indent
+}
+
+fn is_deeper(indent: Str, outer: Str) -> Bool {
+  indent.size > outer.size and indent.starts_with(outer)
+}
+
+fn read_update(code: Str, names: Names, line: Int) -> Update {
+  var input = scan.new(code)
+  not_update = Mistake { message: "expected an update, such as `i += 1` or `total = total + i`" }
+  name = read_name(edit input) else fail not_update
+  operator = read_operator(edit input) else fail not_update
+  target = expressions.look_up(name, names)
+  current = Expression.variable(target)
+  value: Expression = match operator {
+    :assign => read_expression(edit input, names)
+    :add => :sum(current, read_expression(edit input, names))
+    :subtract => :sum(current, :negation(read_expression(edit input, names)))
+    :multiply => :product(current, read_expression(edit input, names))
+    :step(amount) => :sum(current, :number(big.Integer.from_int(amount)))
+    :unsupported(feature) => :product(:unsupported(feature), read_expression(edit input, names))
+  }
+
+  if input.skip_to_token() is not none { fail expected(input, "the end of the line") }
+  Update { target, value, line, source: single_spaced(code) }
+}
+
+type Operator = assign | add | subtract | multiply | step(Int) | unsupported(program.Feature)
+
+fn read_operator(edit input: Scanner) -> Operator? {
+  if input.eat_token("==") { return none }
+  if input.eat_token("=") { return :assign }
+  if input.eat_token("+=") { return :add }
+  if input.eat_token("-=") { return :subtract }
+  if input.eat_token("*=") { return :multiply }
+  if input.eat_token("++") { return :step(1) }
+  if input.eat_token("--") { return :step(-1) }
+  :unsupported(try expressions.read_unsupported_operator(edit input, "="))
+}
+
+fn single_spaced(text: Str) -> Text { text.words().list().join(" ") }

@@ -1,0 +1,74 @@
+import ./helpers { whole }
+
+fn refusal(text: Str) -> Text {
+  _ = parse(text) catch e { return "{e.line else 0}: {e.message}" }
+  "accepted"
+}
+
+fn update(code: Str) -> Expression {
+  parse("x = 0\ny = 0\nuntil x > y:\n  {code}").updates[0].value
+}
+
+test "a whole loop, with comments and a Windows editor's marks" {
+  program = parse("\u{feff}x = -1_000 # start\r\n\r\nuntil x  +\t1 >= 5:\r\n\tx  += 2 # go\r\n")
+  x = Expression.variable(0)
+  expect program == Program {
+    variables: [Variable { name: "x", start: whole(-1000) }],
+    updates: [Update { target: 0, value: :sum(x, :number(whole(2))), line: 4, source: "x += 2" }],
+    stop: Stop {
+      left: Side { value: :sum(x, :number(whole(1))), source: "x + 1" },
+      comparison: :at_least,
+      right: Side { value: :number(whole(5)), source: "5" },
+    },
+  }
+}
+
+test "while stops on the opposite comparison, and until on the same one" {
+  comparison = each(Comparison.all)
+  written = each("x ? 1:", "x?1", "(x ? 1):", "(x) ? (1) :").replace("?", comparison.symbol)
+  expect parse("x = 0\nuntil {written}").stop.comparison == comparison
+  expect parse("x = 0\nwhile {written}").stop.comparison == comparison.opposite()
+}
+
+test "the short forms of an update" {
+  expect update("x += y + 1") == update("x = x + (y + 1)")
+  expect update("x -= y + 1") == update("x = x - (y + 1)")
+  expect update("x *= y + 1") == update("x = x * (y + 1)")
+  expect update("x++") == update("x += 1")
+  expect update("x--") == :sum(:variable(0), :number(whole(-1)))
+  expect update("x //= y") == :product(:unsupported(:division), :variable(1))
+  expect update("x **= y") == :product(:unsupported(:power), :variable(1))
+}
+
+test "a name may start with a keyword" {
+  expect parse("while_count = 0\nuntil while_count > 0").variables[0].name == "while_count"
+}
+
+test "mistakes above the loop" {
+  expect refusal("").starts_with("0: there's no loop.")
+  expect refusal("x = 1\nx = 2") == "2: `x` already has a starting value"
+  expect refusal(each("x = 0.5", "x = 1,000", "x = y", "x = 1e6"))
+    == "1: `x` has to start as a whole number, such as -3 or 1_000"
+  expect refusal("for i in range(5):").starts_with("1: expected a starting value")
+  expect refusal("if x > 1:") == "1: `if` is outside the loop"
+}
+
+test "mistakes in the comparison" {
+  expect refusal("x = 0\nuntil x = 9:") == "2: expected one of ==, !=, <, <=, > and >= before `= 9`"
+  expect refusal("x = 0\nwhile 0 < x < 9:") == "2: expected `:` after one comparison before `< 9`"
+  expect refusal("x = 0\nwhile x < 9 and x > 1:").starts_with("2: expected `:` after one")
+  expect refusal("x = 0\nwhile x < 9: x += 1").starts_with("2: expected `:` after one")
+  expect refusal("x = 0\nwhile y < 9:").starts_with("2: `y` has no starting value")
+}
+
+test "mistakes in the updates" {
+  top = "x = 0\nwhile x < 9:\n  x += 1\n"
+  expect refusal(top + each("  break", "  print(x)", "  x == 1", "  while x < 3:"))
+    .starts_with("4: expected an update")
+  expect refusal(top + "x += 1") == "4: this line is outside the loop. Indent it, or leave it out"
+  expect refusal(top + each(" x++", "   x++", "\tx++"))
+    == "4: this line doesn't line up with the first update"
+  expect refusal(top + "  x /= 2; x += 1") == "4: expected the end of the line before `; x += 1`"
+  expect refusal(top + "  y = x").starts_with("4: `y` has no starting value")
+  expect refusal(top + "  x = " + "(".repeat(5000)) == "4: the brackets are nested too deeply"
+}
