@@ -1,0 +1,135 @@
+// Runs one pass with formulas in place of numbers, to see what it does to one variable.
+import big { Integer }
+import ./polynomial { Pass }
+import ./program { Expression, Feature, Program, Value }
+import ./sequence { Sequence }
+
+// Why a value has no formula.
+pub type Obstacle =
+  | unsupported(line: Int, Feature)
+  | needs(variable: Size)
+  | cycle(variables: List<Int>)
+  | multiplied
+
+// A value partway through a pass. It's `factor * x + rest`, where x is the value that the variable
+// which is being solved had when the pass began.
+pub data Linear { factor: Sequence, rest: Sequence }
+
+pub type Form = linear(Linear) | blocked(Obstacle)
+
+// A moment in a real run: the passes before this one, x, and the variables' values.
+pub spec data Snapshot { pass: Pass, x: Int, state: List<Value> }
+
+pub spec fn Snapshot.after_updates(self, program: Program, count: Int) -> Snapshot {
+  Snapshot { ..self, state: program.after_updates(@state, count) }
+}
+
+pub spec fn Linear.at(self, now: Snapshot) -> Int {
+  @factor.at(now.pass.number) * now.x + @rest.at(now.pass.number)
+}
+
+pub spec fn Form.describes(self, value: Value, now: Snapshot) -> Bool {
+  :linear(linear) = self else return true
+  value == :known(linear.at(now))
+}
+
+pub spec fn describe(forms: [Form], now: Snapshot) -> Bool {
+  forms.size == now.state.size
+    and every i in 0..forms.size { forms[i].describes(now.state[i], now) }
+}
+
+// A value that doesn't depend on x.
+pub fn Linear.of(take rest: Sequence) -> Linear {
+  claim result.rest == rest
+  claim every pass: Pass { result.factor.at(pass.number) == 0 }
+
+  Linear { factor: Sequence.constant(Integer.from_int(0)), rest }
+}
+
+pub fn Linear.x() -> Linear {
+  claim every pass: Pass {
+    result.factor.at(pass.number) == 1 and result.rest.at(pass.number) == 0
+  }
+
+  Linear {
+    factor: Sequence.constant(Integer.from_int(1)),
+    rest: Sequence.constant(Integer.from_int(0)),
+  }
+}
+
+fn Linear.plus(self, other: Linear) -> Linear {
+  claim every now: Snapshot { result.at(now) == @at(now) + other.at(now) }
+
+  Linear { factor: @factor.plus(other.factor), rest: @rest.plus(other.rest) }
+}
+
+fn Linear.negated(self) -> Linear {
+  claim every now: Snapshot { result.at(now) == -@at(now) }
+
+  Linear { factor: @factor.negated(), rest: @rest.negated() }
+}
+
+// Returns none if the product has x times x in it.
+fn Linear.times(self, other: Linear) -> Linear? {
+  claim if result is some(product) {
+    every now: Snapshot { product.at(now) == @at(now) * other.at(now) }
+  }
+
+  if @factor.is_zero() {
+    Linear { factor: @rest.times(other.factor), rest: @rest.times(other.rest) }
+  } else if other.factor.is_zero() {
+    Linear { factor: @factor.times(other.rest), rest: @rest.times(other.rest) }
+  } else {
+    none
+  }
+}
+
+pub fn form_of(expression: Expression, forms: [Form], line: Int) -> Form {
+  claim every now: Snapshot {
+    if describe(forms, now) { result.describes(expression.evaluate(now.state), now) }
+  }
+
+  match expression {
+    :number(number) => :linear(Linear.of(Sequence.constant(number)))
+    :variable(index) => forms[index]
+    :negation(inner) => match form_of(inner, forms, line) {
+      :linear(linear) => :linear(linear.negated())
+      :blocked(obstacle) => :blocked(obstacle)
+    }
+    :sum(left, right) => match (form_of(left, forms, line), form_of(right, forms, line)) {
+      (:linear(a), :linear(b)) => :linear(a.plus(b))
+      (:blocked(obstacle), _) | (_, :blocked(obstacle)) => :blocked(obstacle)
+    }
+    :product(left, right) => match (form_of(left, forms, line), form_of(right, forms, line)) {
+      (:linear(a), :linear(b)) => if a.times(b) is some(product) {
+        :linear(product)
+      } else {
+        :blocked(:multiplied)
+      }
+      (:blocked(obstacle), _) | (_, :blocked(obstacle)) => :blocked(obstacle)
+    }
+    :unsupported(feature) => :blocked(:unsupported(line, feature))
+  }
+}
+
+// Takes the variables' forms from the start of a pass to its end.
+pub fn run_pass(program: Program, start: [Form]) -> List<Form> {
+  claim result.size == start.size
+  claim every now: Snapshot {
+    if describe(start, now) {
+      describe(result, now.after_updates(program, program.updates.size))
+    }
+  }
+
+  var forms = copy start
+  for done, update in program.updates {
+    invariant forms.size == start.size
+    invariant every now: Snapshot {
+      if describe(start, now) { describe(forms, now.after_updates(program, done)) }
+    }
+
+    forms[update.target] = form_of(update.value, forms, update.line)
+  }
+
+  forms
+}

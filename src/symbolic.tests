@@ -1,0 +1,30 @@
+import ./helpers { whole }
+import ./parser
+
+// What one pass does to x, when i is the pass number and u is unsolved.
+fn effect(updates: Str) -> Form {
+  program = parser.parse("x = 0\ni = 0\nu = 0\nuntil x > 0:\n " + updates.replace(";", "\n"))
+  run_pass(program, [:linear(Linear.x()), :linear(Linear.of(count())), :blocked(:needs(2))])[0]
+}
+
+fn fixed(n: Int) -> Sequence { Sequence.constant(whole(n)) }
+fn count() -> Sequence { fixed(1).added_to(whole(0)) }
+fn linear(factor: Sequence, rest: Sequence) -> Form { :linear(Linear { factor, rest }) }
+
+test "an update sees the ones above it" {
+  expect effect("x += i; i += 1") == linear(fixed(1), count())
+  expect effect("i += 1; x += i") == linear(fixed(1), count().plus(fixed(1)))
+  expect effect("u = x; x = u + 3") == linear(fixed(1), fixed(3))
+}
+
+test "the variable's own part is kept apart from the rest" {
+  expect effect("x = 2 * x - x + 1") == linear(fixed(1), fixed(1))
+  expect effect("x = (x + 2) * i") == linear(count(), count().times(fixed(2)))
+  expect effect("x = i * i") == linear(fixed(0), count().times(count()))
+}
+
+test "an obstacle is passed on" {
+  expect effect("x *= x") == :blocked(:multiplied)
+  expect effect("x += -u") == :blocked(:needs(2))
+  expect effect("u = i / 2; x += u") == :blocked(:unsupported(5, :division))
+}
