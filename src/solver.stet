@@ -1,0 +1,127 @@
+// Finds each variable's formula, starting with those that the others depend on.
+import big
+import graph { Graph }
+import ./polynomial { Pass }
+import ./program { Expression, Program }
+import ./sequence { Sequence }
+import ./symbolic { Form, Linear, Obstacle, Snapshot, describe }
+
+part proofs/solver
+
+pub type Outcome = solved(Sequence) | unsolved(Obstacle)
+
+// `outcomes` goes with the program's variables, and `order` is the order that they were taken in.
+pub data Solution { outcomes: List<Outcome>, order: List<Int> }
+
+// The formula gives what running the updates gives, after any number of passes.
+pub spec fn matches_running(formula: Sequence, program: Program, variable: Int) -> Bool {
+  every pass: Pass {
+    program.after_passes(pass.number).get(variable) == :known(formula.at(pass.number))
+  }
+}
+
+pub spec fn are_right(outcomes: [Outcome], program: Program) -> Bool {
+  outcomes.size == program.variables.size and every variable in 0..outcomes.size {
+    if outcomes[variable] is :solved(formula) { matches_running(formula, program, variable) }
+  }
+}
+
+pub fn solve(program: Program) -> Solution {
+  claim are_right(result.outcomes, program)
+
+  // Until a variable is solved, it's an obstacle to anything that reads it.
+  var outcomes =
+    List.filled_by(program.variables.size, variable => Outcome.unsolved(:needs(variable)))
+  var order = List<Int>()
+  for group in dependency_groups(program) {
+    invariant are_right(outcomes, program)
+
+    for variable in group {
+      invariant are_right(outcomes, program)
+
+      outcomes[variable] = if group.size > 1 {
+        :unsolved(:cycle(group))
+      } else {
+        solve_variable(program, outcomes, variable)
+      }
+
+      order.push(variable)
+    }
+  }
+
+  Solution { outcomes, order }
+}
+
+// Groups the variables that depend on each other. A group comes after those that it depends on.
+fn dependency_groups(program: Program) -> List<List<Int>> {
+  // For each variable, the ones whose values at the start of the pass have gone into it so far.
+  var sources = List.filled_by(program.variables.size, variable => Set<Int>.of([variable]))
+  for update in program.updates {
+    var found = Set<Int>()
+    add_sources(edit found, update.value, sources)
+    sources[update.target] = found
+  }
+
+  dependencies = Graph.of_lists(sources.map(variables => variables.keys().sorted()))
+  dependencies.strongly_connected_components().to_lists().map(group => group.sorted())
+}
+
+fn add_sources(edit found: Set<Int>, expression: Expression, sources: [Set<Int>]) {
+  match expression {
+    :number(_) | :unsupported(_) => {}
+    :variable(index) => found.add_all(sources[index])
+    :negation(inner) => add_sources(edit found, inner, sources)
+    :sum(left, right) | :product(left, right) => {
+      add_sources(edit found, left, sources)
+      add_sources(edit found, right, sources)
+    }
+  }
+}
+
+// The variables' forms at the start of a pass.
+fn known_forms(outcomes: [Outcome]) -> List<Form> {
+  claim result.size == outcomes.size
+  claim every variable in 0..outcomes.size { is_form_of(result[variable], outcomes[variable]) }
+
+  List.filled_by(outcomes.size, variable => match outcomes[variable] {
+    :solved(formula) => Form.linear(Linear.of(formula))
+    :unsolved(_) => Form.blocked(:needs(variable))
+  })
+}
+
+fn solve_variable(program: Program, outcomes: [Outcome], variable: Size) -> Outcome {
+  proved require are_right(outcomes, program)
+  claim if result is :solved(formula) { matches_running(formula, program, variable) }
+
+  var forms = known_forms(outcomes)
+  forms[variable] = :linear(Linear.x())
+  effect = match symbolic.run_pass(program, forms)[variable] {
+    :linear(linear) => linear
+    :blocked(obstacle) => return :unsolved(obstacle)
+  }
+
+  prove every now: Snapshot {
+    if is_real(now, program, variable) {
+      program.after_passes(now.pass.number + 1)[variable] == :known(effect.at(now))
+    }
+  } by {
+    prove if is_real(now, program, variable) { describe(forms, now) }
+  }
+
+  start = program.variables[variable].start
+  formula = if effect.factor.is_zero() {
+    effect.rest.assigned_to(start)
+  } else if effect.factor.plus(Sequence.constant(big.Integer.from_int(-1))).is_zero() {
+    effect.rest.added_to(start)
+  } else {
+    return :unsolved(:multiplied)
+  }
+
+  prove every pass: Pass {
+    program.after_passes(pass.number).get(variable) == :known(formula.at(pass.number))
+  } by {
+    matches_by_induction(program, variable, effect, formula, pass.number)
+  }
+
+  :solved(formula)
+}

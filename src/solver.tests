@@ -1,0 +1,49 @@
+import ./helpers { whole }
+import ./model { Sample }
+import ./parser
+
+fn solved(updates: Str) -> Solution {
+  solve(parser.parse("a = 1\nb = 2\nc = 3\nuntil a > 0:\n " + updates.replace(";", "\n")))
+}
+
+fn expect_formulas_match(sample: Sample, outcomes: [Outcome]) {
+  for n, state in sample.run(30) {
+    for variable, outcome in outcomes {
+      if outcome is :solved(formula) { expect formula.value_at(whole(n)) == state[variable] }
+    }
+  }
+}
+
+test "any formula matches running the loop" (sample: Sample) {
+  expect_formulas_match(sample, solve(parser.parse(sample.source("until a > 0:"))).outcomes)
+}
+
+test "a loop in the supported forms is solved in full" (generated: Sample) {
+  sample = generated.solvable()
+  outcomes = solve(parser.parse(sample.source("until a > 0:"))).outcomes
+  expect outcomes.all(outcome => outcome is :solved(_))
+  expect_formulas_match(sample, outcomes)
+}
+
+test "variables are solved in the order that they depend on each other" {
+  solution = solved("a += b; b += c; c += 1")
+  expect solution.order == [2, 1, 0]
+  expect solution.outcomes.all(outcome => outcome is :solved(_))
+}
+
+test "a temporary variable isn't a cycle" {
+  expect solved("b = a + c; a = b").outcomes.all(outcome => outcome is :solved(_))
+}
+
+test "what's unsolved says why" {
+  expect solved(each("a *= 2", "a = -a", "a += a", "a *= a", "b += 1; a *= b")).outcomes[0]
+    == :unsolved(:multiplied)
+  expect solved("a = a / 2; b += a").outcomes[..2]
+    == [:unsolved(:unsupported(5, :division)), :unsolved(:needs(0))]
+  expect solved("c = a + b; a = b; b = c").outcomes
+    == [:unsolved(:cycle([0, 1])), :unsolved(:cycle([0, 1])), :unsolved(:needs(0))]
+}
+
+test "an unsolved variable doesn't hold back the others" {
+  expect solved("a *= 2; b += c").outcomes[1] is :solved(_)
+}
