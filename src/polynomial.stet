@@ -207,3 +207,19 @@ pub fn Polynomial.delayed(self) -> Polynomial {
 
   earlier
 }
+
+// How much the value changes from each pass to the next.
+pub fn Polynomial.slope(self) -> Polynomial {
+  claim every pass: Pass {
+    result.at(pass.number) == @at(pass.number + 1) - @at(pass.number)
+  }
+
+  slope = Polynomial { differences: @differences.last_items(max(@differences.size - 1, 0)) }
+  prove every pass: Pass {
+    slope.at(pass.number) == @at(pass.number + 1) - @at(pass.number)
+  } by {
+    shifted_values(self, slope, 0, pass.number)
+  }
+
+  slope
+}

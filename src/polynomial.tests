@@ -17,6 +17,7 @@ test "each operation acts on the values" (first: Smalls, second: Smalls) {
     expect a.plus(b).value_at(n) == a.value_at(n).add(b.value_at(n))
     expect a.times(b).value_at(n) == a.value_at(n).mul(b.value_at(n))
     expect a.summed().value_at(next) == a.summed().value_at(n).add(a.value_at(n))
+    expect a.slope().value_at(n) == a.value_at(next).sub(a.value_at(n))
     expect a.delayed().value_at(next) == a.value_at(n)
   }
 }
