@@ -52,7 +52,7 @@ fn Reader.read_line(edit self, code: Str, line: Int) {
       fail Mistake { message: "`{keyword}` is outside the loop" }
     }
 
-    @stop = read_stop(input.rest, @names, keyword == "while")
+    @stop = read_stop(input.rest, @names, line, keyword == "while")
     @loop_indent = indent
   } else {
     @read_start(input.rest)
@@ -86,13 +86,13 @@ fn Reader.read_start(edit self, code: Str) {
 }
 
 // A `while` loop stops when its comparison is false, so that's kept as the opposite one.
-fn read_stop(code: Str, names: Names, is_while: Bool) -> Stop {
+fn read_stop(code: Str, names: Names, line: Int, is_while: Bool) -> Stop {
   var input = scan.new(without_outer_brackets(code.trim_suffix(":").trim()))
   left = read_side(edit input, names)
   comparison = read_comparison(edit input)
   right = read_side(edit input, names)
   if input.skip_to_token() is not none { fail expected(input, "`:` after one comparison") }
-  Stop { left, comparison: if is_while { comparison.opposite() } else { comparison }, right }
+  Stop { left, comparison: if is_while { comparison.opposite() } else { comparison }, right, line }
 }
 
 // Strips the brackets of `(a < b)`, but not those of `(a) < (b)`.

@@ -19,6 +19,7 @@ test "a whole loop, with comments and a Windows editor's marks" {
       left: Side { value: :sum(x, :number(whole(1))), source: "x + 1" },
       comparison: :at_least,
       right: Side { value: :number(whole(5)), source: "5" },
+      line: 3,
     },
   }
 }

@@ -9,7 +9,7 @@ pub data Variable { name: Text, start: Integer }
 pub data Update { target: Size, value: Expression, line: Int, source: Text }
 
 // The loop stops when this is true. It's tested before each pass.
-pub data Stop { left: Side, comparison: Comparison, right: Side }
+pub data Stop { left: Side, comparison: Comparison, right: Side, line: Int }
 pub data Side { value: Expression, source: Text }
 
 pub type Expression =

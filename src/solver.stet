@@ -125,3 +125,28 @@ fn solve_variable(program: Program, outcomes: [Outcome], variable: Size) -> Outc
 
   :solved(formula)
 }
+
+// The formula for an expression's value after each pass. Fails with an Obstacle if it has none.
+pub fn formula_of(expression: Expression, program: Program, outcomes: [Outcome]) -> Sequence {
+  proved require are_right(outcomes, program)
+  claim if succeeds {
+    every pass: Pass {
+      expression.evaluate(program.after_passes(pass.number)) == :known(result.at(pass.number))
+    }
+  }
+
+  forms = known_forms(outcomes)
+  formula = match symbolic.form_of(expression, forms, program.stop.line) {
+    :linear(linear) => linear.rest
+    :blocked(obstacle) => fail obstacle
+  }
+
+  prove every pass: Pass {
+    expression.evaluate(program.after_passes(pass.number)) == :known(formula.at(pass.number))
+  } by {
+    now = Snapshot { pass, x: 0, state: program.after_passes(pass.number) }
+    prove describe(forms, now)
+  }
+
+  formula
+}
