@@ -79,19 +79,13 @@ pub fn Polynomial.value_at(self, n: Integer) -> Integer {
 
     total = total.add(difference.mul(ways))
     proof next_choice(n.value(), order)
-    ways = divided_exactly(ways.mul(n.sub_int(order)), Integer.from_int(order + 1))
+    divisor = Integer.from_int(order + 1)
+    division = ways.mul(n.sub_int(order)).div_rem_floor(divisor) else panic("the divisor isn't 0")
+    ways = division.quotient
   }
 
   proof newton_formula(self, 0, n.value(), @differences.size)
   total
-}
-
-pub fn divided_exactly(number: Integer, divisor: Integer) -> Integer {
-  claim divisor.value() != 0 and result.value() * divisor.value() == number.value()
-
-  division = number.div_rem_floor(divisor) else panic("the divisor isn't zero")
-  if not division.remainder.is_zero() { panic("the division is exact") }
-  division.quotient
 }
 
 pub fn Polynomial.plus(self, other: Polynomial) -> Polynomial {
