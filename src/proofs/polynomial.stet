@@ -58,14 +58,14 @@ proof fn delayed_values(p: Polynomial, earlier: Polynomial, order: Int, n: Int) 
 }
 
 // Pascal's triangle.
-spec fn choose(n: Int, k: Int) -> Int {
+pub spec fn choose(n: Int, k: Int) -> Int {
   if k < 0 { return 0 }
   if k == 0 { return 1 }
   if n <= 0 { return 0 }
   choose(n - 1, k) + choose(n - 1, k - 1)
 }
 
-proof fn next_choice(n: Int, k: Int) {
+pub proof fn next_choice(n: Int, k: Int) {
   require n >= 0, k >= 0
   claim choose(n, k + 1) * (k + 1) == choose(n, k) * (n - k)
 
@@ -76,7 +76,7 @@ proof fn next_choice(n: Int, k: Int) {
 }
 
 // The first few terms of Newton's formula for one of the differences.
-spec fn newton_sum(p: Polynomial, order: Int, n: Int, terms: Int) -> Int {
+pub spec fn newton_sum(p: Polynomial, order: Int, n: Int, terms: Int) -> Int {
   if terms <= 0 { return 0 }
   newton_sum(p, order, n, terms - 1) + p.entry(order + terms - 1) * choose(n, terms - 1)
 }
@@ -96,7 +96,7 @@ proof fn newton_sum_grows(p: Polynomial, order: Int, n: Int, terms: Int) {
   if terms > 0 { newton_sum_grows(p, order, n, terms - 1) }
 }
 
-proof fn newton_formula(p: Polynomial, order: Int, n: Int, terms: Int) {
+pub proof fn newton_formula(p: Polynomial, order: Int, n: Int, terms: Int) {
   require n >= 0, order + terms >= p.differences.size
   claim newton_sum(p, order, n, terms) == p.difference_at(order, n)
 
