@@ -1,0 +1,90 @@
+// Puts the answers into words.
+import ./powers { Powers }
+import ./program { Expression, Feature, Program }
+import ./sequence { Sequence }
+import ./solver { Solution }
+import ./symbolic { Obstacle }
+
+pub fn explain(program: Program) -> Text {
+  solution = solver.solve(program)
+  n = name_for_passes(program)
+  sections: List<Text> = [
+    section("Formulas, after {n} passes", formula_lines(program, solution, n)),
+    section("Left unsolved", unsolved_lines(program, solution)),
+  ]
+
+  sections.filter(text => not text.is_empty()).join("\n")
+}
+
+// A section with no lines is left out.
+fn section(title: Str, lines: [Text]) -> Text {
+  if lines.is_empty() { return "" }
+  "{title}\n" + lines.map(line => "  {line}\n").join("")
+}
+
+// Students often have an n of their own.
+fn name_for_passes(program: Program) -> Text {
+  var name = "n"
+  while program.variables.any(variable => variable.name == name) {
+    name = if name == "n" { "k" } else if name == "k" { "passes" } else { "{name}_" }
+  }
+
+  name
+}
+
+fn formula_lines(program: Program, solution: Solution, n: Str) -> List<Text> {
+  solution.order.filter_map(variable => {
+    :solved(formula) = solution.outcomes[variable] else return none
+    "{program.variables[variable].name} = {written(formula, n)}"
+  })
+}
+
+fn written(formula: Sequence, n: Str) -> Text {
+  later = Powers.of(formula.later).written(n)
+  if formula.early.is_empty() { return later }
+  early = formula.early.map(value => value.decimal()).join(", ")
+  "{later}  (for {n} >= {formula.early.size}; before that it's {early})"
+}
+
+fn unsolved_lines(program: Program, solution: Solution) -> List<Text> {
+  var lines = List<Text>()
+  for variable in solution.order {
+    name = program.variables[variable].name
+    updates = program.updates.filter(update => update.target == variable)
+    if solution.outcomes[variable] is :unsolved(obstacle) {
+      lines.push("{name} is unsolved, because {reason(obstacle, program)}.")
+      lines.append(updates.map(update => "  line {update.line}: {update.source}"))
+      continue
+    }
+
+    for update in updates {
+      feature = unsupported_feature(update.value) else continue
+      lines.push("Line {update.line} {feature.description}, but {name} is replaced afterward.")
+      lines.push("  line {update.line}: {update.source}")
+    }
+  }
+
+  lines
+}
+
+fn reason(obstacle: Obstacle, program: Program) -> Text {
+  match obstacle {
+    :unsupported(line, feature) => "line {line} {feature.description}"
+    :needs(variable) => "it depends on {program.variables[variable].name}"
+    :cycle(variables) => {
+      names = variables.map(variable => program.variables[variable].name)
+      "{names[..names.size - 1].join(", ")} and {names[names.size - 1]} depend on each other"
+    }
+    :multiplied => "a pass multiplies its old value instead of just adding to it"
+  }
+}
+
+fn unsupported_feature(expression: Expression) -> Feature? {
+  match expression {
+    :number(_) | :variable(_) => none
+    :negation(inner) => unsupported_feature(inner)
+    :sum(left, right) | :product(left, right) =>
+      unsupported_feature(left) else unsupported_feature(right)
+    :unsupported(feature) => feature
+  }
+}

@@ -1,0 +1,47 @@
+import ./parser
+
+// The lines under one title, for a loop that has `;` in place of its line breaks.
+fn section_of(title: Str, source: Str) -> List<Text> {
+  report = explain(parser.parse(source.replace(";", "\n")))
+  found = report.split_text("\n\n").first_where(text => text.starts_with(title)) else return []
+  found.lines()[1..].map(line => "{line.trim_prefix("  ")}")
+}
+
+test "the order of the updates changes the formula" {
+  top = "total = 0;i = 0;while i < 9:;"
+  expect section_of("Formulas", top + " i += 1; total += i") == ["i = n", "total = (n^2 + n) / 2"]
+  expect section_of("Formulas", top + " total += i; i += 1") == ["i = n", "total = (n^2 - n) / 2"]
+}
+
+test "a replaced variable's first values are given beside its formula" {
+  expect section_of("Formulas", "i = 0;a = 7;b = 8;while i < 9:; b = a; a = i; i++") == [
+    "i = n",
+    "a = n - 1  (for n >= 1; before that it's 7)",
+    "b = n - 2  (for n >= 2; before that it's 8, 7)",
+  ]
+}
+
+test "the number of passes isn't named after a variable" {
+  expect section_of("Formulas, after k passes", "n = 5;while n > 0:; n--") == ["n = -k + 5"]
+  expect section_of("Formulas", "n = 5;k = 0;passes = 1;while n > 0:; k++")
+    == ["n = 5", "k = passes_", "passes = 1"]
+}
+
+test "each unsolved variable is named with its updates" {
+  expect section_of("Left unsolved", "x = 1;y = 0;z = 0;while x < 9:; x *= 2; y += x; z = z % 2")
+    == [
+      "x is unsolved, because a pass multiplies its old value instead of just adding to it.",
+      "  line 5: x *= 2",
+      "y is unsolved, because it depends on x.",
+      "  line 6: y += x",
+      "z is unsolved, because line 7 uses a remainder.",
+      "  line 7: z = z % 2",
+    ]
+  expect section_of("Left unsolved", "a = 1;b = 1;while a < 9:; a += b; b += a")[0]
+    == "a is unsolved, because a and b depend on each other."
+}
+
+test "an unsupported update is named even if its result is thrown away" {
+  expect section_of("Left unsolved", "x = 1;while x < 9:; x /= 2; x = 3")
+    == ["Line 3 uses division, but x is replaced afterward.", "  line 3: x /= 2"]
+}
