@@ -1,16 +1,30 @@
 // Puts the answers into words.
+import big { Integer }
+import unicode
 import ./powers { Powers }
 import ./program { Expression, Feature, Program }
 import ./sequence { Sequence }
 import ./solver { Solution }
+import ./stopping { Ending }
 import ./symbolic { Obstacle }
+
+part report_ending
+
+type Answer = found(Ending) | unknown(Obstacle)
 
 pub fn explain(program: Program) -> Text {
   solution = solver.solve(program)
   n = name_for_passes(program)
+  answer: Answer = (Answer.found(stopping.find_ending(program, solution.outcomes))) catch obstacle {
+    :unknown(obstacle)
+  }
+
   sections: List<Text> = [
     section("Formulas, after {n} passes", formula_lines(program, solution, n)),
     section("Left unsolved", unsolved_lines(program, solution)),
+    section("When it stops", answer_lines(program, answer, n)),
+    section("Skipped equality test", skip_lines(program, answer)),
+    section("Final values", final_lines(program, solution, answer)),
   ]
 
   sections.filter(text => not text.is_empty()).join("\n")
@@ -21,6 +35,8 @@ fn section(title: Str, lines: [Text]) -> Text {
   if lines.is_empty() { return "" }
   "{title}\n" + lines.map(line => "  {line}\n").join("")
 }
+
+fn number(value: Integer) -> Text { value.decimal().with_commas() }
 
 // Students often have an n of their own.
 fn name_for_passes(program: Program) -> Text {

@@ -45,3 +45,55 @@ test "an unsupported update is named even if its result is thrown away" {
   expect section_of("Left unsolved", "x = 1;while x < 9:; x /= 2; x = 3")
     == ["Line 3 uses division, but x is replaced afterward.", "  line 3: x /= 2"]
 }
+
+test "a loop that stops has its pass and its final values" {
+  source = "i = 0;total = 0;x = 1;while total < 1_000_000:; i++; total += i; x *= 2"
+  expect section_of("When", source)
+    == ["The loop stops after 1,414 passes, the first time that total >= 1_000_000."]
+  expect section_of("Final", source) == ["i = 1,414", "total = 1,000,405", "x is unsolved"]
+  expect section_of("Skipped", source).is_empty()
+}
+
+test "no passes, and one pass" {
+  expect section_of("When", "i = 5;while i < 5:; i++")
+    == ["The loop stops before its first pass, because i >= 5 already."]
+  expect section_of("Final", "i = 5;while i < 5:; i = 0") == ["i = 5"]
+  expect section_of("When", "i = 4;while i < 5:; i++")
+    == ["The loop stops after 1 pass, the first time that i >= 5."]
+}
+
+test "a skipped equality test is pointed out, with a way to mend it" {
+  source = "i = 0;while i != 10:; i += 3"
+  expect section_of("When", source) == [
+    "The loop never stops, because i == 10 is never true.",
+    "  for n = 0 to 3:  i < 10",
+    "  for n >= 4:      i > 10",
+    "The left side minus the right is 3*n - 10.",
+    "Its highest power wins in the end, and only takes the two sides further apart.",
+  ]
+  expect section_of("Skipped", source) == [
+    "Pass 4 jumps over i == 10: it goes from 9 < 10 to 12 > 10.",
+    "To stop after pass 4, write `while i < 10` or `until i >= 10`.",
+  ]
+  expect section_of("Final", source).is_empty()
+  expect section_of("Skipped", "i = 5;while i != 0:; i -= 2")[1]
+    == "To stop after pass 3, write `while i > 0` or `until i <= 0`."
+}
+
+test "a loop whose sides stop moving never stops" {
+  expect section_of("When", "i = 0;while i < 10:; i = 1") == [
+    "The loop never stops, because i >= 10 is never true.",
+    "  for n >= 0:  i < 10",
+    "The left side minus the right is -9  (for n >= 1; before that it's -10).",
+    "That stays the same however many more passes there are.",
+  ]
+  expect section_of("When", "i = 0;while i >= 0:; i++")[1..3]
+    == ["  for n = 0:   i == 0", "  for n >= 1:  i > 0"]
+}
+
+test "there's no guess about an unsolved comparison" {
+  source = "x = 1;while x < 9:; x *= 2"
+  expect section_of("When", source)
+    == ["The test x >= 9 is unsolved, because it depends on x.", "The loop may or may not stop."]
+  expect section_of("Final", source).is_empty()
+}

@@ -8,7 +8,12 @@ import ./sequence { Sequence }
 
 part proofs/signs
 
-pub type Sign = negative | zero | positive
+// `symbol` is how a number with that sign compares with 0.
+pub table Sign | symbol: Str {
+  negative     | "<"
+  zero         | "=="
+  positive     | ">"
+}
 
 // Passes in a row that have one sign. A stretch lasts until the next one, and the last never ends.
 pub data Stretch { first: Integer, sign: Sign }

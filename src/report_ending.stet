@@ -1,0 +1,96 @@
+// What the report says about the loop's end.
+part of report
+
+fn answer_lines(program: Program, answer: Answer, n: Str) -> List<Text> {
+  test = compared(program, program.stop.comparison.symbol)
+  ending = match answer {
+    :found(ending) => ending
+    :unknown(obstacle) => return [
+      "The test {test} is unsolved, because {reason(obstacle, program)}.",
+      "The loop may or may not stop.",
+    ]
+  }
+
+  stop = ending.stop
+    else return ["The loop never stops, because {test} is never true."]
+      + never_lines(program, ending, n)
+  if stop.is_zero() {
+    return ["The loop stops before its first pass, because {test} already."]
+  }
+
+  passes = if stop.to_int() == 1 { "1 pass" } else { "{number(stop)} passes" }
+  ["The loop stops after {passes}, the first time that {test}."]
+}
+
+fn compared(program: Program, symbol: Str) -> Text {
+  "{program.stop.left.source} {symbol} {program.stop.right.source}"
+}
+
+// The reason is how the two sides compare on every pass, a stretch at a time.
+fn never_lines(program: Program, ending: Ending, n: Str) -> List<Text> {
+  rows = List.filled_by(ending.stretches.size, i => {
+    stretch = ending.stretches[i]
+    passes = passes_from(stretch.first, ending.stretches.get(i + 1)?.first, n)
+    row: List<Text> = [passes, compared(program, stretch.sign.symbol)]
+    row
+  })
+
+  outlook: Text = if ending.gap.later.slope().is_zero() {
+    "That stays the same however many more passes there are."
+  } else {
+    "Its highest power wins in the end, and only takes the two sides further apart."
+  }
+
+  var lines = unicode.format_table(rows, []).lines().map(line => "  {line}")
+  lines.push("The left side minus the right is {written(ending.gap, n)}.")
+  lines.push(outlook)
+  lines
+}
+
+fn passes_from(first: Integer, next: Integer?, n: Str) -> Text {
+  last = (next else return "for {n} >= {number(first)}:").sub_int(1)
+  if last == first {
+    "for {n} = {number(first)}:"
+  } else {
+    "for {n} = {number(first)} to {number(last)}:"
+  }
+}
+
+fn skip_lines(program: Program, answer: Answer) -> List<Text> {
+  :found(ending) = answer else return []
+  first = ending.skips.first() else return []
+  var lines = ending.skips.map(pass => {
+    (before, after) = (sides_at(ending, pass.sub_int(1)), sides_at(ending, pass))
+    "Pass {number(pass)} jumps over {compared(program, "==")}: it goes from {before} to {after}."
+  })
+
+  // The sides haven't met or crossed before the first skip, so an inequality would stop there.
+  (go_on, stop) = if ending.stretches[0].sign is :negative { ("<", ">=") } else { (">", "<=") }
+  lines.push(
+    "To stop after pass {number(first)}, write `while {compared(program, go_on)}` or `until {compared(program, stop)}`."
+  )
+  lines
+}
+
+fn sides_at(ending: Ending, pass: Integer) -> Text {
+  (left, right) = (value_after(ending.left, pass), value_after(ending.right, pass))
+  "{number(left)} {if left.compare(right) < 0 { "<" } else { ">" }} {number(right)}"
+}
+
+fn value_after(formula: Sequence, passes: Integer) -> Integer {
+  require not passes.negative
+
+  formula.value_at(passes)
+}
+
+fn final_lines(program: Program, solution: Solution, answer: Answer) -> List<Text> {
+  :found(ending) = answer else return []
+  stop = ending.stop else return []
+  List.filled_by(program.variables.size, i => {
+    variable = program.variables[i]
+    match solution.outcomes[i] {
+      :solved(formula) => "{variable.name} = {number(value_after(formula, stop))}"
+      :unsolved(_) => "{variable.name} is unsolved"
+    }
+  })
+}
