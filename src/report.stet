@@ -8,7 +8,7 @@ import ./solver { Solution }
 import ./stopping { Ending }
 import ./symbolic { Obstacle }
 
-part report_ending
+part report_ending, report_trace
 
 type Answer = found(Ending) | unknown(Obstacle)
 
@@ -24,6 +24,7 @@ pub fn explain(program: Program) -> Text {
     section("Left unsolved", unsolved_lines(program, solution)),
     section("When it stops", answer_lines(program, answer, n)),
     section("Skipped equality test", skip_lines(program, answer)),
+    section(trace_title(answer), trace_lines(program, solution, answer, n)),
     section("Final values", final_lines(program, solution, answer)),
   ]
 
