@@ -16,7 +16,11 @@ type Reader {
   updates: List<Update> = [],
   loop_indent: Text = "",
   body_indent: Text? = none,
+  branch: Branch = :outside,
 }
+
+// Whether the next line has to be, may be or can't be indented under an `if`, `elif` or `else`.
+type Branch = opened(line: Int, indent: Text) | inside | outside
 
 pub fn parse(text: Str) -> Program {
   var reader = Reader {}
@@ -33,6 +37,10 @@ pub fn parse(text: Str) -> Program {
     }
   }
 
+  if reader.branch is :opened(line, _) {
+    fail Refusal { line, message: "nothing is indented under this line" }
+  }
+
   stop = reader.stop else fail Refusal {
     line: none,
     message: "there's no loop. Add a line such as `while i < 10:` and indent the updates below it",
@@ -45,8 +53,7 @@ fn Reader.read_line(edit self, code: Str, line: Int) {
   var input = scan.new(code.trim_start())
   indent = code[..code.size - input.remaining()]
   if @stop is not none {
-    @check_indent(indent)
-    @updates.push(read_update(input.rest, @names, line))
+    @read_body_line(input.rest, indent, line)
   } else if read_keyword(edit input) is some(keyword) {
     if keyword is not "while" | "until" {
       fail Mistake { message: "`{keyword}` is outside the loop" }
@@ -122,16 +129,48 @@ fn read_comparison(edit input: Scanner) -> Comparison {
   fail expected(input, "one of ==, !=, <, <=, > and >=")
 }
 
-fn Reader.check_indent(edit self, indent: Str) {
+// An update under an `if` is unsupported whatever the condition is, so that isn't read.
+fn Reader.read_body_line(edit self, code: Str, indent: Str, line: Int) {
+  is_nested = @read_indent(indent)
+  @branch = if is_nested { :inside } else { :outside }
+
+  var input = scan.new(code)
+  is_branch = read_keyword(edit input) is some("if" | "elif" | "else")
+  var statement = code
+  if is_branch {
+    (_, some(rest)) = input.rest.cut(':')
+      else fail Mistake { message: "expected `:` at the end of the line" }
+    if rest.is_empty() {
+      @branch = :opened(line, indent)
+      return
+    }
+
+    statement = rest
+  }
+
+  var update = read_update(statement, @names, line)
+  if is_nested or is_branch { update.value = :unsupported(:branch) }
+  @updates.push(update)
+}
+
+// Returns whether the line is indented under an `if`.
+fn Reader.read_indent(edit self, indent: Str) -> Bool {
   if not is_deeper(indent, @loop_indent) {
     fail Mistake { message: "this line is outside the loop. Indent it, or leave it out" }
   }
 
-  if indent != (@body_indent else indent) {
+  if @branch is :opened(line, outer) and not is_deeper(indent, outer) {
+    fail Mistake { message: "this line has to be indented under line {line}" }
+  }
+
+  body: Text = @body_indent else indent
+  @body_indent = body
+  if indent == body { return false }
+  if @branch is :outside or not is_deeper(indent, body) {
     fail Mistake { message: "this line doesn't line up with the first update" }
   }
 
-  @body_indent = indent
+  true
 }
 
 fn is_deeper(indent: Str, outer: Str) -> Bool {

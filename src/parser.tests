@@ -73,3 +73,32 @@ test "mistakes in the updates" {
   expect refusal(top + "  y = x").starts_with("4: `y` has no starting value")
   expect refusal(top + "  x = " + "(".repeat(5000)) == "4: the brackets are nested too deeply"
 }
+
+test "an update under an if is unsupported, and the others aren't" {
+  lines: List<Text> = [
+    "if x > 1:",
+    "  if y > 1:",
+    "    y += 1",
+    "  y += 2",
+    "elif x % 2 == 0: y += 3",
+    "else:",
+    "  y += 4",
+    "x += 1",
+  ]
+  updates = parse("x = 0\ny = 0\nwhile x < 9:\n " + lines.join("\n ")).updates
+  expect updates.map(found => (found.line, found.value == :unsupported(:branch)))
+    == [(6, true), (7, true), (8, true), (10, true), (11, false)]
+}
+
+test "mistakes in an if" {
+  top = "x = 0\nwhile x < 9:\n"
+  expect refusal(top + " if x > 1\n  x++") == "3: expected `:` at the end of the line"
+  expect refusal(top + " if x > 1:\n x++") == "4: this line has to be indented under line 3"
+  expect refusal(top + " if x > 1:") == "3: nothing is indented under this line"
+  expect refusal(top + " if x > 1: x++\n  x++").starts_with("4: this line doesn't line up")
+
+  // These would change which updates run, so no formula could be trusted.
+  expect refusal(top + " if x > 1:\n  " + each("break", "continue"))
+    .starts_with("4: expected an update")
+  expect refusal(top + " if (x := 2) > 1:\n  x++").starts_with("3: expected an update")
+}
