@@ -1,0 +1,32 @@
+#!/bin/sh
+# Runs the built program on loops far larger than a student would write.
+set -eu
+
+expect_line() {
+  "$PROGRAM" loop > out
+  grep -qxF -- "  $1" out || { echo "expected the line: $1"; cut -c 1-200 out | head -40; exit 1; }
+}
+
+# A limit with 5,001 digits.
+printf 'i = 0\nuntil i * i >= 1%05000d:\n i++\n' 0 > loop
+expect_line "i = 10$(printf ',000%.0s' $(seq 833))"
+
+# 1,000 variables.
+{ seq -f 'v%g = 0' 1000; echo 'until v1000 > 999_999:'; seq -f ' v%g += 7' 1000; } > loop
+expect_line 'The loop stops after 142,858 passes, the first time that v1000 > 999_999.'
+
+# A line with 200,000 terms.
+{ printf 'i = 0\nuntil i > 0:\n i += '; yes 1 | head -200000 | paste -sd +; } > loop
+expect_line 'i = 200000*n'
+
+# 100 running totals, each of the one before. The last is (n + 99) choose 100.
+{
+  seq -f 'v%g = 0' 100
+  printf 'until v100 == 5151:\n v1 += 1\n'
+  for i in $(seq 2 100); do echo " v$i += v$((i - 1))"; done
+} > loop
+expect_line 'The loop stops after 3 passes, the first time that v100 == 5151.'
+
+# Squaring eight times makes a formula of degree 256.
+{ printf 'i = 0\nx = 0\nuntil x > 1:\n i++\n x = i\n'; yes ' x *= x' | head -8; } > loop
+expect_line 'x = n^256'
