@@ -12,3 +12,14 @@
 4. If the two sides of my equality test jump past each other before the loop stops, I'm told on which pass.
 5. An update that can't be solved is named, and I'm never shown a guess for anything that depends on it.
 6. A line that can't be understood is refused with its number. It's never ignored.
+
+## Other rules
+- A variable needs a starting value even if the loop sets it before reading it, and can have only one.
+- The number of passes is called n. If the loop has its own n it's k, and failing that, passes.
+- Formulas are listed with each after those that it depends on. One that doesn't hold on the first few passes says so, and gives those values.
+- The trace has passes 0 to 5, the two around each skip, and the last two. With no known last pass, it has pass 1,000,000. It leaves out unsolved variables.
+- If the comparison depends on something unsolved, we say that the loop may or may not stop, even if running a few passes would tell.
+- An unsupported update is taken to change only its own variable, and not to crash, as dividing by zero would. An `if`'s condition isn't read.
+- A line after the loop is refused, so that an update which wasn't indented is noticed.
+- `--i` inside an expression is refused, since C and Python disagree about it.
+- Brackets nested some hundreds deep are refused, since they could overflow the stack. There's no other limit on size.

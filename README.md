@@ -1,3 +1,68 @@
 # What This Loop Computes
 
-`loopcalc` turns a small loop of additions into an exact formula for each variable, and solves for the pass on which it stops.
+`loopcalc` turns a small loop of additions into an exact formula for each variable, and solves for the pass on which it stops. If the loop never stops, it says why, and it points out an equality test that the loop jumps over.
+
+Build it with `stet release -o out/loopcalc`. Give it a file, or type the loop on standard input.
+
+```
+$ cat examples/total.loop
+i = 0
+total = 0
+while total < 1_000_000:
+    i += 1
+    total += i
+$ out/loopcalc examples/total.loop
+Formulas, after n passes
+  i = n
+  total = (n^2 + n) / 2
+
+When it stops
+  The loop stops after 1,414 passes, the first time that total >= 1_000_000.
+
+Trace
+      n      i      total
+      0      0          0
+      1      1          1
+      2      2          3
+      3      3          6
+      4      4         10
+      5      5         15
+    ...
+  1,413  1,413    998,991
+  1,414  1,414  1,000,405  <- stops
+
+Final values
+  i = 1,414
+  total = 1,000,405
+```
+
+examples/skip.loop never stops, and examples/unsolved.loop can only be partly solved.
+
+## Writing a loop
+1. Give each variable a whole number to start with, one to a line.
+2. Write `while` or `until`, and one comparison: `==`, `!=`, `<`, `<=`, `>` or `>=`. It's tested before each pass.
+3. Indent the updates below it. They use `=`, `+=`, `-=`, `*=`, `++` or `--`.
+
+The comparison and the updates can use whole numbers of any size, variables, `+`, `-`, `*` and brackets. `#` starts a comment.
+
+A variable is solved if a pass adds to it (`total += i * i`) or replaces it (`last = i`), using only other solved variables. These are named and left unsolved, along with whatever depends on them:
+- a variable that's multiplied, as in `x *= 2`
+- variables that depend on each other, as Fibonacci's do
+- division, remainders, powers, bit operations, decimals and function calls
+- an update under an `if`, `elif` or `else`
+
+Any other line, such as `break` or `print(i)`, is refused with its number. The exit code is 0 for a report, 1 for a refused loop, 2 for a wrong option or an unreadable file, and 3 if output was lost.
+
+The time depends on the formulas' degree, and hardly on the number of passes. Degree 500 takes about half a second, and degree 2,000 over a minute.
+
+## What's proved
+These hold for every loop, once it has been read, and for any number of passes. src/program.stet defines what running a loop means.
+- Each formula gives the value that running the updates in their written order gives. A value that's worked out from an unsupported update never gets a formula.
+- The stopping pass meets the comparison, and no earlier pass does.
+- If the loop is said never to stop, no pass meets the comparison. The ranges of passes that are given as the reason are right.
+- The passes that are said to skip an equality test are exactly those on which the two sides jump past each other while the loop is running.
+- A formula's value at a given pass is exact, and so is rewriting it in powers of n. That reducing its fraction leaves no remainder is checked on every run.
+
+## What's only tested
+- Reading the loop, and turning the answers into text, which includes the trace, the final values, the wording of reasons and the suggested comparison. One test has Python run 500 random loops, and compares that with the printed reports.
+- That every loop in the supported forms does get solved, that the rest are named, and that the command finishes.
