@@ -22,4 +22,4 @@
 - An unsupported update is taken to change only its own variable, and not to crash, as dividing by zero would. An `if`'s condition isn't read.
 - A line after the loop is refused, so that an update which wasn't indented is noticed.
 - `--i` inside an expression is refused, since C and Python disagree about it.
-- Brackets nested some hundreds deep are refused, since they could overflow the stack. There's no other limit on size.
+- Brackets nested 1,000 deep are refused, since they could overflow the stack. There's no other limit on size.

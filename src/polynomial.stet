@@ -113,11 +113,6 @@ pub fn Polynomial.times(self, other: Polynomial) -> Polynomial {
   size = @differences.size + other.differences.size
   var row = List<Integer>()
   for n in 0..size {
-    invariant row.size == n
-    invariant every i in 0..n {
-      row[i].value() == product_difference(self, other, 0, 0, 0, i)
-    }
-
     pass = Integer.from_int(n)
     row.push(@value_at(pass).mul(other.value_at(pass)))
   }
@@ -187,7 +182,7 @@ pub fn Polynomial.delayed(self) -> Polynomial {
 
   var earlier = copy self
   for order in reverse 0..@differences.size {
-    invariant earlier.differences.size == @differences.size
+    // One pass from `earlier` has to give these differences, so each is found from the next.
     invariant every k in order..@differences.size {
       earlier.entry(k) + earlier.entry(k + 1) == @entry(k)
     }

@@ -40,9 +40,6 @@ fn Sequence.simplified(take self) -> Sequence {
 
   var size = @early.size
   while size > 0 and @early[size - 1].compare(@later.value_at(Integer.from_int(size - 1))) == 0 {
-    invariant size <= @early.size
-    invariant every n in size..@early.size { @early[n].value() == @later.at(n) }
-
     size -= 1
   }
 

@@ -55,7 +55,6 @@ pub fn stretches_of(values: Sequence) -> List<Stretch> {
     invariant reached.value() == done and are_signs_through(found, values, done)
 
     next = reached.add_int(1)
-    prove has_slope(values, done, done + 1, sign_of(values.at(done + 1) - values.at(done)))
     extend(
       edit found,
       values,
@@ -70,10 +69,6 @@ pub fn stretches_of(values: Sequence) -> List<Stretch> {
   slope = Sequence { early: [], later: values.later.slope() }
   slopes = stretches_of(slope)
   for i in 1..slopes.size {
-    invariant reached.value() >= values.early.size
-      and are_signs_through(found, values, reached.value())
-    invariant reached.value() >= slopes[i - 1].first.value()
-
     turn = slopes[i].first
     if turn.compare(reached) > 0 {
       proof slope_in_stretch(values, slope, slopes, i - 1, reached.value(), turn.value())
@@ -85,11 +80,7 @@ pub fn stretches_of(values: Sequence) -> List<Stretch> {
   // From here on it goes one way for good, so once it has its slope's sign, it keeps it.
   direction = slopes[slopes.size - 1].sign
   var far = copy reached
-  while direction != :zero and sign_at(values, far) != direction {
-    invariant far.value() >= reached.value()
-
-    far = far.mul_int(2).add_int(1)
-  }
+  while direction != :zero and sign_at(values, far) != direction { far = far.mul_int(2).add_int(1) }
 
   proof slope_in_stretch(values, slope, slopes, slopes.size - 1, reached.value(), far.value())
   extend(edit found, values, reached, far, proof_only(direction))
@@ -134,7 +125,6 @@ fn extend(
     change = find_change(values, reached, high)
     proof keeps_sign(found, values, reached.value(), change.value() - 1, direction)
     stretch = Stretch { first: change, sign: sign_at(values, change) }
-    proof starts_stretch(found, values, stretch)
     found.push(stretch)
     reached = change
   }

@@ -37,8 +37,6 @@ pub fn solve(program: Program) -> Solution {
     invariant are_right(outcomes, program)
 
     for variable in group {
-      invariant are_right(outcomes, program)
-
       outcomes[variable] = if group.size > 1 {
         :unsolved(:cycle(group))
       } else {
@@ -100,12 +98,11 @@ fn solve_variable(program: Program, outcomes: [Outcome], variable: Size) -> Outc
     :blocked(obstacle) => return :unsolved(obstacle)
   }
 
+  // `effect` is what every real pass does to the variable.
   prove every now: Snapshot {
     if is_real(now, program, variable) {
       program.after_passes(now.pass.number + 1)[variable] == :known(effect.at(now))
     }
-  } by {
-    prove if is_real(now, program, variable) { describe(forms, now) }
   }
 
   start = program.variables[variable].start

@@ -74,9 +74,6 @@ pub fn find_ending(program: Program, outcomes: [Outcome]) -> Ending {
   stretches = signs.stretches_of(gap)
   stop = first_stop(program.stop.comparison, gap, stretches)
   skips = if program.stop.comparison is :equal { find_skips(gap, stretches, stop) } else { [] }
-  prove every pass: Pass {
-    stops_after(program, pass.number) == program.stop.comparison.holds(gap.at(pass.number), 0)
-  }
 
   Ending { left, right, gap, stretches, stop, skips }
 }
@@ -103,7 +100,6 @@ fn first_stop(comparison: Comparison, gap: Sequence, stretches: [Stretch]) -> In
   }
 
   index = try stretches.find_where(stretch => is_met(comparison, stretch.sign))
-  proof signs_at_start(stretches, gap, index)
   stretches[index].first
 }
 
@@ -135,7 +131,6 @@ fn find_skips(gap: Sequence, stretches: [Stretch], stop: Integer?) -> List<Integ
       }
     }
 
-    proof signs_at_start(stretches, gap, i)
     pass = stretches[i].first
     is_too_late = stop is some(last) and pass.compare(last) > 0
     if not is_too_late and stretches[i - 1].sign != :zero and stretches[i].sign != :zero {

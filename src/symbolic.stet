@@ -123,7 +123,6 @@ pub fn run_pass(program: Program, start: [Form]) -> List<Form> {
 
   var forms = copy start
   for done, update in program.updates {
-    invariant forms.size == start.size
     invariant every now: Snapshot {
       if describe(start, now) { describe(forms, now.after_updates(program, done)) }
     }

@@ -101,6 +101,7 @@ pub proof fn newton_formula(p: Polynomial, order: Int, n: Int, terms: Int) {
   claim newton_sum(p, order, n, terms) == p.difference_at(order, n)
 
   if terms <= 0 {
+    // With no terms, both sides are 0.
     is_zero_past_the_end(p, order, n)
   } else if n == 0 {
     newton_sum_starts(p, order, terms)
@@ -149,6 +150,7 @@ proof fn product_ends(a: Polynomial, b: Polynomial, i: Int, j: Int, order: Int, 
   } else if i >= a.differences.size {
     is_zero_past_the_end(a, i, n)
   } else {
+    // If the first factor isn't 0, the second is.
     is_zero_past_the_end(b, j, n)
   }
 }

@@ -32,14 +32,6 @@ proof fn slope_in_stretch(
   require 0 <= index < slopes.size, slopes[index].first.value() <= low
   require index + 1 == slopes.size or high <= slopes[index + 1].first.value()
   claim has_slope(values, low, high, slopes[index].sign)
-
-  prove every n in low..high {
-    sign_of(values.at(n + 1) - values.at(n)) == slopes[index].sign
-  } by {
-    pass = Pass { number: n }
-    prove is_in(pass.number, slopes, index)
-    prove sign_of(slope.at(pass.number)) == slopes[index].sign
-  }
 }
 
 proof fn moves_one_way(values: Sequence, low: Int, high: Int, direction: Sign) {
@@ -56,22 +48,11 @@ proof fn keeps_sign(found: [Stretch], values: Sequence, low: Int, high: Int, dir
     sign_of(values.at(low)) == sign_of(values.at(high))
   claim are_signs_through(found, values, high)
 
-  prove is_in(low, found, found.size - 1)
   prove every n in low..=high { sign_of(values.at(n)) == sign_of(values.at(low)) } by {
+    // The value at n is between those at the two ends, which have the same sign.
     moves_one_way(values, low, n, direction)
     moves_one_way(values, n, high, direction)
   }
-}
-
-proof fn starts_stretch(found: [Stretch], values: Sequence, stretch: Stretch) {
-  spec first = stretch.first.value()
-
-  require first > 0, are_signs_through(found, values, first - 1)
-  require stretch.sign == sign_of(values.at(first)), stretch.sign != sign_of(values.at(first - 1))
-
-  claim are_signs_through(found + [stretch], values, first)
-
-  prove is_in(first - 1, found, found.size - 1)
 }
 
 proof fn lasts_forever(found: [Stretch], values: Sequence, far: Int) {
@@ -81,6 +62,4 @@ proof fn lasts_forever(found: [Stretch], values: Sequence, far: Int) {
   }
 
   claim are_signs_of(found, values)
-
-  prove is_in(far, found, found.size - 1)
 }

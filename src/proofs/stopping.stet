@@ -14,21 +14,6 @@ spec fn stretch_with(n: Int, stretches: [Stretch], count: Int) -> Int {
   }
 }
 
-proof fn signs_at_start(stretches: [Stretch], gap: Sequence, index: Int) {
-  require are_signs_of(stretches, gap), 0 <= index < stretches.size
-
-  spec first = stretches[index].first.value()
-  claim first >= 0 and sign_of(gap.at(first)) == stretches[index].sign
-  claim if index > 0 {
-    first > 0 and sign_of(gap.at(first - 1)) == stretches[index - 1].sign
-  }
-
-  prove is_in(Pass { number: first }.number, stretches, index)
-  if index > 0 {
-    prove is_in(Pass { number: first - 1 }.number, stretches, index - 1)
-  }
-}
-
 proof fn change_starts_a_stretch(stretches: [Stretch], gap: Sequence, n: Int) {
   require are_signs_of(stretches, gap), n >= 1, jumps_zero(gap, n)
   claim any index in 1..stretches.size { stretches[index].first.value() == n }
