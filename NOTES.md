@@ -19,7 +19,7 @@
 - Formulas are listed with each after those that it depends on. One that doesn't hold on the first few passes says so, and gives those values.
 - The trace has passes 0 to 5, the two around each skip, and the last two. With no known last pass, it has pass 1,000,000. It leaves out unsolved variables.
 - If the comparison depends on something unsolved, we say that the loop may or may not stop, even if running a few passes would tell.
-- An unsupported update is taken to change only its own variable, and not to crash, as dividing by zero would. An `if`'s condition isn't read.
+- An unsupported update is taken to change only its own variable, and not to crash, as dividing by zero would. A function that's called in an `if`'s condition is taken to change nothing.
 - A line after the loop is refused, so that an update which wasn't indented is noticed.
 - `--i` inside an expression is refused, since C and Python disagree about it.
 - Brackets nested 1,000 deep are refused, since they could overflow the stack. There's no other limit on size.

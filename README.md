@@ -51,6 +51,8 @@ A variable is solved if a pass adds to it (`total += i * i`) or replaces it (`la
 - division, remainders, powers, bit operations, decimals and function calls
 - an update under an `if`, `elif` or `else`
 
+An `if`'s condition can use all of that arithmetic, comparisons, `and`, `or`, `not`, `True` and `False`, or C's spellings of them. It can't change a variable, as `i++ > 3` would.
+
 Any other line, such as `break` or `print(i)`, is refused with its number. The exit code is 0 for a report, 1 for a refused loop, 2 for a wrong option or an unreadable file, and 3 if output was lost.
 
 The time depends on the formulas' degree, and hardly on the number of passes. Degree 500 takes about half a second, and degree 2,000 over a minute.

@@ -37,6 +37,15 @@ pub fn read_name(edit input: Scanner) -> Text? {
   if name.is_empty() { none } else { name }
 }
 
+// Reads the next word only if it's one of these.
+pub fn read_one_of(edit input: Scanner, words: [Text]) -> Text? {
+  var ahead = input
+  word = try read_name(edit ahead)
+  if not words.has(word) { return none }
+  input = ahead
+  word
+}
+
 pub fn read_digits(edit input: Scanner) -> Integer? {
   if not (try input.skip_to_token()).is_digit() { return none }
   written = input.eat_while(digits).replace("_", "")
@@ -93,7 +102,7 @@ fn read_factor(edit input: Scanner, names: Names) -> Expression {
   if is_negative { :negation(operand) } else { operand }
 }
 
-fn read_operand(edit input: Scanner, names: Names) -> Expression {
+pub fn read_operand(edit input: Scanner, names: Names) -> Expression {
   if input.eat_token("(") {
     inner = read_expression(edit input, names)
     if not input.eat_token(")") { fail expected(input, "`)`") }

@@ -1,7 +1,8 @@
 // Reads a loop: starting values, then a `while` or `until` line, then indented updates.
 import big
 import scan { Scanner }
-import ./expressions { Mistake, Names, expected, read_expression, read_name }
+import ./conditions
+import ./expressions { Mistake, Names, expected, read_expression, read_name, read_one_of }
 import ./program { Comparison, Expression, Program, Side, Stop, Update, Variable }
 
 // `line` is none if the fault is something that's missing.
@@ -54,7 +55,7 @@ fn Reader.read_line(edit self, code: Str, line: Int) {
   indent = code[..code.size - input.remaining()]
   if @stop is not none {
     @read_body_line(input.rest, indent, line)
-  } else if read_keyword(edit input) is some(keyword) {
+  } else if read_one_of(edit input, keywords) is some(keyword) {
     if keyword is not "while" | "until" {
       fail Mistake { message: "`{keyword}` is outside the loop" }
     }
@@ -64,14 +65,6 @@ fn Reader.read_line(edit self, code: Str, line: Int) {
   } else {
     @read_start(input.rest)
   }
-}
-
-fn read_keyword(edit input: Scanner) -> Text? {
-  var ahead = input
-  word = try read_name(edit ahead)
-  if not keywords.has(word) { return none }
-  input = ahead
-  word
 }
 
 fn Reader.read_start(edit self, code: Str) {
@@ -129,28 +122,37 @@ fn read_comparison(edit input: Scanner) -> Comparison {
   fail expected(input, "one of ==, !=, <, <=, > and >=")
 }
 
-// An update under an `if` is unsupported whatever the condition is, so that isn't read.
+// An update under an `if` is unsupported whatever the condition is, so that isn't kept.
 fn Reader.read_body_line(edit self, code: Str, indent: Str, line: Int) {
   is_nested = @read_indent(indent)
   @branch = if is_nested { :inside } else { :outside }
 
   var input = scan.new(code)
-  is_branch = read_keyword(edit input) is some("if" | "elif" | "else")
-  var statement = code
-  if is_branch {
-    (_, some(rest)) = input.rest.cut(':')
-      else fail Mistake { message: "expected `:` at the end of the line" }
-    if rest.is_empty() {
-      @branch = :opened(line, indent)
-      return
-    }
-
-    statement = rest
+  is_branch = read_branch(edit input, @names) is not none
+  if is_branch and input.is_at_end() {
+    @branch = :opened(line, indent)
+    return
   }
 
-  var update = read_update(statement, @names, line)
+  var update = read_update(input.rest, @names, line)
   if is_nested or is_branch { update.value = :unsupported(:branch) }
   @updates.push(update)
+}
+
+// `otherwise` is an `else` with no condition.
+type Clause = first | alternative | otherwise
+
+// Reads an `if`, `elif` or `else` as far as its colon, if the line starts with one.
+fn read_branch(edit input: Scanner, names: Names) -> Clause? {
+  clause: Clause = match try read_one_of(edit input, ["if", "elif", "else"]) {
+    "if" => :first
+    "elif" => :alternative
+    else => if read_one_of(edit input, ["if"]) is none { :otherwise } else { :alternative }
+  }
+
+  if clause is not :otherwise { conditions.read_condition(edit input, names) }
+  if not input.eat_token(":") { fail expected(input, "`:`") }
+  clause
 }
 
 // Returns whether the line is indented under an `if`.

@@ -100,5 +100,18 @@ test "mistakes in an if" {
   // These would change which updates run, so no formula could be trusted.
   expect refusal(top + " if x > 1:\n  " + each("break", "continue"))
     .starts_with("4: expected an update")
-  expect refusal(top + " if (x := 2) > 1:\n  x++").starts_with("3: expected an update")
+  expect refusal(top + " if (x := 2) > 1:\n  x++") == "3: expected `)` before `:= 2) > 1:`"
+}
+
+test "nothing between a branch's keyword and its colon is skipped" {
+  top = "i = 0\nx = 0\nwhile i < 10:\n"
+  expect refusal(top + " if i++ > 3: x += 1\n i += 1")
+    == "4: expected a number or a variable before `+ > 3: x += 1`"
+  expect refusal(top + " if garbage ) ( $$: x += 2").starts_with("4: `garbage` has no starting")
+  expect refusal(top + " if: x++") == "4: expected a number or a variable before `: x++`"
+  expect refusal(top + " if i > 3: x++\n else i += 5: x += 1")
+    == "5: expected `:` before `i += 5: x += 1`"
+  expect refusal(top + " if i > 3: x++\n {each("elif", "else if")} i = 5: x++")
+    == "5: expected `:` before `= 5: x++`"
+  expect refusal(top + " if " + "(".repeat(5000)) == "4: the brackets are nested too deeply"
 }
