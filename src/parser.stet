@@ -16,12 +16,12 @@ type Reader {
   stop: Stop? = none,
   updates: List<Update> = [],
   loop_indent: Text = "",
-  body_indent: Text? = none,
-  branch: Branch = :outside,
+  blocks: List<Block> = [],  // The loop's body, and then the branches that the last line is in.
+  opener: Int? = none,       // The line that the next one has to be indented under, if any.
 }
 
-// Whether the next line has to be, may be or can't be indented under an `if`, `elif` or `else`.
-type Branch = opened(line: Int, indent: Text) | inside | outside
+// Lines that line up. An `elif` or an `else` can only come next if an `if` is still open.
+type Block { indent: Text, has_open_if: Bool = false }
 
 pub fn parse(text: Str) -> Program {
   var reader = Reader {}
@@ -38,7 +38,7 @@ pub fn parse(text: Str) -> Program {
     }
   }
 
-  if reader.branch is :opened(line, _) {
+  if reader.opener is some(line) {
     fail Refusal { line, message: "nothing is indented under this line" }
   }
 
@@ -124,18 +124,15 @@ fn read_comparison(edit input: Scanner) -> Comparison {
 
 // An update under an `if` is unsupported whatever the condition is, so that isn't kept.
 fn Reader.read_body_line(edit self, code: Str, indent: Str, line: Int) {
-  is_nested = @read_indent(indent)
-  @branch = if is_nested { :inside } else { :outside }
-
+  @read_indent(indent)
   var input = scan.new(code)
-  is_branch = read_branch(edit input, @names) is not none
-  if is_branch and input.is_at_end() {
-    @branch = :opened(line, indent)
-    return
-  }
+  clause = read_branch(edit input, @names)
+  @blocks[@blocks.size - 1].add(clause)
+  @opener = if input.is_at_end() { line } else { none }
+  if @opener is not none { return }
 
   var update = read_update(input.rest, @names, line)
-  if is_nested or is_branch { update.value = :unsupported(:branch) }
+  if clause is not none or @blocks.size > 1 { update.value = :unsupported(:branch) }
   @updates.push(update)
 }
 
@@ -155,24 +152,30 @@ fn read_branch(edit input: Scanner, names: Names) -> Clause? {
   clause
 }
 
-// Returns whether the line is indented under an `if`.
-fn Reader.read_indent(edit self, indent: Str) -> Bool {
+// `clause` is none for a plain update.
+fn Block.add(edit self, clause: Clause?) {
+  if clause is some(:alternative | :otherwise) and not @has_open_if {
+    fail Mistake { message: "this line has no `if` to go with it" }
+  }
+
+  @has_open_if = clause is some(:first | :alternative)
+}
+
+// Opens or closes blocks, so that the last is the one that this line is in.
+fn Reader.read_indent(edit self, indent: Str) {
   if not is_deeper(indent, @loop_indent) {
     fail Mistake { message: "this line is outside the loop. Indent it, or leave it out" }
   }
 
-  if @branch is :opened(line, outer) and not is_deeper(indent, outer) {
+  if @opener is some(line) and not is_deeper(indent, @blocks[@blocks.size - 1].indent) {
     fail Mistake { message: "this line has to be indented under line {line}" }
   }
 
-  body: Text = @body_indent else indent
-  @body_indent = body
-  if indent == body { return false }
-  if @branch is :outside or not is_deeper(indent, body) {
-    fail Mistake { message: "this line doesn't line up with the first update" }
-  }
-
-  true
+  if @opener is not none or @blocks.is_empty() { @blocks.push(Block { indent }) }
+  others = if @blocks.size > 1 { "the lines above it" } else { "the first update" }
+  depth = @blocks.find_last_where(block => block.indent == indent)
+    else fail Mistake { message: "this line doesn't line up with {others}" }
+  @blocks.truncate(depth + 1)
 }
 
 fn is_deeper(indent: Str, outer: Str) -> Bool {

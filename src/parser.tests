@@ -103,6 +103,22 @@ test "mistakes in an if" {
   expect refusal(top + " if (x := 2) > 1:\n  x++") == "3: expected `)` before `:= 2) > 1:`"
 }
 
+test "an elif or an else needs an if that lines up with it" {
+  top = "x = 0\nwhile x < 9:\n"
+  branch = each(" else: x++", " elif x > 2: x++", " else if x > 2: x++", " else:\n  x++")
+  no_if = "this line has no `if` to go with it"
+  expect refusal(top + branch) == "3: {no_if}"
+  expect refusal(top + " if x > 1: x++\n x++\n" + branch) == "5: {no_if}"
+  expect refusal(top + " if x > 1: x++\n else: x++\n" + branch) == "5: {no_if}"
+  expect refusal(top + " if x > 1:\n " + branch) == "4: {no_if}"
+  expect refusal(top + " if x > 1:\n  if x > 5: x++\n  else: x++\n" + branch) == "accepted"
+}
+
+test "the lines under an if have to line up" {
+  expect refusal("x = 0\nwhile x < 9:\n if x > 1:\n   x++\n" + each("  x++", "    x++"))
+    == "5: this line doesn't line up with the lines above it"
+}
+
 test "nothing between a branch's keyword and its colon is skipped" {
   top = "i = 0\nx = 0\nwhile i < 10:\n"
   expect refusal(top + " if i++ > 3: x += 1\n i += 1")
