@@ -20,6 +20,7 @@
 - The trace has passes 0 to 5, the two around each skip, and the last two. With no known last pass, it has pass 1,000,000. It leaves out unsolved variables.
 - If the comparison depends on something unsolved, we say that the loop may or may not stop, even if running a few passes would tell.
 - An unsupported update is taken to change only its own variable, and not to crash, as dividing by zero would. A function that's called in an `if`'s condition is taken to change nothing.
+- A line ends at a line feed, a carriage return or the two together.
 - A line after the loop is refused, so that an update which wasn't indented is noticed.
 - As in Python, the lines under an `if` have to line up, and an `elif` or an `else` needs an `if` that lines up with it. `else if` means `elif`.
 - `--i` inside an expression is refused, since C and Python disagree about it.

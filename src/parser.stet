@@ -25,7 +25,7 @@ type Block { indent: Text, has_open_if: Bool = false }
 
 pub fn parse(text: Str) -> Program {
   var reader = Reader {}
-  for index, line in text.trim_prefix("\u{feff}").lines() {
+  for index, line in lines_of(text) {
     (code, _) = line.cut('#')
     if code.is_blank() { continue }
     reader.read_line(code.trim_end(), index + 1) catch e {
@@ -48,6 +48,12 @@ pub fn parse(text: Str) -> Program {
   }
 
   Program { variables: reader.variables, updates: reader.updates, stop }
+}
+
+// A carriage return ends a line even by itself. Otherwise a comment would swallow the next line.
+fn lines_of(text: Str) -> List<Text> {
+  unified = text.trim_prefix("\u{feff}").replace("\r\n", "\n").replace("\r", "\n")
+  unified.lines().map(line => "{line}")
 }
 
 fn Reader.read_line(edit self, code: Str, line: Int) {

@@ -24,6 +24,13 @@ test "a whole loop, with comments and a Windows editor's marks" {
   }
 }
 
+test "a carriage return ends a line, and so a comment" {
+  source = "i = 0\nwhile i < 10:\n i += 1 # up\n i += 1\n"
+  expect parse(source.replace("\n", each("\r", "\r\n"))) == parse(source)
+  expect parse(source.replace("up\n", "up\r")) == parse(source)
+  expect refusal("i = 0\nwhile i < 10:\n i += 1\r -5").starts_with("4: expected an update")
+}
+
 test "while stops on the opposite comparison, and until on the same one" {
   comparison = each(Comparison.all)
   written = each("x ? 1:", "x?1", "(x ? 1):", "(x) ? (1) :").replace("?", comparison.symbol)
