@@ -47,5 +47,6 @@ fn eat_word(edit input: Scanner, words: [Text]) -> Bool {
 fn eat_operator(edit input: Scanner) -> Bool {
   expressions.read_unsupported_operator(edit input, "") is not none
     or Comparison.all.any(comparison => input.eat_token(comparison.symbol))
-    or ["+", "-", "*"].any(symbol => input.eat_token(symbol))
+    or ["+", "*"].any(symbol => input.eat_token(symbol))
+    or expressions.eat_subtraction(edit input)
 }

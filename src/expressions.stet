@@ -65,12 +65,19 @@ pub fn read_expression(edit input: Scanner, names: Names) -> Expression {
   loop {
     if input.eat_token("+") {
       terms.push(read_term(edit input, names))
-    } else if input.eat_token("-") {
+    } else if eat_subtraction(edit input) {
       terms.push(:negation(read_term(edit input, names)))
     } else {
       return joined(terms, :sum)
     }
   }
+}
+
+// Leaves the `--i` of `x --i` unread, so that it's refused there as it is anywhere else.
+pub fn eat_subtraction(edit input: Scanner) -> Bool {
+  var ahead = copy input
+  is_decrement = ahead.eat_token("--") and read_name(edit ahead) is not none
+  not is_decrement and input.eat_token("-")
 }
 
 // One unsupported operator leaves the whole expression unsolved, so its precedence doesn't matter.

@@ -81,6 +81,15 @@ test "mistakes in the updates" {
   expect refusal(top + "  x = " + "(".repeat(5000)) == "4: the brackets are nested too deeply"
 }
 
+test "--i is refused after a number or a variable too" {
+  top = "i = 0\nwhile i < 9:\n"
+  expect refusal(top + each(" i = 3 --i", " i = i--i"))
+    == "3: expected the end of the line before `--i`"
+  expect refusal(top + " if 3 --i: i++") == "3: expected `:` before `--i: i++`"
+  expect update("x = y - -y") == :sum(:variable(1), :negation(:negation(:variable(1))))
+  expect update("x = y--1") == update("x = y - -1")
+}
+
 test "an update under an if is unsupported, and the others aren't" {
   lines: List<Text> = [
     "if x > 1:",
