@@ -4,21 +4,17 @@ import unicode
 import ./powers { Powers }
 import ./program { Expression, Feature, Program }
 import ./sequence { Sequence }
+import ./skips { Sides }
 import ./solver { Solution }
-import ./stopping { Ending }
+import ./stopping { Answer, Ending }
 import ./symbolic { Obstacle }
 
 part report_ending, report_trace
 
-type Answer = found(Ending) | unknown(Obstacle)
-
 pub fn explain(program: Program) -> Text {
   solution = solver.solve(program)
   n = name_for_passes(program)
-  answer: Answer = (Answer.found(stopping.find_ending(program, solution.outcomes))) catch obstacle {
-    :unknown(obstacle)
-  }
-
+  answer = stopping.answer_for(program, solution.outcomes)
   sections: List<Text> = [
     section("Formulas, after {n} passes", formula_lines(program, solution, n)),
     section("Left unsolved", unsolved_lines(program, solution)),

@@ -57,24 +57,23 @@ fn passes_from(first: Integer, next: Integer?, n: Str) -> Text {
 }
 
 fn skip_lines(program: Program, answer: Answer) -> List<Text> {
+  proved require answer.is_right(program)
+
   :found(ending) = answer else return []
-  first = ending.skips.first() else return []
-  var lines = ending.skips.map(pass => {
-    (before, after) = (sides_at(ending, pass.sub_int(1)), sides_at(ending, pass))
-    "Pass {number(pass)} jumps over {compared(program, "==")}: it goes from {before} to {after}."
+  remedy = skips.remedy_for(ending, proof_only(program)) else return []
+  var lines = skips.jumps_of(ending, proof_only(program)).map(jump => {
+    (before, after) = (sides_text(jump.before), sides_text(jump.after))
+    "Pass {number(jump.pass)} jumps over {compared(program, "==")}: it goes from {before} to {after}."
   })
 
-  // The sides haven't met or crossed before the first skip, so an inequality would stop there.
-  (go_on, stop) = if ending.stretches[0].sign is :negative { ("<", ">=") } else { (">", "<=") }
-  lines.push(
-    "To stop after pass {number(first)}, write `while {compared(program, go_on)}` or `until {compared(program, stop)}`."
-  )
+  go_on = compared(program, remedy.stop.opposite().symbol)
+  stop = compared(program, remedy.stop.symbol)
+  lines.push("To stop after pass {number(remedy.pass)}, write `while {go_on}` or `until {stop}`.")
   lines
 }
 
-fn sides_at(ending: Ending, pass: Integer) -> Text {
-  (left, right) = (value_after(ending.left, pass), value_after(ending.right, pass))
-  "{number(left)} {if left.compare(right) < 0 { "<" } else { ">" }} {number(right)}"
+fn sides_text(sides: Sides) -> Text {
+  "{number(sides.left)} {sides.comparison.symbol} {number(sides.right)}"
 }
 
 fn value_after(formula: Sequence, passes: Integer) -> Integer {

@@ -5,6 +5,7 @@ import ./program { Comparison, Expression, Program }
 import ./sequence { Sequence }
 import ./signs { Sign, Stretch, are_signs_of, is_in, sign_of }
 import ./solver { Outcome, are_right }
+import ./symbolic { Obstacle }
 
 part proofs/stopping
 
@@ -17,6 +18,8 @@ pub data Ending {
   skips: List<Integer>,      // These are the passes that jump over an equality test.
 }
 
+pub type Answer = found(Ending) | unknown(Obstacle)
+
 // Running the loop for n passes gives the comparison's left side minus its right this value.
 pub spec fn has_gap(program: Program, n: Int, gap: Int) -> Bool {
   :known(left) = program.stop.left.value.evaluate(program.after_passes(n)) else return false
@@ -24,11 +27,24 @@ pub spec fn has_gap(program: Program, n: Int, gap: Int) -> Bool {
   left - right == gap
 }
 
-// Running the loop for n passes makes the stopping comparison true.
-pub spec fn stops_after(program: Program, n: Int) -> Bool {
+// Running the loop for n passes gives the comparison's sides these values.
+pub spec fn has_sides(program: Program, n: Int, left: Int, right: Int) -> Bool {
+  program.stop.left.value.evaluate(program.after_passes(n)) == :known(left)
+    and program.stop.right.value.evaluate(program.after_passes(n)) == :known(right)
+}
+
+// Running the loop for n passes makes this comparison of the two sides true.
+pub spec fn meets(program: Program, comparison: Comparison, n: Int) -> Bool {
   :known(left) = program.stop.left.value.evaluate(program.after_passes(n)) else return false
   :known(right) = program.stop.right.value.evaluate(program.after_passes(n)) else return false
-  program.stop.comparison.holds(left, right)
+  comparison.holds(left, right)
+}
+
+// The pass meets the comparison, and no earlier one does.
+pub spec fn first_meets(program: Program, comparison: Comparison, pass: Int) -> Bool {
+  pass >= 0
+    and meets(program, comparison, pass)
+    and every n in 0..pass { not meets(program, comparison, n) }
 }
 
 // The loop is still going when pass n begins.
@@ -41,32 +57,57 @@ pub spec fn jumps_zero(gap: Sequence, n: Int) -> Bool {
   (gap.at(n - 1) < 0 and gap.at(n) > 0) or (gap.at(n - 1) > 0 and gap.at(n) < 0)
 }
 
-// Fails with an Obstacle if a side of the comparison has no formula.
-pub fn find_ending(program: Program, outcomes: [Outcome]) -> Ending {
+// The loop stops on the pass that it's said to, and one that's said never to stop doesn't.
+pub spec fn Ending.has_right_stop(self, program: Program) -> Bool {
+  match @stop {
+    some(stop) => first_meets(program, program.stop.comparison, stop.value())
+    none => every pass: Pass { not meets(program, program.stop.comparison, pass.number) }
+  }
+}
+
+// The sides are the running loop's.
+pub spec fn Ending.has_right_sides(self, program: Program) -> Bool {
+  every pass: Pass {
+    has_sides(program, pass.number, @left.at(pass.number), @right.at(pass.number))
+  }
+}
+
+// The reason is true: the gap is the real one, and has the signs that it's said to have.
+pub spec fn Ending.has_right_reason(self, program: Program) -> Bool {
+  are_signs_of(@stretches, @gap)
+    and every pass: Pass { has_gap(program, pass.number, @gap.at(pass.number)) }
+}
+
+// The skips of an equality test are the jumps that the loop makes before it stops, in order.
+// No other test has any.
+pub spec fn Ending.has_right_skips(self, program: Program) -> Bool {
+  if program.stop.comparison is not :equal { return @skips.is_empty() }
+  are_skips(@skips, @gap, @stop) and is_increasing(@skips)
+}
+
+pub spec fn Ending.is_right(self, program: Program) -> Bool {
+  @has_right_stop(program)
+    and @has_right_sides(program)
+    and @has_right_reason(program)
+    and @has_right_skips(program)
+}
+
+pub spec fn Answer.is_right(self, program: Program) -> Bool {
+  if self is :found(ending) { ending.is_right(program) }
+}
+
+pub fn answer_for(program: Program, outcomes: [Outcome]) -> Answer {
   proved require are_right(outcomes, program)
+  claim result.is_right(program)
 
-  // The pass meets the comparison, and no earlier one does.
-  claim if succeeds and result.stop is some(stop) {
-    stop.value() >= 0
-      and stops_after(program, stop.value())
-      and every n in 0..stop.value() { not stops_after(program, n) }
-  }
+  ending = find_ending(program, outcomes) catch obstacle { return :unknown(obstacle) }
+  :found(ending)
+}
 
-  // A loop that's said never to stop doesn't.
-  claim if succeeds and result.stop is none {
-    every pass: Pass { not stops_after(program, pass.number) }
-  }
-
-  // The reason is true: the gap is the real one, and has the signs that it's said to have.
-  claim if succeeds {
-    are_signs_of(result.stretches, result.gap)
-      and every pass: Pass { has_gap(program, pass.number, result.gap.at(pass.number)) }
-  }
-
-  // The skips of an equality test are the jumps that the loop makes before it stops.
-  claim if succeeds and program.stop.comparison is :equal {
-    are_skips(result.skips, result.gap, result.stop)
-  }
+// Fails with an Obstacle if a side of the comparison has no formula.
+fn find_ending(program: Program, outcomes: [Outcome]) -> Ending {
+  proved require are_right(outcomes, program)
+  claim if succeeds { result.is_right(program) }
 
   left = solver.formula_of(program.stop.left.value, program, outcomes)
   right = solver.formula_of(program.stop.right.value, program, outcomes)
@@ -114,12 +155,20 @@ pub spec fn are_skips(skips: [Integer], gap: Sequence, stop: Integer?) -> Bool {
     }
 }
 
+pub spec fn is_increasing(passes: [Integer]) -> Bool {
+  every j in 0..passes.size {
+    every i in 0..j { passes[i].value() < passes[j].value() }
+  }
+}
+
 fn find_skips(gap: Sequence, stretches: [Stretch], stop: Integer?) -> List<Integer> {
   proved require are_signs_of(stretches, gap)
-  claim are_skips(result, gap, stop)
+  claim are_skips(result, gap, stop) and is_increasing(result)
 
   var skips = List<Integer>()
   for i in 1..stretches.size {
+    invariant is_increasing(skips)
+    invariant every skip in skips { skip.value() <= stretches[i - 1].first.value() }
     invariant every skip in skips {
       is_reached(skip.value(), stop) and jumps_zero(gap, skip.value())
     }

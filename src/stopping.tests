@@ -1,7 +1,6 @@
 import ./helpers { whole }
 import ./model { Sample, Term }
 import ./parser
-import ./symbolic { Obstacle }
 
 fn ending_of(source: Str) -> Ending {
   program = parser.parse(source)
