@@ -1,6 +1,7 @@
 // Puts the answers into words.
 import big { Integer }
 import unicode
+import ./outlook
 import ./powers { Powers }
 import ./program { Expression, Feature, Program }
 import ./sequence { Sequence }

@@ -35,15 +35,14 @@ fn never_lines(program: Program, ending: Ending, n: Str) -> List<Text> {
     row
   })
 
-  outlook: Text = if ending.gap.later.slope().is_zero() {
-    "That stays the same however many more passes there are."
-  } else {
-    "Its highest power wins in the end, and only takes the two sides further apart."
+  last_word: Text = match outlook.of(ending.gap) {
+    :level => "That stays the same however many more passes there are."
+    :apart => "Its highest power wins in the end, and only takes the two sides further apart."
   }
 
   var lines = unicode.format_table(rows, []).lines().map(line => "  {line}")
   lines.push("The left side minus the right is {written(ending.gap, n)}.")
-  lines.push(outlook)
+  lines.push(last_word)
   lines
 }
 
