@@ -9,6 +9,7 @@ import ./skips { Sides }
 import ./solver { Solution }
 import ./stopping { Answer, Ending }
 import ./symbolic { Obstacle }
+import ./values { Mark }
 
 part report_ending, report_trace
 

@@ -75,20 +75,12 @@ fn sides_text(sides: Sides) -> Text {
   "{number(sides.left)} {sides.comparison.symbol} {number(sides.right)}"
 }
 
-fn value_after(formula: Sequence, passes: Integer) -> Integer {
-  require not passes.negative
-
-  formula.value_at(passes)
-}
-
 fn final_lines(program: Program, solution: Solution, answer: Answer) -> List<Text> {
-  :found(ending) = answer else return []
-  stop = ending.stop else return []
-  List.filled_by(program.variables.size, i => {
-    variable = program.variables[i]
-    match solution.outcomes[i] {
-      :solved(formula) => "{variable.name} = {number(value_after(formula, stop))}"
-      :unsolved(_) => "{variable.name} is unsolved"
-    }
+  proved require solver.are_right(solution.outcomes, program), answer.is_right(program)
+
+  final = values.at_the_end(answer, solution.outcomes, proof_only(program)) else return []
+  List.filled_by(final.size, i => {
+    name = program.variables[i].name
+    if final[i] is some(value) { "{name} = {number(value)}" } else { "{name} is unsolved" }
   })
 }
