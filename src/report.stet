@@ -1,9 +1,10 @@
 // Puts the answers into words.
 import big { Integer }
 import unicode
+import ./notices
 import ./outlook
 import ./powers { Powers }
-import ./program { Expression, Feature, Program }
+import ./program { Program, Update }
 import ./sequence { Sequence }
 import ./skips { Sides }
 import ./solver { Solution }
@@ -62,25 +63,28 @@ fn written(formula: Sequence, n: Str) -> Text {
 }
 
 fn unsolved_lines(program: Program, solution: Solution) -> List<Text> {
-  var lines = List<Text>()
-  for variable in solution.order {
-    name = program.variables[variable].name
-    updates = program.updates.filter(update => update.target == variable)
-    if solution.outcomes[variable] is :unsolved(obstacle) {
-      lines.push("{name} is unsolved, because {reason(obstacle, program)}.")
-      lines.append(updates.map(update => "  line {update.line}: {update.source}"))
-      continue
-    }
+  proved require solution.has_all_in_order()
 
-    for update in updates {
-      feature = unsupported_feature(update.value) else continue
-      lines.push("Line {update.line} {feature.description}, but {name} is replaced afterward.")
-      lines.push("  line {update.line}: {update.source}")
+  var lines = List<Text>()
+  for notice in notices.of(program, solution) {
+    match notice {
+      :unsolved(variable, obstacle, updates) => {
+        name = program.variables[variable].name
+        lines.push("{name} is unsolved, because {reason(obstacle, program)}.")
+        lines.append(updates.map(update => quoted(update)))
+      }
+      :replaced(update, feature) => {
+        name = program.variables[update.target].name
+        lines.push("Line {update.line} {feature.description}, but {name} is replaced afterward.")
+        lines.push(quoted(update))
+      }
     }
   }
 
   lines
 }
+
+fn quoted(update: Update) -> Text { "  line {update.line}: {update.source}" }
 
 fn reason(obstacle: Obstacle, program: Program) -> Text {
   match obstacle {
@@ -91,15 +95,5 @@ fn reason(obstacle: Obstacle, program: Program) -> Text {
       "{names[..names.size - 1].join(", ")} and {names[names.size - 1]} depend on each other"
     }
     :multiplied => "a pass multiplies its old value instead of just adding to it"
-  }
-}
-
-fn unsupported_feature(expression: Expression) -> Feature? {
-  match expression {
-    :number(_) | :variable(_) => none
-    :negation(inner) => unsupported_feature(inner)
-    :sum(left, right) | :product(left, right) =>
-      unsupported_feature(left) else unsupported_feature(right)
-    :unsupported(feature) => feature
   }
 }

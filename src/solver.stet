@@ -26,15 +26,25 @@ pub spec fn are_right(outcomes: [Outcome], program: Program) -> Bool {
   }
 }
 
+// The report goes by `order`, so a variable that was missing from it would never be mentioned.
+pub spec fn Solution.has_all_in_order(self) -> Bool {
+  every variable in 0..@outcomes.size { @order.has(variable) }
+}
+
 pub fn solve(program: Program) -> Solution {
   claim are_right(result.outcomes, program)
+  claim result.has_all_in_order()
 
   // Until a variable is solved, it's an obstacle to anything that reads it.
   var outcomes =
     List.filled_by(program.variables.size, variable => Outcome.unsolved(:needs(variable)))
   var order = List<Int>()
-  for group in dependency_groups(program) {
+  groups = dependency_groups(program)
+  for done, group in groups {
     invariant are_right(outcomes, program)
+    invariant every i in 0..done {
+      every variable in groups[i] { order.has(variable) }
+    }
 
     for variable in group {
       outcomes[variable] = if group.size > 1 {
@@ -42,9 +52,9 @@ pub fn solve(program: Program) -> Solution {
       } else {
         solve_variable(program, outcomes, variable)
       }
-
-      order.push(variable)
     }
+
+    order.extend(group)
   }
 
   Solution { outcomes, order }
@@ -52,6 +62,10 @@ pub fn solve(program: Program) -> Solution {
 
 // Groups the variables that depend on each other. A group comes after those that it depends on.
 fn dependency_groups(program: Program) -> List<List<Int>> {
+  claim every variable in 0..program.variables.size {
+    any group in result { group.has(variable) }
+  }
+
   // For each variable, the ones whose values at the start of the pass have gone into it so far.
   var sources = List.filled_by(program.variables.size, variable => Set<Int>.of([variable]))
   for update in program.updates {
@@ -61,7 +75,16 @@ fn dependency_groups(program: Program) -> List<List<Int>> {
   }
 
   dependencies = Graph.of_lists(sources.map(variables => variables.keys().sorted()))
-  dependencies.strongly_connected_components().to_lists().map(group => group.sorted())
+  components = dependencies.strongly_connected_components()
+  var groups = List.filled(components.count, List<Int>())
+  for variable, label in components.labels {
+    invariant groups.size == components.count
+    invariant every k in 0..variable { groups[components.labels[k]].has(k) }
+
+    groups[label].push(variable)
+  }
+
+  groups
 }
 
 fn add_sources(edit found: Set<Int>, expression: Expression, sources: [Set<Int>]) {
