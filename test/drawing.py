@@ -1,0 +1,90 @@
+"""Draws the text of random loops, the same ones on every run."""
+import random
+
+NAMES = "abcd"
+UNSUPPORTED = ["/", "//", "%", "**", "^", "<<", ">>", "&", "|"]
+rng = random.Random(1)
+
+
+def expression(names, depth):
+    if depth == 0 or rng.random() < 0.4:
+        return rng.choice(names) if names and rng.random() < 0.7 else str(rng.randint(-9, 9))
+    form = rng.choice(["{} + {}", "{} - {}", "{} * {}", "{} - ({})", "-({}) * ({})"])
+    return form.format(expression(names, depth - 1), expression(names, depth - 1))
+
+
+def update():
+    index = rng.randrange(len(NAMES))
+    name, value = NAMES[index], expression(NAMES[:index], 2)
+    if rng.random() < 0.1:
+        forms = ["{0} //= 2", "{0} *= 2", "{0} += d % 5", "if a > 0: {0} += 1", "{0} = d"]
+    else:
+        forms = ["{0} += {1}", "{0} -= {1}", "{0} = {0} + {1}", "{0} = {1}"]
+    return rng.choice(forms).format(name, value)
+
+
+def source_of(values, updates, header):
+    starts = "".join(f"{name} = {value}\n" for name, value in zip(NAMES, values))
+    return f"{starts}{' '.join(header)}:\n" + "".join(f"  {line}\n" for line in updates)
+
+
+def any_loop():
+    starts = [rng.randint(-20, 20) for _ in NAMES]
+    updates = [update() for _ in range(rng.randint(1, 6))]
+    keyword = rng.choice(["while", "until"])
+    symbol = rng.choice(["==", "!=", "==", "!=", "<", "<=", ">", ">="])
+    return source_of(starts, updates, (keyword, expression(NAMES, 1), symbol, expression(NAMES, 1)))
+
+
+def turning_loop():
+    """d turns around, so it can skip its target more than once, and late, or meet it afterward."""
+    sign = rng.choice([1, -1])
+    starts = [sign * rng.randint(low, high) for low, high in [(-1, 1), (-6, 0), (5, 60), (-9, 9)]]
+    updates = rng.sample(["b += a", "c += b", "d += c"], 3)
+    sides = rng.sample(["d", rng.choice(["{}", "{} + b"]).format(sign * rng.randint(0, 200))], 2)
+    keyword, symbol = rng.choice([("while", "!="), ("until", "==")])
+    return source_of(starts, updates, (keyword, sides[0], symbol, sides[1]))
+
+
+def tangled_expression():
+    """It may read any variable, and may have something unsupported."""
+    forms = ["{} ? {}", "{} + 2 * -({} ? 3)", "max({}, {})", "{} * 0.5"]
+    form = rng.choice(forms).replace("?", rng.choice(UNSUPPORTED)) if rng.random() < 0.2 else "{}"
+    return form.format(expression(NAMES, 1), expression(NAMES, 0))
+
+
+def tangled_update():
+    name = rng.choice(NAMES)
+    if rng.random() < 0.3:
+        return name + rng.choice(["++", "--", " = 7"])
+    operator = rng.choice(UNSUPPORTED if rng.random() < 0.1 else ["", "+", "+", "-", "*"])
+    return f"{name} {operator}= {tangled_expression()}"
+
+
+def condition():
+    forms = ["{} > {}", "{} == 0 and not {}", "({} < 3 or {} >= 0)", "!({}) && {} != 1"]
+    return rng.choice(forms).format(tangled_expression(), expression(NAMES, 0))
+
+
+def block(size, depth):
+    lines = []
+    for _ in range(size):
+        if depth == 0 or rng.random() < 0.8:
+            lines.append(tangled_update())
+            continue
+        alternative = rng.choice(["elif", "else if"])
+        headers = [f"if {condition()}:", f"{alternative} {condition()}:", "else:"]
+        for header in [headers[0], *(header for header in headers[1:] if rng.random() < 0.4)]:
+            if rng.random() < 0.5:
+                lines.append(f"{header} {tangled_update()}")
+            else:
+                lines += [header, *(f"  {line}" for line in block(rng.randint(1, 2), depth - 1))]
+    return lines
+
+
+def tangled_loop():
+    """It has branches, cycles and every kind of unsupported update."""
+    starts = [rng.randint(-20, 20) for _ in NAMES]
+    symbol = rng.choice(["==", "!=", "<", "<=", ">", ">="])
+    header = (rng.choice(["while", "until"]), tangled_expression(), symbol, expression(NAMES, 0))
+    return source_of(starts, block(rng.randint(1, 5), 2), header)

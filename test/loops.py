@@ -1,0 +1,149 @@
+"""A loop as Python reads and runs it. This shares nothing with the program's reader or solver."""
+import ast
+import random
+import re
+
+PASSES = 150
+FEATURES = {
+    ast.Div: "uses division",
+    ast.FloorDiv: "uses division",
+    ast.Mod: "uses a remainder",
+    **dict.fromkeys([ast.Pow, ast.BitXor], "uses a power (write a square as i * i)"),
+    **dict.fromkeys([ast.LShift, ast.RShift, ast.BitAnd, ast.BitOr], "uses a bit operation"),
+}
+UNDER_IF = "depends on an `if`"
+SPELLINGS = [
+    (r"^until\b", "while"),
+    (r"^(while\b.*[^:])$", r"\1:"),
+    (r"^( *)else if\b", r"\1elif"),
+    (r"^( +|.*: *)([a-z]) *([+-])\3$", r"\1\2 \3= 1"),
+    (r"&&", " and "),
+    (r"\|\|", " or "),
+    (r"!(?!=)", " not "),
+]
+
+
+def in_python(line):
+    for pattern, replacement in SPELLINGS:
+        line = re.sub(pattern, replacement, line)
+    return line
+
+
+def feature_of(node):
+    """What makes this node unsupported, if anything does."""
+    if isinstance(node, ast.Call):
+        return "calls a function"
+    if isinstance(node, ast.Constant) and isinstance(node.value, float):
+        return "uses a number with a decimal point"
+    return FEATURES.get(type(node.op)) if isinstance(node, ast.BinOp) else None
+
+
+def parts_of(node):
+    """The node and all that's in it, apart from a call's name and arguments."""
+    yield node
+    for child in [] if isinstance(node, ast.Call) else ast.iter_child_nodes(node):
+        yield from parts_of(child)
+
+
+class Update:
+    def __init__(self, statement, is_under_if):
+        self.line, self.is_under_if = statement.lineno, is_under_if
+        if isinstance(statement, ast.AugAssign):
+            self.target = statement.target.id
+            self.value = ast.BinOp(ast.Name(self.target), statement.op, statement.value)
+        else:
+            self.target, self.value = statement.targets[0].id, statement.value
+        found = set(filter(None, map(feature_of, parts_of(self.value))))
+        self.features = {UNDER_IF} if is_under_if else found
+
+
+def updates_in(block, is_under_if=False):
+    for statement in block:
+        if isinstance(statement, ast.If):
+            yield from updates_in(statement.body + statement.orelse, True)
+        else:
+            yield Update(statement, is_under_if)
+
+
+def names_in(expression):
+    return {part.id for part in parts_of(expression) if isinstance(part, ast.Name)}
+
+
+def degree(node, degrees):
+    """The highest power that the expression has as it's written, given each variable's."""
+    if isinstance(node, ast.Name):
+        return degrees.get(node.id, 0)
+    if isinstance(node, ast.UnaryOp):
+        return degree(node.operand, degrees)
+    if not isinstance(node, ast.BinOp):
+        return 0
+    combine = sum if isinstance(node.op, ast.Mult) else max
+    return combine([degree(node.left, degrees), degree(node.right, degrees)])
+
+
+class Scrambler(ast.NodeTransformer):
+    """Has each unsupported part give any number, and each `if` go either way."""
+
+    def visit(self, node):
+        anything = ast.parse("anything()", mode="eval").body
+        if isinstance(node, ast.If):
+            node.test = ast.parse("anything() > 0", mode="eval").body
+        if isinstance(node, ast.AugAssign) and type(node.op) in FEATURES:
+            return ast.Assign([node.target], anything)
+        return anything if feature_of(node) else self.generic_visit(node)
+
+
+class Loop:
+    """If it's scrambled it can't crash, and a formula has to be right whatever the rest does."""
+
+    def __init__(self, source, is_scrambled):
+        self.source, self.lines = source, source.splitlines()
+        python = "\n".join(map(in_python, self.lines))
+        *starts, loop = ast.parse(python).body
+        self.updates = list(updates_in(loop.body))
+        self.line, self.test = loop.lineno, loop.test
+        self.is_until = self.lines[self.line - 1].startswith("until")
+
+        body = ast.Module(ast.parse(python).body[-1].body, [])
+        if is_scrambled:
+            body = ast.fix_missing_locations(Scrambler().visit(body))
+        self.body, self.rng = compile(body, "loop", "exec"), random.Random(source)
+
+        state, self.states = {}, []
+        exec(compile(ast.Module(starts, []), "starts", "exec"), {}, state)
+        # A cycle can square its values on every pass, and then even Python can only follow a few.
+        while len(self.states) <= PASSES and all(v.bit_length() < 20_000 for v in state.values()):
+            self.states.append(state)
+            state = self.after_a_pass(state)
+
+    def after_a_pass(self, state):
+        state = dict(state)
+        exec(self.body, {"anything": lambda: self.rng.randint(-99, 99)}, state)
+        return state
+
+    def causes(self):
+        """What goes into each variable in a pass: old values by name, and (line, feature) pairs."""
+        causes = {name: {name} for name in self.states[0]}
+        for update in self.updates:
+            read = [] if update.is_under_if else names_in(update.value)
+            own = {(update.line, feature) for feature in update.features}
+            causes[update.target] = own.union(*(causes[name] for name in read))
+        return causes
+
+    def cycle_of(self, name):
+        """The variables that this one depends on, however indirectly, and that depend on it."""
+        reach = self.causes()
+        for _ in reach:
+            reach = {a: reach[a].union(*(reach.get(b, ()) for b in reach[a])) for a in reach}
+        return [other for other in reach if other in reach[name] and name in reach[other]]
+
+    def is_multiplied(self, name):
+        """Its old value is raised to a power, or isn't always kept whole or always dropped."""
+        degrees = {name: 1}
+        for update in self.updates:
+            degrees[update.target] = 0 if update.is_under_if else degree(update.value, degrees)
+        factors = set()
+        for state in self.states:
+            from_zero, from_one = (self.after_a_pass({**state, name: x})[name] for x in [0, 1])
+            factors.add(from_one - from_zero)
+        return degrees[name] > 1 or (degrees[name] == 1 and factors not in [{0}, {1}])
