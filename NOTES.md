@@ -23,5 +23,6 @@
 - A line ends at a line feed, a carriage return or the two together.
 - A line after the loop is refused, so that an update which wasn't indented is noticed.
 - As in Python, the lines under an `if` have to line up, and an `elif` or an `else` needs an `if` that lines up with it. `else if` means `elif`.
+- A variable or a function can't be called `while`, `until`, `if`, `elif`, `else`, `and`, `or`, `not`, `True`, `False`, `break`, `continue` or `return`.
 - `--i` inside an expression is refused, since C and Python disagree about it.
 - Brackets nested 1,000 deep are refused, since they could overflow the stack. There's no other limit on size.

@@ -23,6 +23,11 @@ pub table UnsupportedOperator | symbol: Str | feature: Feature {
   bit_or                      | "|"         | :bits
 }
 
+const keywords: List<Text> = [
+  "while", "until", "if", "elif", "else", "and", "or", "not", "True", "False", "break", "continue",
+  "return",
+]
+
 const digits = ascii_set("0123456789_")
 
 pub fn expected(input: Scanner, what: Str) -> Mistake {
@@ -50,6 +55,11 @@ pub fn read_digits(edit input: Scanner) -> Integer? {
   if not (try input.skip_to_token()).is_digit() { return none }
   written = input.eat_while(digits).replace("_", "")
   Integer.parse_decimal(written, written.size)
+}
+
+// Otherwise a stray keyword, as in `x = if (i)`, would pass for a function or a variable.
+pub fn refuse_keyword(name: Text) {
+  if keywords.has(name) { fail Mistake { message: "`{name}` can't be used here" } }
 }
 
 pub fn look_up(name: Str, names: Names) -> Size {
@@ -123,6 +133,7 @@ pub fn read_operand(edit input: Scanner, names: Names) -> Expression {
   }
 
   name = read_name(edit input) else fail expected(input, "a number or a variable")
+  refuse_keyword(name)
   if not input.eat_token("(") { return :variable(look_up(name, names)) }
   while not input.eat_token(")") {
     _ = read_expression(edit input, names)

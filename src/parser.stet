@@ -8,7 +8,7 @@ import ./program { Comparison, Expression, Program, Side, Stop, Update, Variable
 // `line` is none if the fault is something that's missing.
 pub data Refusal { line: Int?, message: Text }
 
-const keywords: List<Text> = ["while", "until", "if", "elif", "else"]
+const line_keywords: List<Text> = ["while", "until", "if", "elif", "else"]
 
 type Reader {
   variables: List<Variable> = [],
@@ -61,7 +61,7 @@ fn Reader.read_line(edit self, code: Str, line: Int) {
   indent = code[..code.size - input.remaining()]
   if @stop is not none {
     @read_body_line(input.rest, indent, line)
-  } else if read_one_of(edit input, keywords) is some(keyword) {
+  } else if read_one_of(edit input, line_keywords) is some(keyword) {
     if keyword is not "while" | "until" {
       fail Mistake { message: "`{keyword}` is outside the loop" }
     }
@@ -78,6 +78,7 @@ fn Reader.read_start(edit self, code: Str) {
   form = "expected a starting value such as `i = 0`, or a loop such as `while i < 10:`"
   name = read_name(edit input) else fail Mistake { message: form }
   if not input.eat_token("=") { fail Mistake { message: form } }
+  expressions.refuse_keyword(name)
   if @names.has(name) {
     fail Mistake { message: "`{name}` already has a starting value" }
   }

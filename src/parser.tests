@@ -52,6 +52,15 @@ test "a name may start with a keyword" {
   expect parse("while_count = 0\nuntil while_count > 0").variables[0].name == "while_count"
 }
 
+test "a keyword isn't a function or a variable" {
+  word = each("not", "or", "True", "break")
+  expect refusal("{word} = 1") == "1: `{word}` can't be used here"
+  top = "x = 0\nwhile x < 9:\n"
+  expect refusal(top + " x = 1 - {word} (x)") == "3: `{word}` can't be used here"
+  expect refusal(top + " x = 1 - if (x)") == "3: `if` can't be used here"
+  expect refusal(top + " if if (x): x++") == "3: `if` can't be used here"
+}
+
 test "mistakes above the loop" {
   expect refusal("").starts_with("0: there's no loop.")
   expect refusal("x = 1\nx = 2") == "2: `x` already has a starting value"
