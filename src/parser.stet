@@ -202,7 +202,8 @@ fn read_update(code: Str, names: Names, line: Int) -> Update {
     :subtract => :sum(current, :negation(read_expression(edit input, names)))
     :multiply => :product(current, read_expression(edit input, names))
     :step(amount) => :sum(current, :number(big.Integer.from_int(amount)))
-    :unsupported(feature) => :product(:unsupported(feature), read_expression(edit input, names))
+    :unsupported(feature) =>
+      :product(current, :product(:unsupported(feature), read_expression(edit input, names)))
   }
 
   if input.skip_to_token() is not none { fail expected(input, "the end of the line") }

@@ -44,8 +44,8 @@ test "the short forms of an update" {
   expect update("x *= y + 1") == update("x = x * (y + 1)")
   expect update("x++") == update("x += 1")
   expect update("x--") == :sum(:variable(0), :number(whole(-1)))
-  expect update("x //= y") == :product(:unsupported(:division), :variable(1))
-  expect update("x **= y") == :product(:unsupported(:power), :variable(1))
+  expect update("x //= y") == update("x = x // y")
+  expect update("x **= y") == update("x = x ** y")
 }
 
 test "a name may start with a keyword" {

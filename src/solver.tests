@@ -44,6 +44,11 @@ test "what's unsolved says why" {
     == [:unsolved(:cycle([0, 1])), :unsolved(:cycle([0, 1])), :unsolved(:needs(0))]
 }
 
+test "a cycle can go through the old value of a variable that's divided" {
+  outcomes = solved("b -= a; a += b; c /= b; b *= c").outcomes
+  expect outcomes.all(outcome => outcome == :unsolved(:cycle([0, 1, 2])))
+}
+
 test "an unsolved variable doesn't hold back the others" {
   expect solved("a *= 2; b += c").outcomes[1] is :solved(_)
 }
