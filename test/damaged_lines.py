@@ -1,0 +1,137 @@
+#!/usr/bin/env python3
+"""Damages one line of a drawn loop, and checks that no part of it is ignored.
+
+Python's own parser says whether the loop is still in the forms that README.md gives. If it is, the
+report has to be right for the damaged loop. If it isn't, the first bad line has to be refused.
+"""
+import ast
+import os
+import re
+import subprocess
+import warnings
+from collections import Counter
+
+from drawing import any_loop, rng, tangled_loop
+from loops import FEATURES, Loop, in_python
+from reports import check_report
+
+TOKEN = r"[\w.]+|\+\+|--|&&|\|\||(?:\*\*|//|<<|>>|[-+*/%^&|<>=!])=?|\S"
+PIECES = """a b z 2 0.5 + - * / ** % << & ++ -- = += //= := == != < >= ( ) , : ; $ ! && || and or
+not if elif else while until break True""".split() + ["a ++", "b += 1", "( c )", "if a :", "else :"]
+ARITHMETIC = (ast.Add, ast.Sub, ast.Mult, *FEATURES)
+COMPARISONS = (ast.Eq, ast.NotEq, ast.Lt, ast.LtE, ast.Gt, ast.GtE)
+ONLY_IN_PYTHON = [
+    r";",  # two updates on a line
+    r"-- *[a-zT]",  # `x --i` as two minus signs
+    r"\) \(",  # a function's name in brackets
+    r"\) ([-+*/%^&|]*|<<|>>)= ",  # an updated variable in brackets
+    r" until\b|^until =",  # `until` as a name
+]
+
+
+def damage(line):
+    indent, tokens = len(line) - len(line.lstrip()), re.findall(TOKEN, line)
+    at, how = rng.randrange(len(tokens)), rng.random()
+    if how < 0.1 and indent > 0:
+        indent += rng.choice([-2, -1, 1, 2])
+    elif how < 0.6:
+        tokens.insert(rng.randint(0, len(tokens)), rng.choice(PIECES))
+    elif how < 0.8:
+        tokens[at] = rng.choice(PIECES)
+    else:
+        del tokens[at : min(at + rng.randint(1, 3), at + len(tokens) - 1)]
+    return " " * indent + " ".join(tokens)
+
+
+class Forms:
+    """Tests a syntax tree against README.md's "Writing a loop"."""
+
+    def __init__(self, python):
+        self.python, self.names = python, set()
+
+    def is_value(self, node, is_condition=False):
+        match node:
+            case ast.Constant(value):
+                return type(value) in (int, float) or (is_condition and type(value) is bool)
+            case ast.Name(name):
+                return name in self.names
+            case ast.Call(ast.Name(), arguments, []):
+                return all(map(self.is_value, arguments))
+            case ast.UnaryOp(ast.USub(), operand):
+                is_doubled = re.match(r"- *-", ast.get_source_segment(self.python, node))
+                parts = None if is_doubled else [operand]
+            case ast.BinOp(left, operator, right) if isinstance(operator, ARITHMETIC):
+                parts = [left, right]
+            case ast.UnaryOp(ast.Not(), operand) if is_condition:
+                parts = [operand]
+            case ast.BoolOp(_, operands) if is_condition:
+                parts = operands
+            case ast.Compare(left, operators, rest) if is_condition:
+                parts = all(isinstance(each, COMPARISONS) for each in operators) and [left, *rest]
+            case _:
+                return False
+        return bool(parts) and all(self.is_value(part, is_condition) for part in parts)
+
+    def is_update(self, node):
+        match node:
+            case ast.If(test, body, others):
+                return self.is_value(test, True) and all(map(self.is_update, body + others))
+            case ast.Assign([ast.Name(name)], value):
+                return name in self.names and self.is_value(value)
+            case ast.AugAssign(ast.Name(name), operator, value):
+                is_arithmetic = isinstance(operator, ARITHMETIC)
+                return is_arithmetic and name in self.names and self.is_value(value)
+        return isinstance(node, ast.Pass)
+
+    def is_loop(self):
+        try:
+            *starts, loop = ast.parse(self.python).body
+        except SyntaxError:
+            return False
+        for start in starts:
+            found = re.fullmatch(r"(\w+) = -? ?\d+", ast.get_source_segment(self.python, start))
+            if not found or found[1] in self.names:
+                return False
+            self.names.add(found[1])
+        match loop:
+            case ast.While(ast.Compare(left, [symbol], [right]), body, []):
+                is_test = isinstance(symbol, COMPARISONS) and all(map(self.is_value, [left, right]))
+                return is_test and body[0].lineno > loop.lineno and all(map(self.is_update, body))
+        return False
+
+
+def begins_a_loop(lines, is_whole):
+    if any(re.search(pattern, lines[-1]) for pattern in ONLY_IN_PYTHON):
+        return False
+    python = list(map(in_python, lines))
+    if not any(line.startswith("while") for line in python):
+        python.append("while 0 < 0:")
+    if python[-1].endswith(":") and not is_whole:
+        python.append(" " * 20 + "pass")
+    return Forms("\n".join(python)).is_loop()
+
+
+def check_damaged(source):
+    lines = source.splitlines()
+    # The first four lines are starting values, which are all alike, so they're picked less often.
+    at = rng.randrange(0 if rng.random() < 0.2 else 4, len(lines))
+    lines[at] = damage(lines[at])
+    source = "\n".join(lines) + "\n"
+    ends = range(at + 1, len(lines) + 1)
+    bad = next((end for end in ends if not begins_a_loop(lines[:end], end == len(lines))), None)
+
+    run = subprocess.run([os.environ["PROGRAM"]], input=source, capture_output=True, text=True)
+    if bad is None:
+        assert run.returncode == 0, f"{source}\n{run.stderr}"
+        check_report(Loop(source, is_scrambled=True))
+        return "accepted"
+    is_refused = (run.returncode, run.stdout) == (1, "")
+    is_numbered = run.stderr.startswith(f"loopcalc: line {bad}: ")
+    assert is_refused and is_numbered, f"line {bad} is bad in:\n{source}\n{run.stderr}"
+    return "refused there" if bad == at + 1 else "refused later"
+
+
+warnings.simplefilter("ignore", SyntaxWarning)
+seen = Counter(check_damaged(rng.choice([any_loop, *[tangled_loop] * 3])()) for _ in range(4000))
+print(seen)
+assert all(seen[kind] >= 20 for kind in ["accepted", "refused there", "refused later"])
