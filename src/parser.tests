@@ -156,3 +156,27 @@ test "nothing between a branch's keyword and its colon is skipped" {
     == "5: expected `:` before `= 5: x++`"
   expect refusal(top + " if " + "(".repeat(5000)) == "4: the brackets are nested too deeply"
 }
+
+// No line can have any of these, so one that's accepted has been passed over.
+test "a stray character is refused wherever it is, with its line" {
+  lines: List<Text> = [
+    "i = -1_0",
+    "x = 2",
+    "while (x * 2 != i):",
+    " i++",
+    " if not (i % 2 == 0 && x < 0.5): x -= f(i, 1) / (3 - i)",
+    " else if True:",
+    "  x **= -i",
+    " else: x--",
+  ]
+  expect refusal(lines.join("\n")) == "accepted"
+
+  stray = each("$", ";", "\\", "\"", "]", "\u{0}", "\u{a0}", "\u{2028}", "\u{2212}")
+  for index, line in lines {
+    for at in 0..=line.size {
+      var damaged = copy lines
+      damaged[index].insert(at, stray)
+      expect refusal(damaged.join("\n")).starts_with("{index + 1}: ")
+    }
+  }
+}
