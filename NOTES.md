@@ -16,6 +16,7 @@
 ## Other rules
 - A variable needs a starting value even if the loop sets it before reading it, and can have only one.
 - The number of passes is called n. If the loop has its own n it's k, and failing that, passes.
+- A variable depends on those whose values from before a pass go into it as the updates are written, even if they cancel out, as in `x = y - y`. So after `t = 2 * i` and `x += t`, x depends on i, and not on t.
 - Formulas are listed with each after those that it depends on. One that doesn't hold on the first few passes says so, and gives those values.
 - The trace has passes 0 to 5, the two around each skip, and the last two. With no known last pass, it has pass 1,000,000. It leaves out unsolved variables.
 - If the comparison depends on something unsolved, we say that the loop may or may not stop, even if running a few passes would tell.

@@ -58,13 +58,23 @@ Any other line, such as `break` or `print(i)`, is refused with its number. The e
 The time depends on the formulas' degree, and hardly on the number of passes. Degree 500 takes about half a second, and degree 2,000 over a minute.
 
 ## What's proved
-These hold for every loop, once it has been read, and for any number of passes. src/program.stet defines what running a loop means.
+These hold for every loop, once it has been read, and for any number of passes. src/program.stet defines what running a loop means. The proofs start after the text is read, and stop before the answers are put into words.
 - Each formula gives the value that running the updates in their written order gives. A value that's worked out from an unsupported update never gets a formula.
+- A formula's value at a given pass is exact, and so is rewriting it in powers of n.
 - The stopping pass meets the comparison, and no earlier pass does.
-- If the loop is said never to stop, no pass meets the comparison. The ranges of passes that are given as the reason are right.
-- The passes that are said to skip an equality test are exactly those on which the two sides jump past each other while the loop is running.
-- A formula's value at a given pass is exact, and so is rewriting it in powers of n. That reducing its fraction leaves no remainder is checked on every run.
+- If the loop is said never to stop, no pass meets the comparison. The ranges of passes that are given as the reason are right, and so is the left side minus the right. If that's said to stay the same, it does once its listed first values are over. If the sides are said to move apart, then from some pass on they do so on every pass.
+- The passes that are said to skip an equality test are exactly those on which the two sides jump past each other while the loop is running. They're in order, and the values before and after each are the running loop's.
+- With the suggested comparison, the loop would stop on the first skip and no sooner.
+- The trace has passes 0 to 5, the two around each skip, and the last two or else the millionth. It has no others, and none after a known stop. Just the stop and the skips are marked.
+- The values in the trace, and the final values, are the running loop's. Every solved variable has them, and no unsolved one does.
+- Every update that uses something unsupported, or whose variable is unsolved, is picked out to be named.
+
+## What's checked on every run
+- Reducing a formula's fraction leaves no remainder.
 
 ## What's only tested
-- Reading the loop, and turning the answers into text, which includes the trace, the final values, the wording of reasons and the suggested comparison. One test has Python run 500 random loops, and compares that with the printed reports.
-- That every loop in the supported forms does get solved, that the rest are named, and that the command finishes.
+The scripts in test/ need Python 3.10 or later.
+- Reading the loop, and that no part of a line is ignored. Python's own parser judges 4,000 random loops with a damaged line. Each has to be refused at its first bad line, or else get a report that's right for the damaged loop.
+- Turning the answers into text: the digits, the written formulas, the wording, the trace's layout, and that each answer is printed in its place. Python runs 1,200 random loops, and checks their printed reports.
+- That an unsolved variable's reason is true, that an update which is said to be replaced afterward is, and that each formula comes after those that it depends on. The same loops check these.
+- That every loop in the supported forms does get solved, that the command finishes, and its exit codes.
