@@ -51,7 +51,6 @@ pub fn of(program: Program, solution: Solution) -> List<Notice> {
 
   var notices = List<Notice>()
   for done, variable in solution.order {
-    invariant every notice in notices { notice.is_right(program, solution.outcomes) }
     invariant every update in program.updates {
       if solution.order[..done].has(update.target)
           and solution.outcomes.get(update.target) is some(outcome)

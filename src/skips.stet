@@ -43,8 +43,6 @@ fn jump_at(pass: Integer, ending: Ending, program: ProofOnly<Program>) -> Jump {
   proved require ending.is_right(program), pass.value() >= 1, jumps_zero(ending.gap, pass.value())
   claim result.pass == pass and result.is_right(program)
 
-  proof gap_is_difference(ending, program, pass.value() - 1)
-  proof gap_is_difference(ending, program, pass.value())
   Jump { pass, before: sides_at(pass.sub_int(1), ending), after: sides_at(pass, ending) }
 }
 

@@ -78,7 +78,6 @@ fn dependency_groups(program: Program) -> List<List<Int>> {
   components = dependencies.strongly_connected_components()
   var groups = List.filled(components.count, List<Int>())
   for variable, label in components.labels {
-    invariant groups.size == components.count
     invariant every k in 0..variable { groups[components.labels[k]].has(k) }
 
     groups[label].push(variable)

@@ -167,8 +167,9 @@ fn find_skips(gap: Sequence, stretches: [Stretch], stop: Integer?) -> List<Integ
 
   var skips = List<Integer>()
   for i in 1..stretches.size {
-    invariant is_increasing(skips)
     invariant every skip in skips { skip.value() <= stretches[i - 1].first.value() }
+
+    // Each skip so far is a real one, and no real one has been missed.
     invariant every skip in skips {
       is_reached(skip.value(), stop) and jumps_zero(gap, skip.value())
     }

@@ -146,13 +146,8 @@ fn early_and_skipping_passes(answer: Answer, program: ProofOnly<Program>) -> Lis
   }
 
   var passes = List.filled_by(first_passes + 1, n => Integer.from_int(n))
-  prove every n in 0..=5 { passes[n].value() == n }
   :found(ending) = answer else return passes
   for done, skip in ending.skips {
-    invariant every pass in passes {
-      pass.value() >= 0 and is_early_or_by_a_skip(pass.value(), answer)
-    }
-
     invariant every n in 0..=5 { has_pass(passes, n) }
     invariant every i in 0..done {
       has_pass(passes, ending.skips[i].value() - 1) and has_pass(passes, ending.skips[i].value())
@@ -193,10 +188,8 @@ fn in_order(passes: [Integer]) -> List<Integer> {
   claim every pass in passes { has_pass(result, pass.value()) }
 
   var sorted = List<Integer>()
-  for done, pass in passes {
+  for pass in passes {
     invariant is_increasing(sorted)
-    invariant every kept in sorted { has_pass(passes, kept.value()) }
-    invariant every i in 0..done { has_pass(sorted, passes[i].value()) }
 
     place = sorted.find_where(other => other.compare(pass) >= 0) else sorted.size
     if place == sorted.size or sorted[place].compare(pass) != 0 { sorted.insert(place, pass) }

@@ -25,8 +25,6 @@ proof fn constant_stays_level(gap: Sequence) {
   prove every pass: Pass { gap.later.at(pass.number) == gap.later.entry(0) } by {
     is_constant(gap.later, 0, 0, pass.number)
   }
-
-  is_constant(gap.later, 0, 0, gap.early.size)
 }
 
 // A difference after n passes, with its sign turned over if the last one is negative.
@@ -79,9 +77,11 @@ proof fn highest_power_wins(gap: Sequence, degree: Int) {
       0 < upward(gap.later, degree, 0, pass.number) < upward(gap.later, degree, 0, pass.number + 1)
     }
   } by {
+    // The value has the last difference's sign by then, and so does its growth.
     has_settled(gap.later, degree, 0, pass.number)
     has_settled(gap.later, degree, 1, pass.number)
   }
 
+  // This is the pass that the claim says exists.
   prove moves_away_from(gap, first.number)
 }
