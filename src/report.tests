@@ -41,6 +41,18 @@ test "each unsolved variable is named with its updates" {
     == "a is unsolved, because a and b depend on each other."
 }
 
+test "a decimal, a bit operation or a call is named however it's spelled" {
+  (code, reason) = each(
+    ("x += .5", "uses a number with a decimal point"),
+    ("x = ~i", "uses a bit operation"),
+    ("x += math.sqrt(i)", "calls a function"),
+    ("if Math.abs(~i) > .5: x++", "depends on an `if`"),
+  )
+  source = "i = 0;x = 0;while i < 9:; i++; {code}"
+  expect section_of("Left", source)[0] == "x is unsolved, because line 5 {reason}."
+  expect section_of("Final", source) == ["i = 9", "x is unsolved"]
+}
+
 test "an unsupported update is named even if its result is thrown away" {
   expect section_of("Left unsolved", "x = 1;while x < 9:; x /= 2; x = 3")
     == ["Line 3 uses division, but x is replaced afterward.", "  line 3: x /= 2"]
