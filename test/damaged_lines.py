@@ -12,18 +12,19 @@ import warnings
 from collections import Counter
 
 from drawing import any_loop, rng, tangled_loop
-from loops import FEATURES, Loop, in_python
+from loops import FEATURES, SOLVED, Loop, in_python
 from reports import check_report
 
 TOKEN = r"[\w.]+|\+\+|--|&&|\|\||(?:\*\*|//|<<|>>|[-+*/%^&|<>=!])=?|\S"
 PIECES = """a b z 2 0.5 + - * / ** % << & ++ -- = += //= := == != < >= ( ) , : ; $ ! && || and or
 not if elif else while until break True""".split() + ["a ++", "b += 1", "( c )", "if a :", "else :"]
-ARITHMETIC = (ast.Add, ast.Sub, ast.Mult, *FEATURES)
+PIECES += [".", ".5", "2.", "~", "z .", "z.f"]
+ARITHMETIC = (*SOLVED, *FEATURES)
 COMPARISONS = (ast.Eq, ast.NotEq, ast.Lt, ast.LtE, ast.Gt, ast.GtE)
 ONLY_IN_PYTHON = [
     r";",  # two updates on a line
     r"-- *[a-zT]",  # `x --i` as two minus signs
-    r"\) \(",  # a function's name in brackets
+    r"\) [(.]",  # a function's name, or a part of it, in brackets
     r"\) ([-+*/%^&|]*|<<|>>)= ",  # an updated variable in brackets
     r" until\b|^until =",  # `until` as a name
 ]
@@ -43,6 +44,12 @@ def damage(line):
     return " " * indent + " ".join(tokens)
 
 
+def is_dotted_name(node):
+    if isinstance(node, ast.Attribute):
+        return is_dotted_name(node.value)
+    return isinstance(node, ast.Name)
+
+
 class Forms:
     """Tests a syntax tree against README.md's "Writing a loop"."""
 
@@ -55,11 +62,13 @@ class Forms:
                 return type(value) in (int, float) or (is_condition and type(value) is bool)
             case ast.Name(name):
                 return name in self.names
-            case ast.Call(ast.Name(), arguments, []):
+            case ast.Call(function, arguments, []) if is_dotted_name(function):
                 return all(map(self.is_value, arguments))
             case ast.UnaryOp(ast.USub(), operand):
                 is_doubled = re.match(r"- *-", ast.get_source_segment(self.python, node))
                 parts = None if is_doubled else [operand]
+            case ast.UnaryOp(operator, operand) if isinstance(operator, ARITHMETIC):
+                parts = [operand]
             case ast.BinOp(left, operator, right) if isinstance(operator, ARITHMETIC):
                 parts = [left, right]
             case ast.UnaryOp(ast.Not(), operand) if is_condition:

@@ -3,6 +3,9 @@ import random
 
 NAMES = "abcd"
 UNSUPPORTED = ["/", "//", "%", "**", "^", "<<", ">>", "&", "|"]
+DECIMALS = [f"{whole}.{part}" for whole in ["", "0", "1_0"] for part in ["", "5"] if whole or part]
+FUNCTIONS = ["max", "math.gcd", "np.random.randint", "a.method"]
+PREFIXES = ["~", "-~", "~-", "~~", "-~-"]
 rng = random.Random(1)
 
 
@@ -48,7 +51,13 @@ def turning_loop():
 
 def tangled_expression():
     """It may read any variable, and may have something unsupported."""
-    forms = ["{} ? {}", "{} + 2 * -({} ? 3)", "max({}, {})", "{} * 0.5"]
+    forms = [
+        "{} ? {}",
+        "{} + 2 * -({} ? 3)",
+        rng.choice(FUNCTIONS) + "({}, {})",
+        "{} * " + rng.choice(DECIMALS),
+        "{} - " + rng.choice(PREFIXES) + "({})",
+    ]
     form = rng.choice(forms).replace("?", rng.choice(UNSUPPORTED)) if rng.random() < 0.2 else "{}"
     return form.format(expression(NAMES, 1), expression(NAMES, 0))
 

@@ -10,6 +10,13 @@ FEATURES = {
     ast.Mod: "uses a remainder",
     **dict.fromkeys([ast.Pow, ast.BitXor], "uses a power (write a square as i * i)"),
     **dict.fromkeys([ast.LShift, ast.RShift, ast.BitAnd, ast.BitOr], "uses a bit operation"),
+    ast.Invert: "uses a bit operation",
+}
+# Every operator in Python's grammar is solved, named, or known to be refused in an update.
+SOLVED, REFUSED = {ast.Add, ast.Sub, ast.Mult, ast.USub}, {ast.MatMult, ast.UAdd, ast.Not}
+assert {*SOLVED, *FEATURES, *REFUSED} == {
+    *ast.operator.__subclasses__(),
+    *ast.unaryop.__subclasses__(),
 }
 UNDER_IF = "depends on an `if`"
 SPELLINGS = [
@@ -35,7 +42,7 @@ def feature_of(node):
         return "calls a function"
     if isinstance(node, ast.Constant) and isinstance(node.value, float):
         return "uses a number with a decimal point"
-    return FEATURES.get(type(node.op)) if isinstance(node, ast.BinOp) else None
+    return FEATURES.get(type(node.op)) if isinstance(node, (ast.BinOp, ast.UnaryOp)) else None
 
 
 def parts_of(node):
