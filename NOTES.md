@@ -25,5 +25,6 @@
 - A line after the loop is refused, so that an update which wasn't indented is noticed.
 - As in Python, the lines under an `if` have to line up, and an `elif` or an `else` needs an `if` that lines up with it. `else if` means `elif`.
 - A variable or a function can't be called `while`, `until`, `if`, `elif`, `else`, `and`, `or`, `not`, `True`, `False`, `break`, `continue` or `return`.
+- A function's name can have dots in it, as `math.sqrt` does. A variable's can't, so `math.pi` is refused.
 - `--i` inside an expression is refused, since C and Python disagree about it.
 - Brackets nested 1,000 deep are refused, since they could overflow the stack. There's no other limit on size.

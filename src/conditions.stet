@@ -11,7 +11,7 @@ pub fn read_condition(edit input: Scanner, names: Names) {
 
   skip_negations(edit input)
   loop {
-    _ = input.eat_token("-")
+    _ = expressions.read_prefix(edit input)
     if input.eat_token("(") {
       read_condition(edit input, names)
       if not input.eat_token(")") { fail expected(input, "`)`") }

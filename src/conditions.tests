@@ -30,7 +30,8 @@ test "conditions as Python and C write them" {
 
 test "a condition can't change a variable" {
   change = each("i++", "i--", "++i", "--i", "i = 1", "i += 1", "i -= 1", "i <<= 1", "i := 1")
-  place = each("?", "? > 3", "3 > ?", "(?) > 3", "f(?)", "i > 0 and ?", "not ?", "-(?)")
+  place =
+    each("?", "? > 3", "3 > ?", "(?) > 3", "f(?)", "i > 0 and ?", "not ?", "-(?)", "~?", "m.f(?)")
   expect not is_condition(place.replace("?", change))
 }
 

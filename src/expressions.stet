@@ -113,10 +113,28 @@ pub fn read_unsupported_operator(edit input: Scanner, suffix: Str) -> Feature? {
 }
 
 fn read_factor(edit input: Scanner, names: Names) -> Expression {
-  // In C, `--i` changes i, and in Python it doesn't, so either reading would mislead someone.
-  is_negative = input.eat_token("-")
+  prefix = read_prefix(edit input)
   operand = read_operand(edit input, names)
-  if is_negative { :negation(operand) } else { operand }
+  match prefix {
+    none => operand
+    some(:minus) => :negation(operand)
+    some(:complement) => :product(:unsupported(:bits), operand)
+  }
+}
+
+// `complement` is any run of `-` and `~` that has a `~` in it.
+pub type Prefix = minus | complement
+
+// This never reads two `-` in a row. In C, `--i` changes i, and in Python it doesn't, so either
+// reading would mislead someone.
+pub fn read_prefix(edit input: Scanner) -> Prefix? {
+  var prefix: Prefix? = if input.eat_token("-") { :minus } else { none }
+  while input.eat_token("~") {
+    prefix = :complement
+    _ = input.eat_token("-")
+  }
+
+  prefix
 }
 
 pub fn read_operand(edit input: Scanner, names: Names) -> Expression {
@@ -126,21 +144,50 @@ pub fn read_operand(edit input: Scanner, names: Names) -> Expression {
     return inner
   }
 
+  if read_number(edit input) is some(number) { return number }
+
+  name = read_dotted_name(edit input)
+  if input.eat_token("(") {
+    while not input.eat_token(")") {
+      _ = read_expression(edit input, names)
+      if not input.eat_token(",") and input.peek() != ')' { fail expected(input, "`)`") }
+    }
+
+    return :unsupported(:call)
+  }
+
+  if name.has('.') {
+    fail Mistake { message: "`{name}` can't be a variable, because it has a dot in it" }
+  }
+
+  :variable(look_up(name, names))
+}
+
+// A decimal point needs a digit on just one side, as in `.5` or `5.`.
+fn read_number(edit input: Scanner) -> Expression? {
   if read_digits(edit input) is some(number) {
     if not input.eat(".") { return :number(number) }
-    input.skip_while(digits)
-    return :unsupported(:fraction)
+  } else if input.rest.bytes is ['.', '0'..='9', ..] {
+    _ = input.eat(".")
+  } else {
+    return none
   }
 
-  name = read_name(edit input) else fail expected(input, "a number or a variable")
-  refuse_keyword(name)
-  if not input.eat_token("(") { return :variable(look_up(name, names)) }
-  while not input.eat_token(")") {
-    _ = read_expression(edit input, names)
-    if not input.eat_token(",") and input.peek() != ')' { fail expected(input, "`)`") }
+  input.skip_while(digits)
+  :unsupported(:fraction)
+}
+
+// A function's name can have several parts, as `math.sqrt` does.
+fn read_dotted_name(edit input: Scanner) -> Text {
+  var parts: List<Text> = [
+    read_name(edit input) else fail expected(input, "a number or a variable"),
+  ]
+  while input.eat_token(".") {
+    parts.push(read_name(edit input) else fail expected(input, "the rest of a function's name"))
   }
 
-  :unsupported(:call)
+  for word in parts { refuse_keyword(word) }
+  parts.join(".")
 }
 
 type Join = sum | product

@@ -22,7 +22,9 @@ test "names and numbers" {
 }
 
 test "what can't be solved is still read" {
-  expect read("0.5") == :unsupported(:fraction)
+  expect read(each("0.5", ".5", "5.")) == :unsupported(:fraction)
+  expect read(each("~x", "-~x", "~-~-x")) == :product(:unsupported(:bits), :variable(0))
+  expect read(each("math.sqrt(x)", "a.b.c()")) == :unsupported(:call)
   expect read("max(x, 2 )") == :unsupported(:call)
   expect read("random()") == :unsupported(:call)
   operator = each(UnsupportedOperator.all)
@@ -37,7 +39,17 @@ test "a mistake says what was expected" {
 
   expect read("(x 2") fails Mistake { message: "expected `)` before `2`" }
   expect read("f(x") fails Mistake { message: "expected `)` at the end of the line" }
-  expect read("--x") fails Mistake { message: "expected a number or a variable before `-x`" }
+  expect read(each("--x", "~--x")) fails Mistake {
+    message: "expected a number or a variable before `-x`",
+  }
+
+  expect read(".") fails Mistake { message: "expected a number or a variable before `.`" }
+  expect read("x.5") fails Mistake { message: "expected the rest of a function's name before `5`" }
+  expect read("x.if(1)") fails Mistake { message: "`if` can't be used here" }
+  expect read("math.pi") fails Mistake {
+    message: "`math.pi` can't be a variable, because it has a dot in it",
+  }
+
   expect read("y") fails Mistake {
     message: "`y` has no starting value. Add a line such as `y = 0` above the loop",
   }
