@@ -34,6 +34,14 @@ test "each failure has its message and exit code" with scenarios {
   })
 }
 
+test "a line that isn't UTF-8 is refused with its number" with scenarios {
+  with_tool(() => {
+    scenarios.write_file("latin1", concat(["i = 3\nwhile i > 0:\n  i -= 1  # caf", [0xe9], "\n"]))
+    expect run_command("latin1")
+      == CommandResult { exit_code: 1, stderr: "loopcalc: line 3: this line isn't UTF-8 text\n" }
+  })
+}
+
 // Changes one byte of a valid loop, or cuts it there.
 test "a damaged loop is refused or explained" (position: u16, new_byte: u8?) {
   var input =
