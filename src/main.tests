@@ -42,6 +42,33 @@ test "a line that isn't UTF-8 is refused with its number" with scenarios {
   })
 }
 
+// This goes through main, so it covers a refusal wherever it's made. No line can have the first two
+// of these, and the others are a stray byte, a cut character and a surrogate.
+test "whatever can't be read is refused with its line, however lines end" with scenarios {
+  lines: List<Text> = ["\u{feff}größe = 3", "", "while größe > 0:", "  größe -= 1"]
+  line_end = each("\n", "\r\n", "\r")
+  strays: List<List<u8>> = [['$'], [0], [0xff], [0xe2, 0x88], [0xed, 0xa0, 0x80]]
+  stray = each(strays)
+  with_tool(() => {
+    for index, line in lines {
+      above = lines[..index].map(other => other + line_end).join("")
+      below = lines[index + 1..].map(other => line_end + other).join("")
+      for at in 0..=line.size {
+        scenarios.write_file("loop", concat([
+          above,
+          line.bytes[..at],
+          stray,
+          line.bytes[at..],
+          below,
+        ]))
+        refusal = run_command("loop")
+        expect refusal.exit_code == 1 and refusal.stdout == ""
+        expect refusal.stderr.starts_with("loopcalc: line {index + 1}: ")
+      }
+    }
+  })
+}
+
 // Changes one byte of a valid loop, or cuts it there.
 test "a damaged loop is refused or explained" (position: u16, new_byte: u8?) {
   var input =
