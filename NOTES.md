@@ -22,6 +22,7 @@
 - If the comparison depends on something unsolved, we say that the loop may or may not stop, even if running a few passes would tell.
 - An unsupported update is taken to change only its own variable, and not to crash, as dividing by zero would. A function that's called in an `if`'s condition is taken to change nothing.
 - A line ends at a line feed, a carriage return or the two together.
+- Every line has to be UTF-8, even in a comment. One byte-order mark can come first.
 - A line after the loop is refused, so that an update which wasn't indented is noticed.
 - As in Python, the lines under an `if` have to line up, and an `elif` or an `else` needs an `if` that lines up with it. `else if` means `elif`.
 - A variable or a function can't be called `while`, `until`, `if`, `elif`, `else`, `and`, `or`, `not`, `True`, `False`, `break`, `continue` or `return`.

@@ -27,8 +27,7 @@ fn main() -> u8 {
   }
 
   bytes = io.reader_or_stdin(options.file?.path()).read_all() catch e { return complain(2, "{e}") }
-  text = bytes.utf8() else return complain(1, "the loop isn't UTF-8 text")
-  program = parser.parse(text) catch refusal {
+  program = parser.parse(bytes) catch refusal {
     place = if refusal.line is some(line) { "line {line}: " } else { "" }
     return complain(1, place + refusal.message)
   }

@@ -28,7 +28,7 @@ test "each failure has its message and exit code" with scenarios {
       == CommandResult { exit_code: 2, stderr: "loopcalc: \"x\": no such file or folder\n" }
     scenarios.write_file("binary", [0xff])
     expect run_command("binary")
-      == CommandResult { exit_code: 1, stderr: "loopcalc: the loop isn't UTF-8 text\n" }
+      == CommandResult { exit_code: 1, stderr: "loopcalc: line 1: this line isn't UTF-8 text\n" }
     expect run_command("--no-such-option").exit_code == 2
     expect run_command("--help").stdout.contains("while i < 10:")
   })

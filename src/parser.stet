@@ -23,9 +23,10 @@ type Reader {
 // Lines that line up. An `elif` or an `else` can only come next if an `if` is still open.
 type Block { indent: Text, has_open_if: Bool = false }
 
-pub fn parse(text: Str) -> Program {
+pub fn parse(source: [u8]) -> Program {
   var reader = Reader {}
-  for index, line in lines_of(text) {
+  for index, bytes in lines_of(source) {
+    line = bytes.utf8() else fail Refusal { line: index + 1, message: "this line isn't UTF-8 text" }
     (code, _) = line.cut('#')
     if code.is_blank() { continue }
     reader.read_line(code.trim_end(), index + 1) catch e {
@@ -51,9 +52,10 @@ pub fn parse(text: Str) -> Program {
 }
 
 // A carriage return ends a line even by itself. Otherwise a comment would swallow the next line.
-fn lines_of(text: Str) -> List<Text> {
-  unified = text.trim_prefix("\u{feff}").replace("\r\n", "\n").replace("\r", "\n")
-  unified.lines().map(line => "{line}")
+fn lines_of(source: [u8]) -> List<List<u8>> {
+  unmarked = source.strip_prefix("\u{feff}") else source
+  unified = unmarked.replace("\r\n", "\n").replace("\r", "\n")
+  unified.split('\n').map(line => copy line)
 }
 
 fn Reader.read_line(edit self, code: Str, line: Int) {
