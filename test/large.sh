@@ -27,6 +27,15 @@ expect_line 'i = 200000*n'
 } > loop
 expect_line 'The loop stops after 3 passes, the first time that v100 == 5151.'
 
+# 300 totals that each subtract the one before. The last is minus (n + 299) choose 300. This takes
+# a few seconds, and the limit is on processor time, so that a busy machine doesn't count.
+{
+  seq -f 'v%g = 0' 300
+  printf 'until v300 == -45451:\n v1 += 1\n'
+  for i in $(seq 2 300); do echo " v$i -= v$((i - 1))"; done
+} > loop
+(ulimit -t 30; expect_line 'The loop stops after 3 passes, the first time that v300 == -45451.')
+
 # Squaring eight times makes a formula of degree 256.
 { printf 'i = 0\nx = 0\nuntil x > 1:\n i++\n x = i\n'; yes ' x *= x' | head -8; } > loop
 expect_line 'x = n^256'
