@@ -104,8 +104,41 @@ pub fn Polynomial.plus(self, other: Polynomial) -> Polynomial {
   sum
 }
 
-// Multiplies the first few values, and takes their differences.
+// Most products have a constant factor, as every subtraction does, and those need far less work.
 pub fn Polynomial.times(self, other: Polynomial) -> Polynomial {
+  claim every pass: Pass {
+    result.at(pass.number) == @at(pass.number) * other.at(pass.number)
+  }
+
+  if other.differences.size <= 1 {
+    @times_constant(other)
+  } else if @differences.size <= 1 {
+    other.times_constant(self)
+  } else {
+    @times_by_values(other)
+  }
+}
+
+fn Polynomial.times_constant(self, constant: Polynomial) -> Polynomial {
+  proved require constant.differences.size <= 1
+  claim every pass: Pass {
+    result.at(pass.number) == @at(pass.number) * constant.at(pass.number)
+  }
+
+  factor = constant.difference(0)
+  product = trimmed(List.filled_by(@differences.size, order => @differences[order].mul(factor)))
+  prove every pass: Pass {
+    product.at(pass.number) == @at(pass.number) * constant.at(pass.number)
+  } by {
+    constant_values(constant, pass.number)
+    scaled_values(self, factor.value(), product, 0, pass.number)
+  }
+
+  product
+}
+
+// Multiplies the first few values, and takes their differences.
+fn Polynomial.times_by_values(self, other: Polynomial) -> Polynomial {
   claim every pass: Pass {
     result.at(pass.number) == @at(pass.number) * other.at(pass.number)
   }

@@ -35,6 +35,17 @@ proof fn sum_values(a: Polynomial, b: Polynomial, sum: Polynomial, order: Int, n
   }
 }
 
+proof fn scaled_values(p: Polynomial, factor: Int, scaled: Polynomial, order: Int, n: Int) {
+  require order >= 0, scaled.differences.size <= p.differences.size
+  require every k in 0..p.differences.size { scaled.entry(k) == p.entry(k) * factor }
+  claim scaled.difference_at(order, n) == p.difference_at(order, n) * factor
+
+  if n > 0 {
+    scaled_values(p, factor, scaled, order, n - 1)
+    scaled_values(p, factor, scaled, order + 1, n - 1)
+  }
+}
+
 proof fn shifted_values(total: Polynomial, step: Polynomial, order: Int, n: Int) {
   require order >= 0, total.differences.size <= step.differences.size + 1
   require every k in 0..step.differences.size { total.entry(k + 1) == step.entry(k) }
