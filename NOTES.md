@@ -4,6 +4,13 @@
 - SPEC.md doesn't say which updates are supported. We take anything built from whole numbers, `+`, `-` and `*` that, over one pass, adds to a variable or replaces it, using only variables that are solved already.
 - SPEC.md doesn't say when the comparison is tested. We test it before each pass, as `while` does, so a loop can stop after 0 passes.
 - SPEC.md doesn't say how large a number can be. We never round or overflow, as in Python, so a loop that would stop only by overflowing in C or Java is said never to stop.
+- Should "never stops" carry a warning if an unsolved update could end the loop? We take it that an unsupported update changes only its own variable and doesn't crash, and that a function in an `if`'s condition changes nothing. So a loop with `x = 1 // (6 - i)` or `x = exit()` can be said never to stop, though in Python it ends there.
+- Should we run a few passes when the comparison depends on something unsolved? We don't, so `x = 100` with `while x < 9` and `x *= 2` "may or may not stop", though it stops at once.
+- Should a loop with no updates be refused, as it is in Python? We report on it, so a file that's cut off after its `while` line can be said never to stop.
+- Should a leading zero be refused? We read `010` as ten. It's eight in C, and an error in Python.
+- Should we point out a skipped equality test in an `if`, such as `if i == 10`? We only look at the loop's own comparison.
+- Should `^` be called a bit operation, as it is in C and Python? We call it a power, as our formulas do. It's left unsolved either way.
+- Should more be read? We refuse `1e6`, `+5`, `++i`, `f(i > 1)`, `i == !x`, and names with combining marks, which most Hindi words have.
 
 ## Rules that must always hold
 1. A formula gives the value that I'd get by running the updates in the order I wrote them, after any number of passes.
@@ -19,8 +26,6 @@
 - A variable depends on those whose values from before a pass go into it as the updates are written, even if they cancel out, as in `x = y - y`. So after `t = 2 * i` and `x += t`, x depends on i, and not on t.
 - Formulas are listed with each after those that it depends on. One that doesn't hold on the first few passes says so, and gives those values.
 - The trace has passes 0 to 5, the two around each skip, and the last two. With no known last pass, it has pass 1,000,000. It leaves out unsolved variables.
-- If the comparison depends on something unsolved, we say that the loop may or may not stop, even if running a few passes would tell.
-- An unsupported update is taken to change only its own variable, and not to crash, as dividing by zero would. A function that's called in an `if`'s condition is taken to change nothing.
 - A line ends at a line feed, a carriage return or the two together.
 - Every line has to be UTF-8, even in a comment. One byte-order mark can come first.
 - A line after the loop is refused, so that an update which wasn't indented is noticed.

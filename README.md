@@ -1,6 +1,6 @@
 # What This Loop Computes
 
-`loopcalc` turns a small loop of additions into an exact formula for each variable, and solves for the pass on which it stops. If the loop never stops, it says why, and it points out an equality test that the loop jumps over.
+`loopcalc` turns a small loop of additions into an exact formula for each variable, and solves for the pass on which it stops. If the loop never stops, it says why. If the loop jumps over the equality test that would have stopped it, it points that out.
 
 Build it with `stet release -o out/loopcalc`. Give it a file, or type the loop on standard input.
 
@@ -43,7 +43,7 @@ examples/skip.loop never stops, and examples/unsolved.loop can only be partly so
 2. Write `while` or `until`, and one comparison: `==`, `!=`, `<`, `<=`, `>` or `>=`. It's tested before each pass.
 3. Indent the updates below it. They use `=`, `+=`, `-=`, `*=`, `++` or `--`.
 
-The comparison and the updates can use whole numbers of any size, variables, `+`, `-`, `*` and brackets. `#` starts a comment.
+The comparison and the updates can use whole numbers of any size, variables, `+`, `-`, `*` and brackets. Write a number in digits, and not as `1e6` or `+5`. `++` and `--` go after the variable. `#` starts a comment.
 
 A variable is solved if a pass adds to it (`total += i * i`) or replaces it (`last = i`), using only other solved variables. These are named and left unsolved, along with whatever depends on them:
 - a variable that's multiplied, as in `x *= 2`
@@ -51,19 +51,21 @@ A variable is solved if a pass adds to it (`total += i * i`) or replaces it (`la
 - division, remainders, powers, bit operations, decimals and function calls
 - an update under an `if`, `elif` or `else`
 
-An `if`'s condition can use all of that arithmetic, comparisons, `and`, `or`, `not`, `True` and `False`, or C's spellings of them. It can't change a variable, as `i++ > 3` would.
+An `if`'s condition can use all of that arithmetic, comparisons, `and`, `or`, `not`, `True` and `False`, or C's spellings of them. It can't change a variable, as `i++ > 3` would. A function's arguments can only be arithmetic.
 
-Any other line, such as `break` or `print(i)`, is refused with its number. The exit code is 0 for a report, 1 for a refused loop, 2 for a wrong option or an unreadable file, and 3 if output was lost.
+Any other line, such as `break` or `print(i)`, is refused with its number. The exit code is 0 for a report, 1 for a refused loop, 2 for a wrong option or an unreadable file, and 3 if output was lost. A closed pipe ends it with 141, as it does other commands.
 
-The time depends on the formulas' degree, and hardly on the number of passes. Degree 500 takes about half a second, and degree 2,000 over a minute.
+The time grows with the formulas' degree, the number of variables and the length of the numbers. It hardly depends on the number of passes. One formula of degree 500 takes under a second with small numbers, and several seconds with numbers in the millions. Degree 2,000 takes about a minute. A chain of 100 formulas up to degree 200 can take five seconds.
 
 ## What's proved
-These hold for every loop, once it has been read, and for any number of passes. src/program.stet defines what running a loop means. The proofs start after the text is read, and stop before the answers are put into words.
+These hold for every loop, once it has been read, and for any number of passes. src/program.stet defines what running a loop means. The proofs start after the text is read, and stop before the answers are put into words. They show that an answer is right if there is one. That one is found is only tested.
+
+They take it that an unsupported update or an `if`'s condition changes no other variable, and doesn't end the loop. So a loop that would end by dividing by zero, or in a call of `exit()`, can be said never to stop.
 - Each formula gives the value that running the updates in their written order gives. A value that's worked out from an unsupported update never gets a formula.
 - A formula's value at a given pass is exact, and so is rewriting it in powers of n.
 - The stopping pass meets the comparison, and no earlier pass does.
 - If the loop is said never to stop, no pass meets the comparison. The ranges of passes that are given as the reason are right, and so is the left side minus the right. If that's said to stay the same, it does once its listed first values are over. If the sides are said to move apart, then from some pass on they do so on every pass.
-- The passes that are said to skip an equality test are exactly those on which the two sides jump past each other while the loop is running. They're in order, and the values before and after each are the running loop's.
+- The passes that are said to skip the loop's equality test are exactly those on which the two sides jump past each other while the loop is running. They're in order, and the values before and after each are the running loop's.
 - With the suggested comparison, the loop would stop on the first skip and no sooner.
 - The trace has passes 0 to 5, the two around each skip, and the last two or else the millionth. It has no others, and none after a known stop. Just the stop and the skips are marked.
 - The values in the trace, and the final values, are the running loop's. Every solved variable has them, and no unsolved one does.
@@ -78,3 +80,4 @@ The scripts in test/ need Python 3.10 or later.
 - Turning the answers into text: the digits, the written formulas, the wording, the trace's layout, and that each answer is printed in its place. Python runs 1,200 random loops, and checks their printed reports.
 - That an unsolved variable's reason is true, that an update which is said to be replaced afterward is, and that each formula comes after those that it depends on. The same loops check these.
 - That every loop in the supported forms does get solved, that the command finishes, and its exit codes.
+- That a minus sign or a constant factor doesn't make a loop much slower to solve.
