@@ -1,16 +1,9 @@
 # Notes
 
 ## Open questions
-- SPEC.md doesn't say which updates are supported. We take anything built from whole numbers, `+`, `-` and `*` that, over one pass, adds to a variable or replaces it, using only variables that are solved already.
-- SPEC.md doesn't say when the comparison is tested. We test it before each pass, as `while` does, so a loop can stop after 0 passes.
-- SPEC.md doesn't say how large a number can be. We never round or overflow, as in Python, so a loop that would stop only by overflowing in C or Java is said never to stop.
 - Should "never stops" carry a warning if an unsolved update could end the loop? We take it that an unsupported update changes only its own variable and doesn't crash, and that a function in an `if`'s condition changes nothing. So a loop with `x = 1 // (6 - i)` or `x = exit()` can be said never to stop, though in Python it ends there.
 - Should we run a few passes when the comparison depends on something unsolved? We don't, so `x = 100` with `while x < 9` and `x *= 2` "may or may not stop", though it stops at once.
-- Should a loop with no updates be refused, as it is in Python? We report on it, so a file that's cut off after its `while` line can be said never to stop.
 - Should a leading zero be refused? We read `010` as ten. It's eight in C, and an error in Python.
-- Should we point out a skipped equality test in an `if`, such as `if i == 10`? We only look at the loop's own comparison.
-- Should `^` be called a bit operation, as it is in C and Python? We call it a power, as our formulas do. It's left unsolved either way.
-- Should more be read? We refuse `1e6`, `+5`, `++i`, `f(i > 1)`, `i == !x`, and names with combining marks, which most Hindi words have.
 
 ## Rules that must always hold
 1. A formula gives the value that I'd get by running the updates in the order I wrote them, after any number of passes.
@@ -21,6 +14,12 @@
 6. A line that can't be understood is refused with its number. It's never ignored.
 
 ## Other rules
+- Numbers never round or overflow, so a loop that would stop only by overflowing in C or Java is said never to stop.
+- A called function is taken to change no variable.
+- A loop with no updates gets a report.
+- Only the loop's own equality test is checked for skips, and not an `if`'s.
+- `^` is called a power, though it's a bit operation in C and Python.
+- `i == !x` is refused, and so is a name with combining marks, which most Hindi words have.
 - A variable needs a starting value even if the loop sets it before reading it, and can have only one.
 - The number of passes is called n. If the loop has its own n it's k, and failing that, passes.
 - A variable depends on those whose values from before a pass go into it as the updates are written, even if they cancel out, as in `x = y - y`. So after `t = 2 * i` and `x += t`, x depends on i, and not on t.
