@@ -1,8 +1,10 @@
 import ./parser
 
+fn report_of(source: Str) -> Text { explain(parser.parse(source)) }
+
 // The lines under one title, for a loop that has `;` in place of its line breaks.
 fn section_of(title: Str, source: Str) -> List<Text> {
-  report = explain(parser.parse(source.replace(";", "\n")))
+  report = report_of(source.replace(";", "\n"))
   found = report.split_text("\n\n").first_where(text => text.starts_with(title)) else return []
   found.lines()[1..].map(line => "{line.trim_prefix("  ")}")
 }
@@ -144,4 +146,103 @@ test "the trace leaves out what's unsolved" {
   expect section_of("Trace, if the loop gets that far", "x = 1;i = 0;while x < 9:; x *= 2; i++")[0]
     == "        n          i"
   expect section_of("Trace", "x = 1;while x < 9:; x *= 2").is_empty()
+}
+
+test "a loop that never runs is said to stop, though its variable is unsolved" {
+  source = """
+    x = 100
+    while x < 9:
+        x *= 2
+    """
+  expect report_of(source) == """
+    Left unsolved
+      x is unsolved, because a pass multiplies its old value instead of just adding to it.
+        line 3: x *= 2
+
+    When it stops
+      The loop stops before its first pass, because x >= 9 already.
+
+    Final values
+      x = 100
+
+    """
+}
+
+test "a loop that never runs ends with its starting values, and traces just pass 0" {
+  source = """
+    a = 1200
+    b = 0
+    steps = 0
+    until b == 0:
+        a = a % b
+        b = a - b
+        steps += 1
+    """
+  expect report_of(source) == """
+    Formulas, after n passes
+      steps = n
+
+    Left unsolved
+      a is unsolved, because a and b depend on each other.
+        line 5: a = a % b
+      b is unsolved, because a and b depend on each other.
+        line 6: b = a - b
+
+    When it stops
+      The loop stops before its first pass, because b == 0 already.
+
+    Trace
+      n  steps
+      0      0  <- stops
+
+    Final values
+      a = 1,200
+      b = 0
+      steps = 0
+
+    """
+}
+
+test "a loop that does run stays unsolved, though it would stop after one pass" {
+  source = """
+    x = 8
+    steps = 0
+    while x < 9:
+        steps += 1
+        x = x * 2 // steps
+    """
+  expect report_of(source) == """
+    Formulas, after n passes
+      steps = n
+
+    Left unsolved
+      x is unsolved, because line 5 uses division.
+        line 5: x = x * 2 // steps
+
+    When it stops
+      The test x >= 9 is unsolved, because it depends on x.
+      The loop may or may not stop.
+
+    Trace, if the loop gets that far
+              n      steps
+              0          0
+              1          1
+              2          2
+              3          3
+              4          4
+              5          5
+            ...
+      1,000,000  1,000,000
+
+    """
+}
+
+test "a loop that never runs has no unsolved final value" {
+  expect section_of("Final", "i = 5;x = 7;while i < 5:; i++; x *= 2") == ["i = 5", "x = 7"]
+}
+
+test "a comparison that uses something unsupported stays unsolved, even if it starts out met" {
+  source = "x = 100;while {each("x / 2", "abs(x)", "x + 0.5", "x + 0 * (x % 2)")} < 9:; x *= 2"
+  expect section_of("When", source).last() == "The loop may or may not stop."
+  expect section_of("Final", source).is_empty()
 }
