@@ -92,8 +92,14 @@ pub spec fn Ending.is_right(self, program: Program) -> Bool {
     and @has_right_skips(program)
 }
 
+// The starting values meet the comparison. They can't if it uses something unsupported.
+pub spec fn never_runs(program: Program) -> Bool { meets(program, program.stop.comparison, 0) }
+
 pub spec fn Answer.is_right(self, program: Program) -> Bool {
-  if self is :found(ending) { ending.is_right(program) }
+  match self {
+    :found(ending) => ending.is_right(program)
+    :unknown(_) => not never_runs(program)
+  }
 }
 
 pub fn answer_for(program: Program, outcomes: [Outcome]) -> Answer {

@@ -63,6 +63,13 @@ pub fn at_the_end(answer: Answer, outcomes: [Outcome], program: ProofOnly<Progra
     }
   }
 
+  // A loop that never runs ends as it started, whether or not its variables are solved.
+  claim if stopping.never_runs(program) {
+    result is some(values)
+      and values.size == program.variables.size
+      and every i in 0..values.size { values[i] == program.variables[i].start }
+  }
+
   values_after(try last_pass(answer), outcomes, program)
 }
 

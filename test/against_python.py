@@ -17,6 +17,7 @@ for draw, count, is_scrambled in [
 
 print(seen)
 endings = ["stops", "level", "apart", "one skip", "several skips", "unsolved"]
+endings += ["never runs, with no formula"]
 features = [*FEATURES.values(), UNDER_IF, "calls a function", "uses a number with a decimal point"]
 reasons = ["depends", "cycle", "multiplied", "replaced"]
 assert all(seen[kind] >= 10 for kind in endings + features + reasons)

@@ -51,6 +51,7 @@ class Check:
         self.left, self.right = left, right
         self.symbol = symbol if loop.is_until else OPPOSITES[symbol]
         self.test = f"{left} {self.symbol} {right}"
+        self.test_features = set(filter(None, map(feature_of, parts_of(loop.test))))
         self.report, self.sections = sections_of(loop.source)
         self.formulas = dict(line.split(" = ", 1) for line in self.lines("Formulas"))
         self.saw = set()
@@ -151,13 +152,15 @@ class Check:
     def no_ending(self):
         self.saw.add("unsolved")
         form = f"The test {re.escape(self.test)} is unsolved, because (.*)\\."
-        features = {(self.loop.line, feature_of(part)) for part in parts_of(self.loop.test)}
+        assert self.test_features or not self.value(self.test, 0)
+        features = {(self.loop.line, feature) for feature in self.test_features}
         reason = re.fullmatch(form, self.lines("When")[0])[1]
         self.reason(reason, names_in(self.loop.test) | features)
         assert self.lines("When")[1:] == ["The loop may or may not stop."]
         assert "Skipped" not in self.sections
 
     def stop(self):
+        assert not self.test_features
         verdict = self.lines("When")[0]
         if "never stops" in verdict:
             assert verdict == f"The loop never stops, because {self.test} is never true."
@@ -169,6 +172,8 @@ class Check:
         stop = 0 if "before its first" in verdict else whole(verdict.split()[4])
         assert verdict.endswith(f"that {self.test}." if stop else f"because {self.test} already.")
         self.expect_first_true(self.test, stop)
+        if stop == 0 and not names_in(self.loop.test) <= set(self.formulas):
+            self.saw.add("never runs, with no formula")
         return stop
 
     def reason_for_never(self):
@@ -248,7 +253,7 @@ class Check:
     def final_values(self, stop):
         assert self.lines("Final") == [
             f"{name} = {int(self.value(name, stop)):,}"
-            if name in self.formulas
+            if name in self.formulas or stop == 0
             else f"{name} is unsolved"
             for name in ([] if stop is None else self.states[0])
         ]
