@@ -2,7 +2,6 @@
 
 ## Open questions
 - Should "never stops" carry a warning if an unsolved update could end the loop? We take it that an unsupported update changes only its own variable and doesn't crash, and that a function in an `if`'s condition changes nothing. So a loop with `x = 1 // (6 - i)` or `x = exit()` can be said never to stop, though in Python it ends there.
-- Should we run a few passes when the comparison depends on something unsolved? We don't, so `x = 100` with `while x < 9` and `x *= 2` "may or may not stop", though it stops at once.
 - Should a leading zero be refused? We read `010` as ten. It's eight in C, and an error in Python.
 
 ## Rules that must always hold
@@ -12,6 +11,7 @@
 4. If the two sides of my equality test jump past each other before the loop stops, I'm told on which pass.
 5. An update that can't be solved is named, and I'm never shown a guess for anything that depends on it.
 6. A line that can't be understood is refused with its number. It's never ignored.
+7. If my starting values already meet a supported comparison, I'm told so, and the final values are those starting values.
 
 ## Other rules
 - Numbers never round or overflow, so a loop that would stop only by overflowing in C or Java is said never to stop.

@@ -51,6 +51,8 @@ A variable is solved if a pass adds to it (`total += i * i`) or replaces it (`la
 - division, remainders, powers, bit operations, decimals and function calls
 - an update under an `if`, `elif` or `else`
 
+If the starting values already meet the comparison, the loop is said to stop before its first pass, whatever its updates are, and every variable's final value is its starting value. A comparison that itself uses something unsupported is always left unsolved.
+
 An `if`'s condition can use all of that arithmetic, comparisons, `and`, `or`, `not`, `True` and `False`, or C's spellings of them. It can't change a variable, as `i++ > 3` would. A function's arguments can only be arithmetic.
 
 Any other line, such as `break` or `print(i)`, is refused with its number. The exit code is 0 for a report, 1 for a refused loop, 2 for a wrong option or an unreadable file, and 3 if output was lost. A closed pipe ends it with 141, as it does other commands.
@@ -58,17 +60,18 @@ Any other line, such as `break` or `print(i)`, is refused with its number. The e
 The time grows with the formulas' degree, the number of variables and the length of the numbers. It hardly depends on the number of passes. One formula of degree 500 takes under a second with small numbers, and several seconds with numbers in the millions. Degree 2,000 takes about a minute. A chain of 100 formulas up to degree 200 can take five seconds.
 
 ## What's proved
-These hold for every loop, once it has been read, and for any number of passes. src/program.stet defines what running a loop means. The proofs start after the text is read, and stop before the answers are put into words. They show that an answer is right if there is one. That one is found is only tested.
+These hold for every loop, once it has been read, and for any number of passes. src/program.stet defines what running a loop means. The proofs start after the text is read, and stop before the answers are put into words. They show that an answer is right if there is one. That one is found is only tested, unless the loop never runs.
 
 They take it that an unsupported update or an `if`'s condition changes no other variable, and doesn't end the loop. So a loop that would end by dividing by zero, or in a call of `exit()`, can be said never to stop.
 - Each formula gives the value that running the updates in their written order gives. A value that's worked out from an unsupported update never gets a formula.
 - A formula's value at a given pass is exact, and so is rewriting it in powers of n.
 - The stopping pass meets the comparison, and no earlier pass does.
+- The loop is said to stop before its first pass exactly when its starting values meet a supported comparison. Then every variable's final value is its starting value, and the trace has just pass 0.
 - If the loop is said never to stop, no pass meets the comparison. The ranges of passes that are given as the reason are right, and so is the left side minus the right. If that's said to stay the same, it does once its listed first values are over. If the sides are said to move apart, then from some pass on they do so on every pass.
 - The passes that are said to skip the loop's equality test are exactly those on which the two sides jump past each other while the loop is running. They're in order, and the values before and after each are the running loop's.
 - With the suggested comparison, the loop would stop on the first skip and no sooner.
 - The trace has passes 0 to 5, the two around each skip, and the last two or else the millionth. It has no others, and none after a known stop. Just the stop and the skips are marked.
-- The values in the trace, and the final values, are the running loop's. Every solved variable has them, and no unsolved one does.
+- The values in the trace, and the final values, are the running loop's. Every solved variable has them. No unsolved one does, apart from its final value in a loop that never runs.
 - Every update that uses something unsupported, or whose variable is unsolved, is picked out to be named.
 
 ## What's checked on every run

@@ -4,6 +4,7 @@ part of report
 fn answer_lines(program: Program, answer: Answer, n: Str) -> List<Text> {
   test = compared(program, program.stop.comparison.symbol)
   ending = match answer {
+    :at_once => return ["The loop stops before its first pass, because {test} already."]
     :found(ending) => ending
     :unknown(obstacle) => return [
       "The test {test} is unsolved, because {reason(obstacle, program)}.",
@@ -14,10 +15,6 @@ fn answer_lines(program: Program, answer: Answer, n: Str) -> List<Text> {
   stop = ending.stop
     else return ["The loop never stops, because {test} is never true."]
       + never_lines(program, ending, n)
-  if stop.is_zero() {
-    return ["The loop stops before its first pass, because {test} already."]
-  }
-
   passes = if stop.to_int() == 1 { "1 pass" } else { "{number(stop)} passes" }
   ["The loop stops after {passes}, the first time that {test}."]
 }
@@ -78,7 +75,7 @@ fn sides_text(sides: Sides) -> Text {
 fn final_lines(program: Program, solution: Solution, answer: Answer) -> List<Text> {
   proved require solver.are_right(solution.outcomes, program), answer.is_right(program)
 
-  final = values.at_the_end(answer, solution.outcomes, proof_only(program)) else return []
+  final = values.at_the_end(answer, solution.outcomes, program) else return []
   List.filled_by(final.size, i => {
     name = program.variables[i].name
     if final[i] is some(value) { "{name} = {number(value)}" } else { "{name} is unsolved" }

@@ -2,7 +2,7 @@
 part of report
 
 fn trace_title(answer: Answer) -> Str {
-  if answer is :found(_) { "Trace" } else { "Trace, if the loop gets that far" }
+  if answer is :unknown(_) { "Trace, if the loop gets that far" } else { "Trace" }
 }
 
 fn trace_lines(program: Program, solution: Solution, answer: Answer, n: Str) -> List<Text> {

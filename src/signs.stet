@@ -101,7 +101,12 @@ fn sign_at(values: Sequence, n: Integer) -> Sign {
   proved require n.value() >= 0
   claim result == sign_of(values.at(n.value()))
 
-  value = values.value_at(n)
+  Sign.of(values.value_at(n))
+}
+
+pub fn Sign.of(value: Integer) -> Sign {
+  claim result == sign_of(value.value())
+
   if value.is_zero() { :zero } else if value.negative { :negative } else { :positive }
 }
 

@@ -18,7 +18,10 @@ pub data Ending {
   skips: List<Integer>,      // These are the passes that jump over an equality test.
 }
 
-pub type Answer = found(Ending) | unknown(Obstacle)
+pub type Answer =
+  | at_once        // The loop stops before its first pass, which takes no formula to see.
+  | found(Ending)  // It makes at least one pass.
+  | unknown(Obstacle)
 
 // Running the loop for n passes gives the comparison's left side minus its right this value.
 pub spec fn has_gap(program: Program, n: Int, gap: Int) -> Bool {
@@ -97,7 +100,8 @@ pub spec fn never_runs(program: Program) -> Bool { meets(program, program.stop.c
 
 pub spec fn Answer.is_right(self, program: Program) -> Bool {
   match self {
-    :found(ending) => ending.is_right(program)
+    :at_once => never_runs(program)
+    :found(ending) => not never_runs(program) and ending.is_right(program)
     :unknown(_) => not never_runs(program)
   }
 }
@@ -106,8 +110,33 @@ pub fn answer_for(program: Program, outcomes: [Outcome]) -> Answer {
   proved require are_right(outcomes, program)
   claim result.is_right(program)
 
+  if is_met_at_start(program) { return :at_once }
   ending = find_ending(program, outcomes) catch obstacle { return :unknown(obstacle) }
   :found(ending)
+}
+
+fn is_met_at_start(program: Program) -> Bool {
+  claim result == never_runs(program)
+
+  left = value_at_start(program.stop.left.value, program) else return false
+  right = value_at_start(program.stop.right.value, program) else return false
+  is_met(program.stop.comparison, Sign.of(left.sub(right)))
+}
+
+// Returns none if the expression uses something unsupported.
+fn value_at_start(expression: Expression, program: Program) -> Integer? {
+  claim expression.evaluate(program.after_passes(0))
+    == if result is some(number) { :known(number.value()) } else { :unknown }
+
+  match expression {
+    :number(number) => number
+    :variable(index) => program.variables[index].start
+    :negation(inner) => (try value_at_start(inner, program)).neg()
+    :sum(left, right) => (try value_at_start(left, program)).add(try value_at_start(right, program))
+    :product(left, right) =>
+      (try value_at_start(left, program)).mul(try value_at_start(right, program))
+    :unsupported(_) => none
+  }
 }
 
 // Fails with an Obstacle if a side of the comparison has no formula.

@@ -10,7 +10,7 @@ const first_passes = 5
 // This is shown when there's no last pass to show.
 const distant_pass = 1_000_000
 
-// These go with the program's variables, and an unsolved one has none.
+// These go with the program's variables, and one whose value isn't known has none.
 pub type Values = List<Integer?>
 
 pub type Mark = stop | skip
@@ -31,7 +31,11 @@ pub spec fn are_values_after(
 }
 
 pub spec fn stops_on(n: Int, answer: Answer) -> Bool {
-  answer is :found(ending) and ending.stop is some(stop) and stop.value() == n
+  match answer {
+    :at_once => n == 0
+    :found(ending) => ending.stop is some(stop) and stop.value() == n
+    :unknown(_) => false
+  }
 }
 
 pub spec fn skips_on(n: Int, answer: Answer) -> Bool {
@@ -44,7 +48,9 @@ pub spec fn is_early_or_by_a_skip(n: Int, answer: Answer) -> Bool {
 
 // Passes 0 to 5, the two around each skip, and the last two or else the millionth.
 pub spec fn is_traced(n: Int, answer: Answer) -> Bool {
-  if answer is :found(ending) and ending.stop is some(stop) {
+  if answer is :at_once {
+    n == 0
+  } else if answer is :found(ending) and ending.stop is some(stop) {
     0 <= n <= stop.value() and (is_early_or_by_a_skip(n, answer) or n >= stop.value() - 1)
   } else {
     is_early_or_by_a_skip(n, answer) or n == 1_000_000
@@ -52,10 +58,11 @@ pub spec fn is_traced(n: Int, answer: Answer) -> Bool {
 }
 
 // Returns none unless the loop is known to stop.
-pub fn at_the_end(answer: Answer, outcomes: [Outcome], program: ProofOnly<Program>) -> Values? {
+pub fn at_the_end(answer: Answer, outcomes: [Outcome], program: Program) -> Values? {
   proved require are_right(outcomes, program), answer.is_right(program)
-  claim (result is not none) == (answer is :found(ending) and ending.stop is not none)
-  claim if result is some(values) {
+  claim (result is not none)
+    == (answer is :at_once or (answer is :found(ending) and ending.stop is not none))
+  claim if result is some(values) and not stopping.never_runs(program) {
     every pass: Pass {
       if stopping.first_meets(program, program.stop.comparison, pass.number) {
         are_values_after(pass.number, values, program, outcomes)
@@ -70,7 +77,11 @@ pub fn at_the_end(answer: Answer, outcomes: [Outcome], program: ProofOnly<Progra
       and every i in 0..values.size { values[i] == program.variables[i].start }
   }
 
-  values_after(try last_pass(answer), outcomes, program)
+  if answer is :at_once {
+    return program.variables.map(variable => some(variable.start))
+  }
+
+  values_after(try last_pass(answer), outcomes, proof_only(program))
 }
 
 pub fn trace_rows(answer: Answer, outcomes: [Outcome], program: ProofOnly<Program>) -> List<Row> {
@@ -94,7 +105,7 @@ pub fn trace_rows(answer: Answer, outcomes: [Outcome], program: ProofOnly<Progra
   }
 
   // It never shows a pass that a loop with a known ending doesn't get to.
-  claim if answer is :found(_) {
+  claim if answer is not :unknown(_) {
     every row in result {
       every n in 0..row.pass.value() { not stopping.meets(program, program.stop.comparison, n) }
     }
@@ -109,8 +120,11 @@ pub fn trace_rows(answer: Answer, outcomes: [Outcome], program: ProofOnly<Progra
 }
 
 fn last_pass(answer: Answer) -> Integer? {
-  :found(ending) = answer else return none
-  ending.stop
+  match answer {
+    :at_once => Integer.from_int(0)
+    :found(ending) => ending.stop
+    :unknown(_) => none
+  }
 }
 
 fn values_after(passes: Integer, outcomes: [Outcome], program: ProofOnly<Program>) -> Values {
@@ -210,10 +224,9 @@ fn mark_for(pass: Integer, answer: Answer, program: ProofOnly<Program>) -> Mark?
   claim (result == :stop) == stops_on(pass.value(), answer)
   claim (result == :skip) == skips_on(pass.value(), answer)
 
-  :found(ending) = answer else return none
-  if ending.stop is some(stop) and stop.compare(pass) == 0 {
+  if last_pass(answer) is some(stop) and stop.compare(pass) == 0 {
     :stop
-  } else if ending.skips.any(skip => skip.compare(pass) == 0) {
+  } else if answer is :found(ending) and ending.skips.any(skip => skip.compare(pass) == 0) {
     :skip
   } else {
     none
