@@ -42,6 +42,14 @@ test "a line that isn't UTF-8 is refused with its number" with scenarios {
   })
 }
 
+test "a whole number with a leading zero is refused" with scenarios {
+  with_tool(() => {
+    why = "`010` has a leading zero, which means base 8 in C and is an error in Python"
+    expect run_command("", input: "i = 0\nwhile i < 100:\n    i += 010\n")
+      == CommandResult { exit_code: 1, stderr: "loopcalc: line 3: {why}\n" }
+  })
+}
+
 // This goes through main, so it covers a refusal wherever it's made. No line can have the first two
 // of these, and the others are a stray byte, a cut character and a surrogate.
 test "whatever can't be read is refused with its line, however lines end" with scenarios {
