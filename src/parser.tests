@@ -99,6 +99,41 @@ test "--i is refused after a number or a variable too" {
   expect update("x = y--1") == update("x = y - -1")
 }
 
+test "only zero can start with 0, wherever a whole number is written" {
+  top = "x = 0\nwhile x < 9:\n "
+  (line, source) = each(
+    (1, "x = ?\nwhile x < 9:"),
+    (1, "x = -?\nwhile x < 9:"),
+    (2, "x = 0\nwhile ? < x:"),
+    (2, "x = 0\nuntil (x > -?):"),
+    (3, top + "x = ?"),
+    (3, top + "x %= 2 * (x - ~?)"),
+    (3, top + "x += f(x, g(?))"),
+    (3, top + "if not (x > ?): x++"),
+    (3, top + "if x: x += ?"),
+    (4, top + "if x: x++\n elif f(?): x++"),
+  )
+  tails: List<Text> = ["", "0", "7", "8", "_0", "_7"]
+  for head in ["0", "1", "00", "01", "10"] {
+    for tail in tails {
+      written = head + tail
+      found = refusal(source.replace("?", written))
+      if head.starts_with("1") or written.replace("_", "").to_int() == 0 {
+        expect found == "accepted"
+      } else {
+        expect found.starts_with("{line}: `{written}` has a leading zero")
+      }
+    }
+  }
+}
+
+test "zeros can start a decimal, and can be in a name or a comment" {
+  expect update("x = {each("0.05", "010.5", "010.", ".010", "1.0_1")}") == :unsupported(:fraction)
+  expect update("x = {each("00", "0_0", "0  # 010")}") == :number(whole(0))
+  expect refusal("x_010 = 00\nwhile x_010 < 9:\n x_010 += f01(1)") == "accepted"
+  expect refusal("x = 010.5") == "1: `x` has to start as a whole number, such as -3 or 1_000"
+}
+
 test "an update under an if is unsupported, and the others aren't" {
   lines: List<Text> = [
     "if x > 1:",

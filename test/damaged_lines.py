@@ -19,6 +19,7 @@ TOKEN = r"[\w.]+|\+\+|--|&&|\|\||(?:\*\*|//|<<|>>|[-+*/%^&|<>=!])=?|\S"
 PIECES = """a b z 2 0.5 + - * / ** % << & ++ -- = += //= := == != < >= ( ) , : ; $ ! && || and or
 not if elif else while until break True""".split() + ["a ++", "b += 1", "( c )", "if a :", "else :"]
 PIECES += [".", ".5", "2.", "~", "z .", "z.f"]
+PIECES += ["0", "00", "010", "0_9", "010.5", "0.0"]
 ARITHMETIC = (*SOLVED, *FEATURES)
 COMPARISONS = (ast.Eq, ast.NotEq, ast.Lt, ast.LtE, ast.Gt, ast.GtE)
 ONLY_IN_PYTHON = [
@@ -98,7 +99,7 @@ class Forms:
         except SyntaxError:
             return False
         for start in starts:
-            found = re.fullmatch(r"(\w+) = -? ?\d+", ast.get_source_segment(self.python, start))
+            found = re.fullmatch(r"(\w+) = -? ?[\d_]+", ast.get_source_segment(self.python, start))
             if not found or found[1] in self.names:
                 return False
             self.names.add(found[1])
