@@ -2,7 +2,6 @@
 
 ## Open questions
 - Should "never stops" carry a warning if an unsolved update could end the loop? We take it that an unsupported update changes only its own variable and doesn't crash, and that a function in an `if`'s condition changes nothing. So a loop with `x = 1 // (6 - i)` or `x = exit()` can be said never to stop, though in Python it ends there.
-- Should a leading zero be refused? We read `010` as ten. It's eight in C, and an error in Python.
 
 ## Rules that must always hold
 1. A formula gives the value that I'd get by running the updates in the order I wrote them, after any number of passes.

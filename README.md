@@ -43,7 +43,7 @@ examples/skip.loop never stops, and examples/unsolved.loop can only be partly so
 2. Write `while` or `until`, and one comparison: `==`, `!=`, `<`, `<=`, `>` or `>=`. It's tested before each pass.
 3. Indent the updates below it. They use `=`, `+=`, `-=`, `*=`, `++` or `--`.
 
-The comparison and the updates can use whole numbers of any size, variables, `+`, `-`, `*` and brackets. Write a number in digits, and not as `1e6` or `+5`. `++` and `--` go after the variable. `#` starts a comment.
+The comparison and the updates can use whole numbers of any size, variables, `+`, `-`, `*` and brackets. Write a number in digits, and not as `1e6` or `+5`. A whole number with a leading zero, such as `010`, is refused, though `0` and `00` are zero. `++` and `--` go after the variable. `#` starts a comment.
 
 A variable is solved if a pass adds to it (`total += i * i`) or replaces it (`last = i`), using only other solved variables. These are named and left unsolved, along with whatever depends on them:
 - a variable that's multiplied, as in `x *= 2`

@@ -51,12 +51,6 @@ pub fn read_one_of(edit input: Scanner, words: [Text]) -> Text? {
   word
 }
 
-pub fn read_digits(edit input: Scanner) -> Integer? {
-  if not (try input.skip_to_token()).is_digit() { return none }
-  written = input.eat_while(digits).replace("_", "")
-  Integer.parse_decimal(written, written.size)
-}
-
 // Otherwise a stray keyword, as in `x = if (i)`, would pass for a function or a variable.
 pub fn refuse_keyword(name: Text) {
   if keywords.has(name) { fail Mistake { message: "`{name}` can't be used here" } }
@@ -163,18 +157,27 @@ pub fn read_operand(edit input: Scanner, names: Names) -> Expression {
   :variable(look_up(name, names))
 }
 
-// A decimal point needs a digit on just one side, as in `.5` or `5.`.
-fn read_number(edit input: Scanner) -> Expression? {
-  if read_digits(edit input) is some(number) {
-    if not input.eat(".") { return :number(number) }
-  } else if input.rest.bytes is ['.', '0'..='9', ..] {
-    _ = input.eat(".")
-  } else {
-    return none
+pub fn read_number(edit input: Scanner) -> Expression? {
+  written = try read_numeral(edit input)
+  if written.has('.') { return :unsupported(:fraction) }
+  number = try Integer.parse_decimal(written.replace("_", ""), written.size)
+  if written.starts_with("0") and not number.is_zero() {
+    fail Mistake {
+      message: "`{written}` has a leading zero, which means base 8 in C and is an error in Python",
+    }
   }
 
+  :number(number)
+}
+
+// A number as it's written. A decimal point needs a digit on just one side, as in `.5` or `5.`.
+fn read_numeral(edit input: Scanner) -> Text? {
+  _ = input.skip_to_token()
+  if input.rest.bytes is not ['0'..='9', ..] | ['.', '0'..='9', ..] { return none }
+  start = input.offset()
   input.skip_while(digits)
-  :unsupported(:fraction)
+  if input.eat(".") { input.skip_while(digits) }
+  input.text_since(start)
 }
 
 // A function's name can have several parts, as `math.sqrt` does.

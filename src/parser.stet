@@ -87,7 +87,7 @@ fn Reader.read_start(edit self, code: Str) {
 
   is_negative = input.eat_token("-")
   not_whole = Mistake { message: "`{name}` has to start as a whole number, such as -3 or 1_000" }
-  magnitude = expressions.read_digits(edit input) else fail not_whole
+  some(:number(magnitude)) = expressions.read_number(edit input) else fail not_whole
   if input.skip_to_token() is not none { fail not_whole }
 
   @names[name] = @variables.size
