@@ -2,8 +2,8 @@
 """Has Python run random loops, and checks what the built program printed."""
 from collections import Counter
 
-from drawing import any_loop, tangled_loop, turning_loop
-from loops import FEATURES, UNDER_IF, Loop
+from drawing import any_loop, dividing_loop, tangled_loop, turning_loop
+from loops import BY_ZERO, FEATURES, IN_A_CALL, UNDER_IF, Loop
 from reports import check_report
 
 seen = Counter()
@@ -11,13 +11,14 @@ for draw, count, is_scrambled in [
     (any_loop, 500, False),
     (turning_loop, 100, False),
     (tangled_loop, 600, True),
+    (dividing_loop, 800, True),
 ]:
     for _ in range(count):
         seen.update(check_report(Loop(draw(), is_scrambled)))
 
 print(seen)
 endings = ["stops", "level", "apart", "one skip", "several skips", "unsolved"]
-endings += ["never runs, with no formula"]
+endings += ["never runs, with no formula", BY_ZERO, IN_A_CALL]
 features = [*FEATURES.values(), UNDER_IF, "calls a function", "uses a number with a decimal point"]
 reasons = ["depends", "cycle", "multiplied", "replaced"]
 assert all(seen[kind] >= 10 for kind in endings + features + reasons)

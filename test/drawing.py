@@ -97,3 +97,32 @@ def tangled_loop():
     symbol = rng.choice(["==", "!=", "<", "<=", ">", ">="])
     header = (rng.choice(["while", "until"]), tangled_expression(), symbol, expression(NAMES, 0))
     return source_of(starts, block(rng.randint(1, 5), 2), header)
+
+
+def divisor():
+    """It's a written number, or is easily taken for one."""
+    forms = ["{0}", "{0}", "-{0}", "({0})", "-((-{0}))", "~{0}", "{1}", "f({0})", "({0} - {1})"]
+    forms += ["{0} ? {1}", "({0}) ? {1}"]
+    form = rng.choice(forms).replace("?", rng.choice(["+", "*", *UNSUPPORTED]))
+    number = rng.choice(["0", "00", "0.0", "1", "2", "1_0", "0.05", *DECIMALS])
+    return form.format(number, expression(NAMES, 0))
+
+
+def dividing_loop():
+    """It divides in every place that a loop can, and its comparison is mostly solved."""
+    places = [
+        "b ?= {}",
+        "b = c ? {}",
+        "b += (c ? {}) ** 2",
+        "b = c ? {}\nb = a",
+        "c -= max(1, math.gcd(b ? {}))",
+        "if (c ? {} > 0): b++",
+        "if not (a > 0): b ?= {}",
+        "if c ? ({} < a) or (b ? 2): b++",
+        "if a > 0:\n  b++\nelif f(c ? {}):\n  c ?= 2\nelse:\n  d = a ? 3",
+    ]
+    lines = ["a++"]
+    for place in rng.sample(places, rng.randint(1, 3)):
+        lines += place.replace("?", rng.choice(["/", "//", "%"])).format(divisor()).splitlines()
+    header = ("while", rng.choice("aaab"), rng.choice(["<", "!=", ">"]), str(rng.randint(-5, 9)))
+    return source_of([rng.randint(-2, 2) for _ in NAMES], lines, header)

@@ -2,6 +2,7 @@
 import ast
 import random
 import re
+import traceback
 
 PASSES = 150
 FEATURES = {
@@ -19,6 +20,8 @@ assert {*SOLVED, *FEATURES, *REFUSED} == {
     *ast.unaryop.__subclasses__(),
 }
 UNDER_IF = "depends on an `if`"
+DIVISIONS = (ast.Div, ast.FloorDiv, ast.Mod)
+BY_ZERO, IN_A_CALL = "it divides by zero", "a function it calls fails or exits"
 SPELLINGS = [
     (r"^until\b", "while"),
     (r"^(while\b.*[^:])$", r"\1:"),
@@ -88,6 +91,32 @@ def degree(node, degrees):
     return combine([degree(node.left, degrees), degree(node.right, degrees)])
 
 
+def is_nonzero_number(node):
+    if isinstance(node, ast.UnaryOp) and isinstance(node.op, ast.USub):
+        return is_nonzero_number(node.operand)
+    return isinstance(node, ast.Constant) and type(node.value) in (int, float) and node.value != 0
+
+
+def hazard_of(node):
+    match node:
+        case ast.Call():
+            return IN_A_CALL
+        case ast.BinOp(_, operator, divisor) | ast.AugAssign(_, operator, divisor):
+            if isinstance(operator, DIVISIONS) and not is_nonzero_number(divisor):
+                return BY_ZERO
+
+
+class Tamer(ast.NodeTransformer):
+    """Keeps the divisions and the calls, and has every other unsupported operator subtract."""
+
+    def visit(self, node):
+        if isinstance(node, ast.Call):
+            node.func = ast.Name("call", ast.Load())
+        if type(node) in FEATURES and not isinstance(node, DIVISIONS):
+            return ast.USub() if isinstance(node, ast.Invert) else ast.Sub()
+        return self.generic_visit(node)
+
+
 class Scrambler(ast.NodeTransformer):
     """Has each unsupported part give any number, and each `if` go either way."""
 
@@ -105,7 +134,7 @@ class Loop:
 
     def __init__(self, source, is_scrambled):
         self.source, self.lines = source, source.splitlines()
-        python = "\n".join(map(in_python, self.lines))
+        self.python = python = "\n".join(map(in_python, self.lines))
         *starts, loop = ast.parse(python).body
         self.updates = list(updates_in(loop.body))
         self.line, self.test = loop.lineno, loop.test
@@ -127,6 +156,31 @@ class Loop:
         state = dict(state)
         exec(self.body, {"anything": lambda: self.rng.randint(-99, 99)}, state)
         return state
+
+    def hazards(self):
+        """(line, hazard) pairs in order, by README.md's rule. There `^` binds as a power does."""
+        nodes = ast.walk(ast.parse(self.python.replace("^", "**")))
+        found = {(node.lineno, hazard_of(node)) for node in nodes if hazard_of(node)}
+        return sorted(found, key=lambda pair: (pair[0], pair[1] == IN_A_CALL))
+
+    def crashes(self, passes):
+        """The (line, hazard) pairs that do end one of the first passes, if calls sometimes exit."""
+        body = Tamer().visit(ast.Module(ast.parse(self.python).body[-1].body, []))
+        code = compile(ast.fix_missing_locations(body), "loop", "exec")
+
+        def call(*_):
+            if self.rng.random() < 0.2:
+                raise SystemExit
+            return self.rng.randint(-1, 1)
+
+        for state in self.states[:passes]:
+            try:
+                exec(code, {"call": call}, dict(state))
+            except (ZeroDivisionError, SystemExit) as error:
+                line = traceback.extract_tb(error.__traceback__)[1].lineno
+                yield line, IN_A_CALL if isinstance(error, SystemExit) else BY_ZERO
+            except OverflowError:
+                pass  # A decimal got too large, and other errors aren't looked for.
 
     def causes(self):
         """What goes into each variable in a pass: old values by name, and (line, feature) pairs."""

@@ -3,6 +3,7 @@ import os
 import re
 import subprocess
 from fractions import Fraction
+from itertools import takewhile
 
 from loops import feature_of, names_in, parts_of
 
@@ -59,6 +60,9 @@ class Check:
     def lines(self, title):
         return self.sections.get(title, [])
 
+    def verdict(self):
+        return list(takewhile(lambda line: not line.startswith("Warning"), self.lines("When")))
+
     def value(self, expression, n):
         """Past where Python got to, this goes by the formulas, which matched until there."""
         if n <= self.reach:
@@ -83,6 +87,7 @@ class Check:
             stop, skips = None, []
         else:
             stop = self.stop()
+            self.warnings(stop)
             skips = self.skips(stop)
         self.trace(stop, skips)
         self.final_values(stop)
@@ -176,8 +181,17 @@ class Check:
             self.saw.add("never runs, with no formula")
         return stop
 
+    def warnings(self, stop):
+        """Whatever really ends the loop early is warned of, and the rest go by the rule."""
+        form = "Warning: line {} ends the loop if {}."
+        printed = self.lines("When")[len(self.verdict()) :]
+        for line, hazard in self.loop.crashes(20 if stop is None else min(stop, 20)):
+            self.saw.add(hazard)
+            assert form.format(line, hazard) in printed
+        assert printed == [form.format(*pair) for pair in self.loop.hazards() if stop != 0]
+
     def reason_for_never(self):
-        *stretches, gap_line, outlook = self.lines("When")[1:]
+        *stretches, gap_line, outlook = self.verdict()[1:]
         gap = gap_line.partition(" is ")[2][:-1]
         assert all(evaluate(gap, n) == self.gap(n) for n in range(self.reach + 1))
 
