@@ -1,7 +1,7 @@
 # Notes
 
 ## Open questions
-- Should "never stops" carry a warning if an unsolved update could end the loop? We take it that an unsupported update changes only its own variable and doesn't crash, and that a function in an `if`'s condition changes nothing. So a loop with `x = 1 // (6 - i)` or `x = exit()` can be said never to stop, though in Python it ends there.
+- Is `2 ^ i` the divisor in `x / 2 ^ i`? We call `^` a power, so we say that it is, and warn. In C and Python the divisor is just 2.
 
 ## Rules that must always hold
 1. A formula gives the value that I'd get by running the updates in the order I wrote them, after any number of passes.
@@ -11,10 +11,13 @@
 5. An update that can't be solved is named, and I'm never shown a guess for anything that depends on it.
 6. A line that can't be understood is refused with its number. It's never ignored.
 7. If my starting values already meet a supported comparison, I'm told so, and the final values are those starting values.
+8. If I'm told when my loop stops, or that it never does, I'm warned of each line that could end it first by dividing by zero or in a call.
 
 ## Other rules
 - Numbers never round or overflow, so a loop that would stop only by overflowing in C or Java is said never to stop.
 - A called function is taken to change no variable.
+- Warnings end "When it stops", in line order. A line gets each at most once, and the one about dividing comes first.
+- A divisor with only minus signs and brackets around it, as in `x / (-2)`, still counts as a written number. `~2`, `2 ** 3`, `(1 + 1)` and `True` don't.
 - A loop with no updates gets a report.
 - Only the loop's own equality test is checked for skips, and not an `if`'s.
 - `^` is called a power, though it's a bit operation in C and Python.

@@ -55,6 +55,8 @@ If the starting values already meet the comparison, the loop is said to stop bef
 
 An `if`'s condition can use all of that arithmetic, comparisons, `and`, `or`, `not`, `True` and `False`, or C's spellings of them. It can't change a variable, as `i++ > 3` would. A function's arguments can only be arithmetic.
 
+If the loop is said never to stop, or to stop after one pass or more, you're warned of each line inside it that could end it sooner. That's a line that calls a function, or that divides or takes a remainder by anything but a written number other than zero. A condition counts, as do a function's arguments and an update that's under an `if` or is replaced afterward. Other errors aren't looked for, such as a negative shift, or zero raised to a negative power.
+
 Any other line, such as `break` or `print(i)`, is refused with its number. The exit code is 0 for a report, 1 for a refused loop, 2 for a wrong option or an unreadable file, and 3 if output was lost. A closed pipe ends it with 141, as it does other commands.
 
 The time grows with the formulas' degree, the number of variables and the length of the numbers. It hardly depends on the number of passes. One formula of degree 500 takes under a second with small numbers, and several seconds with numbers in the millions. Degree 2,000 takes about a minute. A chain of 100 formulas up to degree 200 can take five seconds.
@@ -62,7 +64,7 @@ The time grows with the formulas' degree, the number of variables and the length
 ## What's proved
 These hold for every loop, once it has been read, and for any number of passes. src/program.stet defines what running a loop means. The proofs start after the text is read, and stop before the answers are put into words. They show that an answer is right if there is one. That one is found is only tested, unless the loop never runs.
 
-They take it that an unsupported update or an `if`'s condition changes no other variable, and doesn't end the loop. So a loop that would end by dividing by zero, or in a call of `exit()`, can be said never to stop.
+They take it that an unsupported update or an `if`'s condition changes no other variable, and doesn't end the loop. So a loop that would end by dividing by zero, or in a call of `exit()`, can be said never to stop. The warnings beside that verdict are only tested.
 - Each formula gives the value that running the updates in their written order gives. A value that's worked out from an unsupported update never gets a formula.
 - A formula's value at a given pass is exact, and so is rewriting it in powers of n.
 - The stopping pass meets the comparison, and no earlier pass does.
@@ -80,7 +82,8 @@ They take it that an unsupported update or an `if`'s condition changes no other 
 ## What's only tested
 The scripts in test/ need Python 3.10 or later.
 - Reading the loop, and that no part of a line is ignored. Python's own parser judges 4,000 random loops with a damaged line. Each has to be refused at its first bad line, or else get a report that's right for the damaged loop.
-- Turning the answers into text: the digits, the written formulas, the wording, the trace's layout, and that each answer is printed in its place. Python runs 1,200 random loops, and checks their printed reports.
+- Turning the answers into text: the digits, the written formulas, the wording, the trace's layout, and that each answer is printed in its place. Python runs 2,000 random loops, and checks their printed reports.
+- That just the right lines get warnings. Python's parser says which those are in the same loops, and any division or call that ends one of their first passes has to have been warned of.
 - That an unsolved variable's reason is true, that an update which is said to be replaced afterward is, and that each formula comes after those that it depends on. The same loops check these.
 - That every loop in the supported forms does get solved, that the command finishes, and its exit codes.
 - That a minus sign or a constant factor doesn't make a loop much slower to solve.

@@ -51,9 +51,11 @@ pub fn read_one_of(edit input: Scanner, words: [Text]) -> Text? {
   word
 }
 
+pub fn is_keyword(name: Text) -> Bool { keywords.has(name) }
+
 // Otherwise a stray keyword, as in `x = if (i)`, would pass for a function or a variable.
 pub fn refuse_keyword(name: Text) {
-  if keywords.has(name) { fail Mistake { message: "`{name}` can't be used here" } }
+  if is_keyword(name) { fail Mistake { message: "`{name}` can't be used here" } }
 }
 
 pub fn look_up(name: Str, names: Names) -> Size {
@@ -171,7 +173,7 @@ pub fn read_number(edit input: Scanner) -> Expression? {
 }
 
 // A number as it's written. A decimal point needs a digit on just one side, as in `.5` or `5.`.
-fn read_numeral(edit input: Scanner) -> Text? {
+pub fn read_numeral(edit input: Scanner) -> Text? {
   _ = input.skip_to_token()
   if input.rest.bytes is not ['0'..='9', ..] | ['.', '0'..='9', ..] { return none }
   start = input.offset()

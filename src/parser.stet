@@ -3,7 +3,8 @@ import big
 import scan { Scanner }
 import ./conditions
 import ./expressions { Mistake, Names, expected, read_expression, read_name, read_one_of }
-import ./program { Comparison, Expression, Program, Side, Stop, Update, Variable }
+import ./hazards
+import ./program { Comparison, Expression, Hazard, Program, Side, Stop, Update, Variable }
 
 // `line` is none if the fault is something that's missing.
 pub data Refusal { line: Int?, message: Text }
@@ -15,6 +16,7 @@ type Reader {
   names: Names = Map(),
   stop: Stop? = none,
   updates: List<Update> = [],
+  hazards: List<Hazard> = [],
   loop_indent: Text = "",
   blocks: List<Block> = [],  // The loop's body, and then the branches that the last line is in.
   opener: Int? = none,       // The line that the next one has to be indented under, if any.
@@ -48,7 +50,7 @@ pub fn parse(source: [u8]) -> Program {
     message: "there's no loop. Add a line such as `while i < 10:` and indent the updates below it",
   }
 
-  Program { variables: reader.variables, updates: reader.updates, stop }
+  Program { variables: reader.variables, updates: reader.updates, stop, hazards: reader.hazards }
 }
 
 // A carriage return ends a line even by itself. Otherwise a comment would swallow the next line.
@@ -63,6 +65,7 @@ fn Reader.read_line(edit self, code: Str, line: Int) {
   indent = code[..code.size - input.remaining()]
   if @stop is not none {
     @read_body_line(input.rest, indent, line)
+    @hazards.append(hazards.in_line(input.rest, line))
   } else if read_one_of(edit input, line_keywords) is some(keyword) {
     if keyword is not "while" | "until" {
       fail Mistake { message: "`{keyword}` is outside the loop" }

@@ -21,6 +21,7 @@ test "a whole loop, with comments and a Windows editor's marks" {
       right: Side { value: :number(whole(5)), source: "5" },
       line: 3,
     },
+    hazards: [],
   }
 }
 

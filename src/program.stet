@@ -1,7 +1,12 @@
 // A student's loop, and what it means to run it.
 import big { Integer }
 
-pub data Program { variables: List<Variable>, updates: List<Update>, stop: Stop }
+pub data Program {
+  variables: List<Variable>,
+  updates: List<Update>,
+  stop: Stop,
+  hazards: List<Hazard>,  // These are in line order.
+}
 
 pub data Variable { name: Text, start: Integer }
 
@@ -11,6 +16,15 @@ pub data Update { target: Size, value: Expression, line: Int, source: Text }
 // The loop stops when this is true. It's tested before each pass.
 pub data Stop { left: Side, comparison: Comparison, right: Side, line: Int }
 pub data Side { value: Expression, source: Text }
+
+// A line that could end the loop before its comparison does.
+pub data Hazard { line: Int, risk: Risk }
+
+// A line's risks are listed in this order.
+pub table Risk | description: Str {
+  zero_divisor | "it divides by zero"
+  failed_call  | "a function it calls fails or exits"
+}
 
 pub type Expression =
   | number(Integer)

@@ -4,7 +4,7 @@ import unicode
 import ./notices
 import ./outlook
 import ./powers { Powers }
-import ./program { Program, Update }
+import ./program { Hazard, Program, Update }
 import ./sequence { Sequence }
 import ./skips { Sides }
 import ./solver { Solution }

@@ -415,3 +415,8 @@ test "dividing by a written number other than zero gets no warning" {
 
     """
 }
+
+test "a comment gets no warning" {
+  expect section_of("When", "i = 0;while i < 1:; i++  # f(1 / i); # exit()")
+    == ["The loop stops after 1 pass, the first time that i >= 1."]
+}

@@ -12,11 +12,17 @@ fn answer_lines(program: Program, answer: Answer, n: Str) -> List<Text> {
     ]
   }
 
+  warnings = program.hazards.map(hazard => warning(hazard))
   stop = ending.stop
     else return ["The loop never stops, because {test} is never true."]
       + never_lines(program, ending, n)
+      + warnings
   passes = if stop.to_int() == 1 { "1 pass" } else { "{number(stop)} passes" }
-  ["The loop stops after {passes}, the first time that {test}."]
+  ["The loop stops after {passes}, the first time that {test}."] + warnings
+}
+
+fn warning(hazard: Hazard) -> Text {
+  "Warning: line {hazard.line} ends the loop if {hazard.risk.description}."
 }
 
 fn compared(program: Program, symbol: Str) -> Text {

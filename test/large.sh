@@ -39,3 +39,13 @@ expect_line 'The loop stops after 3 passes, the first time that v100 == 5151.'
 # Squaring eight times makes a formula of degree 256.
 { printf 'i = 0\nx = 0\nuntil x > 1:\n i++\n x = i\n'; yes ' x *= x' | head -8; } > loop
 expect_line 'x = n^256'
+
+# 200,000 divisions by a number, and then one that could be by zero.
+{ printf 'i = 0\nx = 0\nuntil i > 0:\n i++\n x = '; yes '(2)' | head -200000 | paste -sd /; } > loop
+echo ' x /= i' >> loop
+expect_line 'Warning: line 6 ends the loop if it divides by zero.'
+[ "$(grep -c Warning out)" = 1 ]
+
+# A comparison with 200,000 terms that's met at the start, though x has no formula.
+{ printf 'x = 1\nuntil 200_000 == '; yes x | head -200000 | paste -sd +; echo ' x *= 2'; } > loop
+expect_line 'x = 1'

@@ -1,0 +1,39 @@
+fn risks(code: Str) -> List<Risk> { in_line(code, 1).map(hazard => hazard.risk) }
+
+fn divided_by(divisor: Str) -> Text {
+  place = each("x ?= #", "x = i ? #", "x=(i?#)**2", "if i ? # == 1:", "else: x += 1 ? # * i")
+  place.replace("?", each("/", "//", "%")).replace("#", divisor)
+}
+
+test "a written number other than zero is a safe divisor" {
+  divisor = each("2", "-3", "1_0", "2.0", "0.05", ".5", "5.", "(2)", "- ( (-2) )")
+  expect risks(divided_by(divisor)).is_empty()
+}
+
+test "zero isn't, however it's written" {
+  expect risks(divided_by(each("0", "00", "-0", "0.0", ".0", "0.", "(0)"))) == [:zero_divisor]
+}
+
+test "nor is anything that only has a number in it" {
+  divisor = each("i", "x2", "~2", "(2 - i)", "((2) * 3)", "2 ** i", "(2) ** i", "-2 ^ i")
+  expect risks(divided_by(divisor)) == [:zero_divisor]
+  expect risks(
+    each("x /= 2 * i", "x %= (2) - 2", "x //= 1 // 2", "if x / (2 > i):", "if x / True:")
+  ) == [:zero_divisor]
+}
+
+test "a name before a bracket is a call, unless it's a keyword" {
+  expect risks(each("x = exit()", "x = math.sqrt (2)", "if iffy(x):", "if not f(g(x)): x = h()"))
+    == [:failed_call]
+  expect risks(each("if (x):", "else if(x) and(i) or not(x):", "if 1_0or(x):", "x *= (i)"))
+    .is_empty()
+}
+
+test "a division comes before a call, wherever they are in the line" {
+  expect risks(each("x = f(1 / i)", "x = 1 / f(i)", "if f(x): x %= i"))
+    == [:zero_divisor, :failed_call]
+}
+
+test "other errors aren't looked for" {
+  expect risks(each("x = i ** -1", "x <<= i", "x = 0.5 & i")).is_empty()
+}
