@@ -43,10 +43,10 @@ fn eat_word(edit input: Scanner, words: [Text]) -> Bool {
   expressions.read_one_of(edit input, words) is not none
 }
 
-// The unsupported operators come first, since `**` starts with `*`, and `<<` with `<`.
+// The comparisons can't come first, since `<<` starts with `<`.
 fn eat_operator(edit input: Scanner) -> Bool {
-  expressions.read_unsupported_operator(edit input, "") is not none
+  expressions.read_operator(edit input, "") is not none
     or Comparison.all.any(comparison => input.eat_token(comparison.symbol))
-    or ["+", "*"].any(symbol => input.eat_token(symbol))
+    or input.eat_token("+")
     or expressions.eat_subtraction(edit input)
 }

@@ -2,26 +2,13 @@
 import big { Integer }
 import scan { Scanner }
 import unicode
-import ./program { Expression, Feature }
+import ./script { Arithmetic, Base, Factor, Operator, Prefix, Term }
 
 // What's wrong with a line, in words for the student.
 pub data Mistake { message: Text }
 
 // Each variable's position, by its name.
 pub type Names = Map<Text, Size>
-
-// A symbol comes before any that it starts with.
-pub table UnsupportedOperator | symbol: Str | feature: Feature {
-  floor_division              | "//"        | :division
-  division                    | "/"         | :division
-  remainder                   | "%"         | :remainder
-  stars                       | "**"        | :power
-  caret                       | "^"         | :power
-  shift_left                  | "<<"        | :bits
-  shift_right                 | ">>"        | :bits
-  bit_and                     | "&"         | :bits
-  bit_or                      | "|"         | :bits
-}
 
 const keywords: List<Text> = [
   "while", "until", "if", "elif", "else", "and", "or", "not", "True", "False", "break", "continue",
@@ -64,19 +51,18 @@ pub fn look_up(name: Str, names: Names) -> Size {
   }
 }
 
-pub fn read_expression(edit input: Scanner, names: Names) -> Expression {
+pub fn read_expression(edit input: Scanner, names: Names) -> Arithmetic {
   max_depth 1000  // Deeper brackets could overflow the stack.
 
-  var terms: List<Expression> = [read_term(edit input, names)]
+  first = read_term(edit input, names)
+  var terms = List<Term>()
   loop {
-    if input.eat_token("+") {
-      terms.push(read_term(edit input, names))
-    } else if eat_subtraction(edit input) {
-      terms.push(:negation(read_term(edit input, names)))
-    } else {
-      return joined(terms, :sum)
-    }
+    is_subtracted = eat_subtraction(edit input)
+    if not is_subtracted and not input.eat_token("+") { break }
+    terms.push(Term { is_subtracted, operand: read_term(edit input, names) })
   }
+
+  if terms.is_empty() { first } else { :sum(first, terms) }
 }
 
 // Leaves the `--i` of `x --i` unread, so that it's refused there as it is anywhere else.
@@ -86,40 +72,38 @@ pub fn eat_subtraction(edit input: Scanner) -> Bool {
   not is_decrement and input.eat_token("-")
 }
 
-// One unsupported operator leaves the whole expression unsolved, so its precedence doesn't matter.
-fn read_term(edit input: Scanner, names: Names) -> Expression {
-  var factors: List<Expression> = [read_factor(edit input, names)]
-  loop {
-    if read_unsupported_operator(edit input, "") is some(feature) {
-      factors.push(:unsupported(feature))
-    } else if not input.eat_token("*") {
-      return joined(factors, :product)
-    }
-
-    factors.push(read_factor(edit input, names))
+// `^` and the bit operations are never worked out, so it doesn't matter that they rank with `*`.
+fn read_term(edit input: Scanner, names: Names) -> Arithmetic {
+  first = read_factor(edit input, names)
+  var factors = List<Factor>()
+  while read_operator(edit input, "") is some(operator) {
+    factors.push(Factor { operator, operand: read_factor(edit input, names) })
   }
+
+  if factors.is_empty() { first } else { :product(first, factors) }
 }
 
-pub fn read_unsupported_operator(edit input: Scanner, suffix: Str) -> Feature? {
-  for operator in UnsupportedOperator.all {
-    if input.eat_token("{operator.symbol}{suffix}") { return operator.feature }
+pub fn read_operator(edit input: Scanner, suffix: Str) -> Operator? {
+  for operator in Operator.all {
+    if input.eat_token("{operator.symbol}{suffix}") { return operator }
   }
 
   none
 }
 
-fn read_factor(edit input: Scanner, names: Names) -> Expression {
-  prefix = read_prefix(edit input)
-  operand = read_operand(edit input, names)
-  match prefix {
-    none => operand
-    some(:minus) => :negation(operand)
-    some(:complement) => :product(:unsupported(:bits), operand)
+fn read_factor(edit input: Scanner, names: Names) -> Arithmetic {
+  var bases = List<Base>()
+  loop {
+    prefix = read_prefix(edit input)
+    operand = read_operand(edit input, names)
+    if not input.eat_token("**") {
+      last: Arithmetic = if prefix is some(sign) { :prefixed(sign, operand) } else { operand }
+      return if bases.is_empty() { last } else { :powers(bases, last) }
+    }
+
+    bases.push(Base { prefix, operand })
   }
 }
-
-// `complement` is any run of `-` and `~` that has a `~` in it.
-pub type Prefix = minus | complement
 
 // This never reads two `-` in a row. In C, `--i` changes i, and in Python it doesn't, so either
 // reading would mislead someone.
@@ -133,11 +117,11 @@ pub fn read_prefix(edit input: Scanner) -> Prefix? {
   prefix
 }
 
-pub fn read_operand(edit input: Scanner, names: Names) -> Expression {
+pub fn read_operand(edit input: Scanner, names: Names) -> Arithmetic {
   if input.eat_token("(") {
     inner = read_expression(edit input, names)
     if not input.eat_token(")") { fail expected(input, "`)`") }
-    return inner
+    return :brackets(inner)
   }
 
   if read_number(edit input) is some(number) { return number }
@@ -149,7 +133,7 @@ pub fn read_operand(edit input: Scanner, names: Names) -> Expression {
       if not input.eat_token(",") and input.peek() != ')' { fail expected(input, "`)`") }
     }
 
-    return :unsupported(:call)
+    return :call
   }
 
   if name.has('.') {
@@ -159,9 +143,9 @@ pub fn read_operand(edit input: Scanner, names: Names) -> Expression {
   :variable(look_up(name, names))
 }
 
-pub fn read_number(edit input: Scanner) -> Expression? {
+pub fn read_number(edit input: Scanner) -> Arithmetic? {
   written = try read_numeral(edit input)
-  if written.has('.') { return :unsupported(:fraction) }
+  if written.has('.') { return :decimal }
   number = try Integer.parse_decimal(written.replace("_", ""), written.size)
   if written.starts_with("0") and not number.is_zero() {
     fail Mistake {
@@ -193,19 +177,4 @@ fn read_dotted_name(edit input: Scanner) -> Text {
 
   for word in parts { refuse_keyword(word) }
   parts.join(".")
-}
-
-type Join = sum | product
-
-// Joins by halves, so that a long line doesn't make a deep tree.
-fn joined(operands: [Expression], join: Join) -> Expression {
-  require operands.size > 0
-
-  if operands.size == 1 { return operands[0] }
-  half = operands.size / 2
-  (left, right) = (joined(operands[..half], join), joined(operands[half..], join))
-  match join {
-    :sum => :sum(left, right)
-    :product => :product(left, right)
-  }
 }

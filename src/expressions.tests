@@ -1,10 +1,27 @@
 import ./helpers { whole }
+import ./outline
+import ./program { Expression }
 
-fn read(text: Str) -> Expression {
+fn written(text: Str) -> Arithmetic {
   var input = scan.new(text)
   expression = read_expression(edit input, Map.of_pairs([("x", 0), ("größe_2", 1)]))
   expect input.is_at_end()
   expression
+}
+
+fn read(text: Str) -> Expression { outline.expression_of(written(text)) }
+
+test "a row of operators keeps its order, and `**` comes before a minus sign and before `*`" {
+  (x, two) = (Arithmetic.variable(0), Arithmetic.number(whole(2)))
+  expect written("x // 2 * x") == :product(x, [
+    Factor { operator: :floor_division, operand: two },
+    Factor { operator: :times, operand: x },
+  ])
+
+  bases: List<Base> = [Base { prefix: :minus, operand: x }, Base { prefix: none, operand: two }]
+  expect written("-x ** 2 ** -x % (2)") == :product(:powers(bases, :prefixed(:minus, x)), [
+    Factor { operator: :remainder, operand: :brackets(two) },
+  ])
 }
 
 test "times comes before plus, unless there are brackets" {
@@ -27,9 +44,10 @@ test "what can't be solved is still read" {
   expect read(each("math.sqrt(x)", "a.b.c()")) == :unsupported(:call)
   expect read("max(x, 2 )") == :unsupported(:call)
   expect read("random()") == :unsupported(:call)
-  operator = each(UnsupportedOperator.all)
+  operator = each(Operator.all)
+  feature = operator.feature else return
   expect read("x {operator.symbol} x")
-    == :product(:variable(0), :product(:unsupported(operator.feature), :variable(0)))
+    == :product(:variable(0), :product(:unsupported(feature), :variable(0)))
 }
 
 test "a mistake says what was expected" {

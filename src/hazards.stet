@@ -3,7 +3,7 @@
 // This goes by the line's text, once that's been accepted. Its Expression won't do, since that
 // leaves out a condition, a function's arguments and an update under an `if`.
 import scan { Scanner }
-import ./expressions { read_numeral, read_unsupported_operator }
+import ./expressions { read_numeral, read_operator }
 import ./program { Hazard, Risk }
 
 pub fn in_line(code: Str, line: Int) -> List<Hazard> {
@@ -19,8 +19,10 @@ pub fn in_line(code: Str, line: Int) -> List<Hazard> {
 fn read_token(edit input: Scanner) -> Risk? {
   if expressions.read_name(edit input) is some(name) {
     if not expressions.is_keyword(name) and input.eat_token("(") { return :failed_call }
-  } else if read_unsupported_operator(edit input, "") is some(feature) {
-    if feature is :division | :remainder and not has_safe_divisor(input) { return :zero_divisor }
+  } else if read_operator(edit input, "") is some(operator) {
+    if operator.feature is some(:division | :remainder) and not has_safe_divisor(input) {
+      return :zero_divisor
+    }
   } else if read_numeral(edit input) is none {
     _ = input.next()
   }
@@ -34,7 +36,7 @@ fn has_safe_divisor(after_operator: Scanner) -> Bool {
   is_assignment = input.eat("=")
   if not eat_nonzero_number(edit input) { return false }
   if is_assignment { return input.skip_to_token() is none }
-  read_unsupported_operator(edit input, "") != :power
+  read_operator(edit input, "") is not some(:power | :caret)
 }
 
 // Minus signs and brackets can be around it, as in `-(2)`.

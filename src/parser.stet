@@ -4,7 +4,9 @@ import scan { Scanner }
 import ./conditions
 import ./expressions { Mistake, Names, expected, read_expression, read_name, read_one_of }
 import ./hazards
-import ./program { Comparison, Expression, Hazard, Program, Side, Stop, Update, Variable }
+import ./outline
+import ./program { Comparison, Hazard, Program, Side, Stop, Update, Variable }
+import ./script { Arithmetic, Factor, Operator, Term }
 
 // `line` is none if the fault is something that's missing.
 pub data Refusal { line: Int?, message: Text }
@@ -122,7 +124,7 @@ fn without_outer_brackets(text: Str) -> Str {
 
 fn read_side(edit input: Scanner, names: Names) -> Side {
   start = input.offset()
-  value = read_expression(edit input, names)
+  value = outline.expression_of(read_expression(edit input, names))
   Side { value, source: single_spaced(input.text_since(start)) }
 }
 
@@ -198,34 +200,34 @@ fn read_update(code: Str, names: Names, line: Int) -> Update {
   var input = scan.new(code)
   not_update = Mistake { message: "expected an update, such as `i += 1` or `total = total + i`" }
   name = read_name(edit input) else fail not_update
-  operator = read_operator(edit input) else fail not_update
+  action = read_action(edit input) else fail not_update
   target = expressions.look_up(name, names)
-  current = Expression.variable(target)
-  value: Expression = match operator {
+  current = Arithmetic.variable(target)
+  value: Arithmetic = match action {
     :assign => read_expression(edit input, names)
-    :add => :sum(current, read_expression(edit input, names))
-    :subtract => :sum(current, :negation(read_expression(edit input, names)))
-    :multiply => :product(current, read_expression(edit input, names))
-    :step(amount) => :sum(current, :number(big.Integer.from_int(amount)))
-    :unsupported(feature) =>
-      :product(current, :product(:unsupported(feature), read_expression(edit input, names)))
+    :add(is_subtracted) =>
+      :sum(current, [Term { is_subtracted, operand: read_expression(edit input, names) }])
+    :step(amount) =>
+      :sum(current, [Term { is_subtracted: false, operand: :number(big.Integer.from_int(amount)) }])
+    :apply(operator) => :product(current, [
+      Factor { operator, operand: :brackets(read_expression(edit input, names)) },
+    ])
   }
 
   if input.skip_to_token() is not none { fail expected(input, "the end of the line") }
-  Update { target, value, line, source: single_spaced(code) }
+  Update { target, value: outline.expression_of(value), line, source: single_spaced(code) }
 }
 
-type Operator = assign | add | subtract | multiply | step(Int) | unsupported(program.Feature)
+type Action = assign | add(is_subtracted: Bool) | step(Int) | apply(Operator)
 
-fn read_operator(edit input: Scanner) -> Operator? {
+fn read_action(edit input: Scanner) -> Action? {
   if input.eat_token("==") { return none }
   if input.eat_token("=") { return :assign }
-  if input.eat_token("+=") { return :add }
-  if input.eat_token("-=") { return :subtract }
-  if input.eat_token("*=") { return :multiply }
+  if input.eat_token("+=") { return :add(is_subtracted: false) }
+  if input.eat_token("-=") { return :add(is_subtracted: true) }
   if input.eat_token("++") { return :step(1) }
   if input.eat_token("--") { return :step(-1) }
-  :unsupported(try expressions.read_unsupported_operator(edit input, "="))
+  :apply(try expressions.read_operator(edit input, "="))
 }
 
 fn single_spaced(text: Str) -> Text { text.words().list().join(" ") }

@@ -1,0 +1,39 @@
+// A student's loop just as it's written.
+//
+// A row of operators is kept as a list, so that a long line doesn't make a deep tree.
+import big { Integer }
+import ./program { Feature }
+
+pub type Arithmetic =
+  | number(Integer)
+  | variable(Size)
+  | brackets(Arithmetic)
+  | prefixed(Prefix, Arithmetic)
+  | sum(first: Arithmetic, terms: List<Term>)
+  | product(first: Arithmetic, factors: List<Factor>)
+  | powers(bases: List<Base>, exponent: Arithmetic)
+  | decimal
+  | call
+
+pub data Term { is_subtracted: Bool, operand: Arithmetic }
+pub data Factor { operator: Operator, operand: Arithmetic }
+
+// What comes before a `**`. The prefix is for the whole power, so `-2 ** 2` is -4.
+pub data Base { prefix: Prefix?, operand: Arithmetic }
+
+// `complement` is any run of `-` and `~` that has a `~` in it.
+pub type Prefix = minus | complement
+
+// A symbol comes before any that it starts with. `feature` is what the solver can't follow.
+pub table Operator | symbol: Str | feature: Feature? {
+  floor_division   | "//"        | :division
+  division         | "/"         | :division
+  remainder        | "%"         | :remainder
+  power            | "**"        | :power
+  times            | "*"         | none
+  caret            | "^"         | :power
+  shift_left       | "<<"        | :bits
+  shift_right      | ">>"        | :bits
+  bit_and          | "&"         | :bits
+  bit_or           | "|"         | :bits
+}
