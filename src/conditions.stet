@@ -1,52 +1,99 @@
 // Reads the condition of an `if` or an `elif`.
 //
-// Its value is never needed, since an update under it is unsupported either way. It's read to make
-// sure that it has nothing that could change a variable, as `i++ > 3` would.
+// Nothing in one can change a variable, as `i++ > 3` would.
 import scan { Scanner }
-import ./expressions { Names, expected }
+import ./expressions { Names, expected, read_sum }
 import ./program { Comparison }
+import ./script { Arithmetic, Condition, Link }
 
-pub fn read_condition(edit input: Scanner, names: Names) {
+pub fn read_condition(edit input: Scanner, names: Names) -> Condition {
   max_depth 1000  // Deeper brackets could overflow the stack.
 
-  skip_negations(edit input)
-  loop {
-    _ = expressions.read_prefix(edit input)
-    if input.eat_token("(") {
-      read_condition(edit input, names)
-      if not input.eat_token(")") { fail expected(input, "`)`") }
-    } else if not eat_truth_value(edit input) {
-      _ = expressions.read_operand(edit input, names)
-    }
+  var parts: List<Condition> = [read_conjunction(edit input, names)]
+  while eat_word(edit input, "or") or input.eat_token("||") {
+    parts.push(read_conjunction(edit input, names))
+  }
 
-    if eat_connective(edit input) {
-      skip_negations(edit input)
-    } else if not eat_operator(edit input) {
-      return
+  if parts.size == 1 { parts.remove(0) } else { :any_of(parts) }
+}
+
+fn read_conjunction(edit input: Scanner, names: Names) -> Condition {
+  var parts: List<Condition> = [read_negation(edit input, names)]
+  while eat_word(edit input, "and") or input.eat_token("&&") {
+    parts.push(read_negation(edit input, names))
+  }
+
+  if parts.size == 1 { parts.remove(0) } else { :all_of(parts) }
+}
+
+// A long row of `not` comes down to one or two, so that it doesn't make a deep tree.
+fn read_negation(edit input: Scanner, names: Names) -> Condition {
+  var count = 0, has_exclamation = false
+  loop {
+    if input.eat_token("!") {
+      has_exclamation = true
+    } else if eat_word(edit input, "not") {
+      count += 1
+    } else {
+      break
     }
+  }
+
+  inner = read_comparisons(edit input, names)
+  if has_exclamation { return :exclamation }
+  if count == 0 {
+    inner
+  } else if count % 2 == 1 {
+    :negation(inner)
+  } else {
+    :negation(:negation(inner))
   }
 }
 
-fn skip_negations(edit input: Scanner) {
-  while eat_word(edit input, ["not"]) or input.eat_token("!") {}
+fn read_comparisons(edit input: Scanner, names: Names) -> Condition {
+  first = read_sum(edit input, names, :condition)
+  var links = List<Link>()
+  while read_comparison(edit input) is some(comparison) {
+    links.push(Link { comparison, operand: read_sum(edit input, names, :condition) })
+  }
+
+  if not links.is_empty() { return :comparisons(first, links) }
+  match take first {
+    :truth(condition) => condition
+    number => :nonzero(number)
+  }
 }
 
-fn eat_truth_value(edit input: Scanner) -> Bool {
-  eat_word(edit input, ["True", "False", "true", "false"])
+pub fn read_comparison(edit input: Scanner) -> Comparison? {
+  for comparison in Comparison.all {
+    if input.eat_token(comparison.symbol) { return comparison }
+  }
+
+  none
 }
 
-fn eat_connective(edit input: Scanner) -> Bool {
-  eat_word(edit input, ["and", "or"]) or input.eat_token("&&") or input.eat_token("||")
+// Reads an operand if it's a truth value or is in brackets, which here can hold a whole condition.
+pub fn read_operand(edit input: Scanner, names: Names) -> Arithmetic? {
+  if input.eat_token("(") {
+    inner = read_condition(edit input, names)
+    if not input.eat_token(")") { fail expected(input, "`)`") }
+    return match take inner {
+      :nonzero(number) => :brackets(number)
+      condition => :truth(condition)
+    }
+  }
+
+  word = try expressions.read_one_of(edit input, ["True", "False", "true", "false"])
+  if names.get(word) is some(index) { return :variable(index) }
+  :truth(:constant(word is "True" | "true"))
 }
 
-fn eat_word(edit input: Scanner, words: [Text]) -> Bool {
-  expressions.read_one_of(edit input, words) is not none
+// `&&` and `||` start as bit operations do.
+pub fn is_at_connective(input: Scanner) -> Bool {
+  var ahead = copy input
+  ahead.eat_token("&&") or ahead.eat_token("||")
 }
 
-// The comparisons can't come first, since `<<` starts with `<`.
-fn eat_operator(edit input: Scanner) -> Bool {
-  expressions.read_operator(edit input, "") is not none
-    or Comparison.all.any(comparison => input.eat_token(comparison.symbol))
-    or input.eat_token("+")
-    or expressions.eat_subtraction(edit input)
+fn eat_word(edit input: Scanner, word: Text) -> Bool {
+  expressions.read_one_of(edit input, [word]) is not none
 }

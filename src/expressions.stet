@@ -2,6 +2,7 @@
 import big { Integer }
 import scan { Scanner }
 import unicode
+import ./conditions
 import ./script { Arithmetic, Base, Factor, Operator, Prefix, Term }
 
 // What's wrong with a line, in words for the student.
@@ -54,30 +55,38 @@ pub fn look_up(name: Str, names: Names) -> Size {
 pub fn read_expression(edit input: Scanner, names: Names) -> Arithmetic {
   max_depth 1000  // Deeper brackets could overflow the stack.
 
-  first = read_term(edit input, names)
+  read_sum(edit input, names, :arithmetic)
+}
+
+// Only a condition can have a truth value in it.
+pub type Place = arithmetic | condition
+
+pub fn read_sum(edit input: Scanner, names: Names, place: Place) -> Arithmetic {
+  first = read_term(edit input, names, place)
   var terms = List<Term>()
   loop {
     is_subtracted = eat_subtraction(edit input)
     if not is_subtracted and not input.eat_token("+") { break }
-    terms.push(Term { is_subtracted, operand: read_term(edit input, names) })
+    terms.push(Term { is_subtracted, operand: read_term(edit input, names, place) })
   }
 
   if terms.is_empty() { first } else { :sum(first, terms) }
 }
 
 // Leaves the `--i` of `x --i` unread, so that it's refused there as it is anywhere else.
-pub fn eat_subtraction(edit input: Scanner) -> Bool {
+fn eat_subtraction(edit input: Scanner) -> Bool {
   var ahead = copy input
   is_decrement = ahead.eat_token("--") and read_name(edit ahead) is not none
   not is_decrement and input.eat_token("-")
 }
 
 // `^` and the bit operations are never worked out, so it doesn't matter that they rank with `*`.
-fn read_term(edit input: Scanner, names: Names) -> Arithmetic {
-  first = read_factor(edit input, names)
+fn read_term(edit input: Scanner, names: Names, place: Place) -> Arithmetic {
+  first = read_factor(edit input, names, place)
   var factors = List<Factor>()
-  while read_operator(edit input, "") is some(operator) {
-    factors.push(Factor { operator, operand: read_factor(edit input, names) })
+  while place is :arithmetic or not conditions.is_at_connective(input) {
+    operator = read_operator(edit input, "") else break
+    factors.push(Factor { operator, operand: read_factor(edit input, names, place) })
   }
 
   if factors.is_empty() { first } else { :product(first, factors) }
@@ -91,11 +100,11 @@ pub fn read_operator(edit input: Scanner, suffix: Str) -> Operator? {
   none
 }
 
-fn read_factor(edit input: Scanner, names: Names) -> Arithmetic {
+fn read_factor(edit input: Scanner, names: Names, place: Place) -> Arithmetic {
   var bases = List<Base>()
   loop {
     prefix = read_prefix(edit input)
-    operand = read_operand(edit input, names)
+    operand = read_operand(edit input, names, place)
     if not input.eat_token("**") {
       last: Arithmetic = if prefix is some(sign) { :prefixed(sign, operand) } else { operand }
       return if bases.is_empty() { last } else { :powers(bases, last) }
@@ -107,7 +116,7 @@ fn read_factor(edit input: Scanner, names: Names) -> Arithmetic {
 
 // This never reads two `-` in a row. In C, `--i` changes i, and in Python it doesn't, so either
 // reading would mislead someone.
-pub fn read_prefix(edit input: Scanner) -> Prefix? {
+fn read_prefix(edit input: Scanner) -> Prefix? {
   var prefix: Prefix? = if input.eat_token("-") { :minus } else { none }
   while input.eat_token("~") {
     prefix = :complement
@@ -117,7 +126,11 @@ pub fn read_prefix(edit input: Scanner) -> Prefix? {
   prefix
 }
 
-pub fn read_operand(edit input: Scanner, names: Names) -> Arithmetic {
+fn read_operand(edit input: Scanner, names: Names, place: Place) -> Arithmetic {
+  if place is :condition and conditions.read_operand(edit input, names) is some(operand) {
+    return operand
+  }
+
   if input.eat_token("(") {
     inner = read_expression(edit input, names)
     if not input.eat_token(")") { fail expected(input, "`)`") }

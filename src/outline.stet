@@ -13,6 +13,7 @@ pub fn expression_of(arithmetic: Arithmetic) -> Expression {
     :powers(_, _) => product_of(arithmetic, [])
     :decimal => :unsupported(:fraction)
     :call => :unsupported(:call)
+    :truth(_) => :unsupported(:branch)  // Only an `if` can have one.
   }
 }
 

@@ -5,7 +5,7 @@ import ./conditions
 import ./expressions { Mistake, Names, expected, read_expression, read_name, read_one_of }
 import ./hazards
 import ./outline
-import ./program { Comparison, Hazard, Program, Side, Stop, Update, Variable }
+import ./program { Hazard, Program, Side, Stop, Update, Variable }
 import ./script { Arithmetic, Factor, Operator, Term }
 
 // `line` is none if the fault is something that's missing.
@@ -103,7 +103,8 @@ fn Reader.read_start(edit self, code: Str) {
 fn read_stop(code: Str, names: Names, line: Int, is_while: Bool) -> Stop {
   var input = scan.new(without_outer_brackets(code.trim_suffix(":").trim()))
   left = read_side(edit input, names)
-  comparison = read_comparison(edit input)
+  comparison = conditions.read_comparison(edit input)
+    else fail expected(input, "one of ==, !=, <, <=, > and >=")
   right = read_side(edit input, names)
   if input.skip_to_token() is not none { fail expected(input, "`:` after one comparison") }
   Stop { left, comparison: if is_while { comparison.opposite() } else { comparison }, right, line }
@@ -126,14 +127,6 @@ fn read_side(edit input: Scanner, names: Names) -> Side {
   start = input.offset()
   value = outline.expression_of(read_expression(edit input, names))
   Side { value, source: single_spaced(input.text_since(start)) }
-}
-
-fn read_comparison(edit input: Scanner) -> Comparison {
-  for comparison in Comparison.all {
-    if input.eat_token(comparison.symbol) { return comparison }
-  }
-
-  fail expected(input, "one of ==, !=, <, <=, > and >=")
 }
 
 // An update under an `if` is unsupported whatever the condition is, so that isn't kept.
@@ -161,7 +154,7 @@ fn read_branch(edit input: Scanner, names: Names) -> Clause? {
     else => if read_one_of(edit input, ["if"]) is none { :otherwise } else { :alternative }
   }
 
-  if clause is not :otherwise { conditions.read_condition(edit input, names) }
+  if clause is not :otherwise { _ = conditions.read_condition(edit input, names) }
   if not input.eat_token(":") { fail expected(input, "`:`") }
   clause
 }

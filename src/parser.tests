@@ -1,5 +1,5 @@
 import ./helpers { whole }
-import ./program { Expression }
+import ./program { Comparison, Expression }
 
 fn refusal(text: Str) -> Text {
   _ = parse(text) catch e { return "{e.line else 0}: {e.message}" }

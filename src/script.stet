@@ -2,7 +2,19 @@
 //
 // A row of operators is kept as a list, so that a long line doesn't make a deep tree.
 import big { Integer }
-import ./program { Feature }
+import ./program { Comparison, Feature }
+
+pub type Condition =
+  | constant(Bool)
+  | nonzero(Arithmetic)
+  | comparisons(first: Arithmetic, links: List<Link>)
+  | negation(Condition)
+  | all_of(List<Condition>)
+  | any_of(List<Condition>)
+  | exclamation  // A `!`, and all that it may apply to.
+
+// It compares the operand before it with its own.
+pub data Link { comparison: Comparison, operand: Arithmetic }
 
 pub type Arithmetic =
   | number(Integer)
@@ -14,6 +26,7 @@ pub type Arithmetic =
   | powers(bases: List<Base>, exponent: Arithmetic)
   | decimal
   | call
+  | truth(Condition)  // A truth value that's used as a number.
 
 pub data Term { is_subtracted: Bool, operand: Arithmetic }
 pub data Factor { operator: Operator, operand: Arithmetic }
