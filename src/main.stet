@@ -27,12 +27,12 @@ fn main() -> u8 {
   }
 
   bytes = io.reader_or_stdin(options.file?.path()).read_all() catch e { return complain(2, "{e}") }
-  program = parser.parse(bytes) catch refusal {
+  script = parser.parse(bytes) catch refusal {
     place = if refusal.line is some(line) { "line {line}: " } else { "" }
     return complain(1, place + refusal.message)
   }
 
-  io.with_stdout(print => print(report.explain(program))) catch e {
+  io.with_stdout(print => print(report.explain(script))) catch e {
     return complain(3, "the output is incomplete: {e}")
   }
 

@@ -83,6 +83,6 @@ test "a damaged loop is refused or explained" (position: u16, new_byte: u8?) {
     copy "i = -1\nx = 2_0\nwhile (x * 2 != i): # go\n i++\n x -= f(i, 0.5) / (3 - i)\n".bytes
   index = Int(position) % input.size
   if new_byte is some(byte) { input[index] = byte } else { input.truncate(index) }
-  program = parser.parse(input.utf8_lossy()) catch _ { return }
-  expect not report.explain(program).is_empty()
+  script = parser.parse(input.utf8_lossy()) catch _ { return }
+  expect not report.explain(script).is_empty()
 }

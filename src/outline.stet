@@ -1,6 +1,35 @@
 // Turns what's written into what the solver follows: sums, products, and marks for all the rest.
-import ./program { Expression }
-import ./script { Arithmetic, Factor, Prefix, Term }
+import ./program { Expression, Program, Side, Stop, Update }
+import ./script { Arithmetic, Factor, Line, Prefix, Script, Term }
+
+pub fn of(written: Script) -> Program {
+  (left, right) = (written.stop.left, written.stop.right)
+  stop = Stop {
+    left: Side { value: expression_of(left.value), source: left.source },
+    comparison: written.stop.comparison,
+    right: Side { value: expression_of(right.value), source: right.source },
+    line: written.stop.line,
+  }
+
+  Program {
+    variables: written.variables,
+    updates: updates_in(written.body),
+    stop,
+    hazards: written.hazards,
+  }
+}
+
+// An update under an `if` is unsupported whatever the condition is.
+fn updates_in(body: [Line]) -> List<Update> {
+  var updates = List<Update>()
+  for line in body {
+    :update(target, written, source) = line.statement else continue
+    value: Expression = if line.depth == 0 { expression_of(written) } else { :unsupported(:branch) }
+    updates.push(Update { target, value, line: line.number, source })
+  }
+
+  updates
+}
 
 pub fn expression_of(arithmetic: Arithmetic) -> Expression {
   match arithmetic {

@@ -4,9 +4,10 @@ import scan { Scanner }
 import ./conditions
 import ./expressions { Mistake, Names, expected, read_expression, read_name, read_one_of }
 import ./hazards
-import ./outline
-import ./program { Hazard, Program, Side, Stop, Update, Variable }
-import ./script { Arithmetic, Factor, Operator, Term }
+import ./program { Hazard, Variable }
+import ./script {
+  Arithmetic, Condition, Factor, Line, Operator, Script, Side, Statement, Stop, Term,
+}
 
 // `line` is none if the fault is something that's missing.
 pub data Refusal { line: Int?, message: Text }
@@ -17,7 +18,7 @@ type Reader {
   variables: List<Variable> = [],
   names: Names = Map(),
   stop: Stop? = none,
-  updates: List<Update> = [],
+  body: List<Line> = [],
   hazards: List<Hazard> = [],
   loop_indent: Text = "",
   blocks: List<Block> = [],  // The loop's body, and then the branches that the last line is in.
@@ -27,7 +28,7 @@ type Reader {
 // Lines that line up. An `elif` or an `else` can only come next if an `if` is still open.
 type Block { indent: Text, has_open_if: Bool = false }
 
-pub fn parse(source: [u8]) -> Program {
+pub fn parse(source: [u8]) -> Script {
   var reader = Reader {}
   for index, bytes in lines_of(source) {
     line = bytes.utf8() else fail Refusal { line: index + 1, message: "this line isn't UTF-8 text" }
@@ -52,7 +53,7 @@ pub fn parse(source: [u8]) -> Program {
     message: "there's no loop. Add a line such as `while i < 10:` and indent the updates below it",
   }
 
-  Program { variables: reader.variables, updates: reader.updates, stop, hazards: reader.hazards }
+  Script { variables: reader.variables, stop, body: reader.body, hazards: reader.hazards }
 }
 
 // A carriage return ends a line even by itself. Otherwise a comment would swallow the next line.
@@ -125,38 +126,48 @@ fn without_outer_brackets(text: Str) -> Str {
 
 fn read_side(edit input: Scanner, names: Names) -> Side {
   start = input.offset()
-  value = outline.expression_of(read_expression(edit input, names))
+  value = read_expression(edit input, names)
   Side { value, source: single_spaced(input.text_since(start)) }
 }
 
-// An update under an `if` is unsupported whatever the condition is, so that isn't kept.
 fn Reader.read_body_line(edit self, code: Str, indent: Str, line: Int) {
   @read_indent(indent)
-  var input = scan.new(code)
-  clause = read_branch(edit input, @names)
+  var input = scan.new(code), depth = @blocks.size - 1
+  clause = read_clause(edit input)
+  if clause is some(kind) {
+    @body.push(Line { number: line, depth, statement: read_branch(edit input, @names, kind) })
+    depth += 1
+  }
+
   @blocks[@blocks.size - 1].add(clause)
   @opener = if input.is_at_end() { line } else { none }
   if @opener is not none { return }
 
-  var update = read_update(input.rest, @names, line)
-  if clause is not none or @blocks.size > 1 { update.value = :unsupported(:branch) }
-  @updates.push(update)
+  @body.push(Line { number: line, depth, statement: read_update(input.rest, @names) })
 }
 
 // `otherwise` is an `else` with no condition.
 type Clause = first | alternative | otherwise
 
-// Reads an `if`, `elif` or `else` as far as its colon, if the line starts with one.
-fn read_branch(edit input: Scanner, names: Names) -> Clause? {
-  clause: Clause = match try read_one_of(edit input, ["if", "elif", "else"]) {
+// Reads an `if`, `elif` or `else`, if the line starts with one.
+fn read_clause(edit input: Scanner) -> Clause? {
+  match try read_one_of(edit input, ["if", "elif", "else"]) {
     "if" => :first
     "elif" => :alternative
     else => if read_one_of(edit input, ["if"]) is none { :otherwise } else { :alternative }
   }
+}
 
-  if clause is not :otherwise { _ = conditions.read_condition(edit input, names) }
+// Reads from after a clause's keyword as far as its colon.
+fn read_branch(edit input: Scanner, names: Names, clause: Clause) -> Statement {
+  condition: Condition = if clause is :otherwise {
+    :constant(true)
+  } else {
+    conditions.read_condition(edit input, names)
+  }
+
   if not input.eat_token(":") { fail expected(input, "`:`") }
-  clause
+  :branch(is_alternative: clause is not :first, condition)
 }
 
 // `clause` is none for a plain update.
@@ -189,7 +200,7 @@ fn is_deeper(indent: Str, outer: Str) -> Bool {
   indent.size > outer.size and indent.starts_with(outer)
 }
 
-fn read_update(code: Str, names: Names, line: Int) -> Update {
+fn read_update(code: Str, names: Names) -> Statement {
   var input = scan.new(code)
   not_update = Mistake { message: "expected an update, such as `i += 1` or `total = total + i`" }
   name = read_name(edit input) else fail not_update
@@ -208,7 +219,7 @@ fn read_update(code: Str, names: Names, line: Int) -> Update {
   }
 
   if input.skip_to_token() is not none { fail expected(input, "the end of the line") }
-  Update { target, value: outline.expression_of(value), line, source: single_spaced(code) }
+  :update(target, value, single_spaced(code))
 }
 
 type Action = assign | add(is_subtracted: Bool) | step(Int) | apply(Operator)

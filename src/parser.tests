@@ -1,5 +1,5 @@
-import ./helpers { whole }
-import ./program { Comparison, Expression }
+import ./helpers { program_of, whole }
+import ./program { Comparison, Expression, Program, Update }
 
 fn refusal(text: Str) -> Text {
   _ = parse(text) catch e { return "{e.line else 0}: {e.message}" }
@@ -7,19 +7,19 @@ fn refusal(text: Str) -> Text {
 }
 
 fn update(code: Str) -> Expression {
-  parse("x = 0\ny = 0\nuntil x > y:\n  {code}").updates[0].value
+  program_of("x = 0\ny = 0\nuntil x > y:\n  {code}").updates[0].value
 }
 
 test "a whole loop, with comments and a Windows editor's marks" {
-  program = parse("\u{feff}x = -1_000 # start\r\n\r\nuntil x  +\t1 >= 5:\r\n\tx  += 2 # go\r\n")
+  found = program_of("\u{feff}x = -1_000 # start\r\n\r\nuntil x  +\t1 >= 5:\r\n\tx  += 2 # go\r\n")
   x = Expression.variable(0)
-  expect program == Program {
+  expect found == Program {
     variables: [Variable { name: "x", start: whole(-1000) }],
     updates: [Update { target: 0, value: :sum(x, :number(whole(2))), line: 4, source: "x += 2" }],
-    stop: Stop {
-      left: Side { value: :sum(x, :number(whole(1))), source: "x + 1" },
+    stop: program.Stop {
+      left: program.Side { value: :sum(x, :number(whole(1))), source: "x + 1" },
       comparison: :at_least,
-      right: Side { value: :number(whole(5)), source: "5" },
+      right: program.Side { value: :number(whole(5)), source: "5" },
       line: 3,
     },
     hazards: [],
@@ -147,9 +147,17 @@ test "an update under an if is unsupported, and the others aren't" {
     "  y += 4",
     "x += 1",
   ]
-  updates = parse("x = 0\ny = 0\nwhile x < 9:\n " + lines.join("\n ")).updates
+  updates = program_of("x = 0\ny = 0\nwhile x < 9:\n " + lines.join("\n ")).updates
   expect updates.map(found => (found.line, found.value == :unsupported(:branch)))
     == [(6, true), (7, true), (8, true), (10, true), (11, false)]
+}
+
+test "each line is kept with the number of branches that it's inside" {
+  body = parse("x = 0\nwhile x < 9:\n if x:\n  if x: x++\n else:\n  x++\n x++").body
+  expect body.map(line => (line.number, line.depth))
+    == [(3, 0), (4, 1), (4, 2), (5, 0), (6, 1), (7, 0)]
+  expect body[1].statement == :branch(is_alternative: false, :nonzero(:variable(0)))
+  expect body[3].statement == :branch(is_alternative: true, :constant(true))
 }
 
 test "mistakes in an if" {

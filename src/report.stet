@@ -2,9 +2,11 @@
 import big { Integer }
 import unicode
 import ./notices
+import ./outline
 import ./outlook
 import ./powers { Powers }
 import ./program { Hazard, Program, Update }
+import ./script { Script }
 import ./sequence { Sequence }
 import ./skips { Sides }
 import ./solver { Solution }
@@ -14,7 +16,8 @@ import ./values { Mark }
 
 part report_ending, report_trace
 
-pub fn explain(program: Program) -> Text {
+pub fn explain(script: Script) -> Text {
+  program = outline.of(script)
   solution = solver.solve(program)
   n = name_for_passes(program)
   answer = stopping.answer_for(program, solution.outcomes)

@@ -2,7 +2,20 @@
 //
 // A row of operators is kept as a list, so that a long line doesn't make a deep tree.
 import big { Integer }
-import ./program { Comparison, Feature }
+import ./program { Comparison, Feature, Hazard, Variable }
+
+pub data Script { variables: List<Variable>, stop: Stop, body: List<Line>, hazards: List<Hazard> }
+
+// The loop stops when this is true. It's tested before each pass.
+pub data Stop { left: Side, comparison: Comparison, right: Side, line: Int }
+pub data Side { value: Arithmetic, source: Text }
+
+// `depth` is how many branches it's inside. `if a: b++` is two of these, with the same number.
+pub data Line { number: Int, depth: Size, statement: Statement }
+
+pub type Statement =
+  | update(target: Size, value: Arithmetic, source: Text)  // `x += 1` is kept as `x = x + 1`.
+  | branch(is_alternative: Bool, condition: Condition)     // `else` is kept as `elif True`.
 
 pub type Condition =
   | constant(Bool)

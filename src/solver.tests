@@ -1,9 +1,8 @@
-import ./helpers { whole }
+import ./helpers { program_of, whole }
 import ./model { Sample }
-import ./parser
 
 fn solved(updates: Str) -> Solution {
-  solve(parser.parse("a = 1\nb = 2\nc = 3\nuntil a > 0:\n " + updates.replace(";", "\n")))
+  solve(program_of("a = 1\nb = 2\nc = 3\nuntil a > 0:\n " + updates.replace(";", "\n")))
 }
 
 fn expect_formulas_match(sample: Sample, outcomes: [Outcome]) {
@@ -15,12 +14,12 @@ fn expect_formulas_match(sample: Sample, outcomes: [Outcome]) {
 }
 
 test "any formula matches running the loop" (sample: Sample) {
-  expect_formulas_match(sample, solve(parser.parse(sample.source("until a > 0:"))).outcomes)
+  expect_formulas_match(sample, solve(program_of(sample.source("until a > 0:"))).outcomes)
 }
 
 test "a loop in the supported forms is solved in full" (generated: Sample) {
   sample = generated.solvable()
-  outcomes = solve(parser.parse(sample.source("until a > 0:"))).outcomes
+  outcomes = solve(program_of(sample.source("until a > 0:"))).outcomes
   expect outcomes.all(outcome => outcome is :solved(_))
   expect_formulas_match(sample, outcomes)
 }

@@ -1,9 +1,8 @@
-import ./helpers { whole }
+import ./helpers { program_of, whole }
 import ./model { Sample, Term }
-import ./parser
 
 fn ending_of(source: Str) -> Ending {
-  program = parser.parse(source)
+  program = program_of(source)
   find_ending(program, solver.solve(program).outcomes)
 }
 

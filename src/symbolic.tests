@@ -1,9 +1,8 @@
-import ./helpers { whole }
-import ./parser
+import ./helpers { program_of, whole }
 
 // What one pass does to x, when i is the pass number and u is unsolved.
 fn effect(updates: Str) -> Form {
-  program = parser.parse("x = 0\ni = 0\nu = 0\nuntil x > 0:\n " + updates.replace(";", "\n"))
+  program = program_of("x = 0\ni = 0\nu = 0\nuntil x > 0:\n " + updates.replace(";", "\n"))
   run_pass(program, [:linear(Linear.x()), :linear(Linear.of(count())), :blocked(:needs(2))])[0]
 }
 
