@@ -1,0 +1,50 @@
+import ./parser
+
+// The loop begins on line 2, and has `;` in place of its line breaks.
+fn found_in(source: Str) -> Unrunnable? {
+  first_in(parser.parse("x = 1\n" + source.replace(";", "\n")))
+}
+
+test "what can't be run is found wherever it is" {
+  (code, reason) = each(
+    ("x / 2", Reason.slash),
+    ("x ^ 2", Reason.caret),
+    ("x << 1", Reason.bits),
+    ("x >> 1", Reason.bits),
+    ("x & 1", Reason.bits),
+    ("x | 1", Reason.bits),
+    ("-~x", Reason.bits),
+    ("~x ** 2", Reason.bits),
+    ("2.0", Reason.decimal),
+    ("abs(x)", Reason.call),
+  )
+  arithmetic = each("?", "1 - -(?) * 2", "x % (?) + 1", "(?) ** 2", "2 ** ?").replace("?", code)
+  (line, source) = each(
+    (2, "while ? < 9:"),
+    (2, "until 9 == ?:; x /= 2"),
+    (3, "while x < 9:; x = ?"),
+    (3, "while x < 9:; if False and not 0 < x < ?: x /= 2"),
+    (3, "while x < 9:; if ? > 0 or x: x++"),
+    (4, "while x < 9:; if x: x++; elif ?: x++"),
+    (5, "while x < 9:; if x: x++; else:;  x -= ?"),
+  )
+  expect found_in(source.replace("?", arithmetic)) == Unrunnable { line, reason }
+}
+
+test "the short form of an update counts" {
+  expect found_in("while x < 9:; x {each("/", "^", "<<", ">>", "&", "|")}= 2")?.line == 3
+  expect found_in("while x < 9:; x {each("//", "%", "**", "*")}= 2") is none
+}
+
+test "`!` is refused, and `!=` isn't" {
+  expect found_in("while x < 9:; if {each("!x", "not !x", "x && (!!x)")}: x++")?.reason
+    == :exclamation
+  expect found_in("while x != 9:; if x != 1 && x!=2 || not x: x++") is none
+}
+
+test "a truth value can't be used as a number" {
+  truth = each("True", "false", "(x > 1)", "((not x))", "(not not x)", "(x and 2)", "(x || 2)")
+  misused = each("? + 1", "2 * ?", "-?", "? ** 2", "2 ** ?", "? == 1", "0 < x < ?", "? != ?")
+  expect found_in("while x < 9:; if {misused.replace("?", truth)}: x++")?.reason == :truth_as_number
+  expect found_in("while x < 9:; if not {truth} and ({truth}) or (x) * 2: x++") is none
+}
