@@ -63,3 +63,10 @@ pub table Operator | symbol: Str | feature: Feature? {
   bit_and          | "&"         | :bits
   bit_or           | "|"         | :bits
 }
+
+// Why a line can't be finished. Only the first is a crash, and the others are limits of the run.
+pub table Problem   | description: Str {
+  zero_divisor      | "divides by zero"
+  too_long          | "makes a number of more than 1,000 digits"
+  negative_exponent | "has a negative exponent"
+}

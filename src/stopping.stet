@@ -154,7 +154,7 @@ fn find_ending(program: Program, outcomes: [Outcome]) -> Ending {
   Ending { left, right, gap, stretches, stop, skips }
 }
 
-table is_met(comparison: Comparison, gap: Sign) -> Bool {
+pub table is_met(comparison: Comparison, gap: Sign) -> Bool {
   :equal or :at_most or :at_least   | :zero     => true
   :unequal or :at_most or :less     | :negative => true
   :unequal or :at_least or :greater | :positive => true
