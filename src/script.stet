@@ -70,3 +70,11 @@ pub table Problem   | description: Str {
   too_long          | "makes a number of more than 1,000 digits"
   negative_exponent | "has a negative exponent"
 }
+
+pub data Fault { line: Int, problem: Problem }
+
+// Partway through a pass, the lines that are deeper than this depth are being left out.
+pub type Skipping =
+  | nothing
+  | false_branch(depth: Size)  // An `elif` at this depth is still to be tried.
+  | finished_if(depth: Size)   // It isn't, because a branch before it was taken.
