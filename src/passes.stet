@@ -2,17 +2,17 @@
 import big { Integer }
 import ./calculation { is_true, value_of }
 import ./script { Fault, Line, Problem, Script, Skipping }
-import ./skips { Sides }
+import ./skips { Jump, Sides }
 
-// The loop after a whole number of passes.
-pub data State { passes: Int, values: List<Integer>, tested: Tested }
+// The loop after a whole number of passes. It has a `skip` if the last one jumped over the test.
+pub data State { passes: Int, values: List<Integer>, tested: Tested, skip: Jump? }
 
 // What comes of working out the loop's comparison.
 pub type Tested = sides(Sides) | problem(Problem)
 
 pub fn start(script: Script) -> State {
   values = script.variables.map(variable => variable.start)
-  State { passes: 0, tested: compare_sides(script, values), values }
+  State { passes: 0, tested: compare_sides(script, values), values, skip: none }
 }
 
 // Fails with a Fault if a line can't be finished.
@@ -24,7 +24,24 @@ pub fn next(script: Script, state: State) -> State {
     }
   }
 
-  State { passes: state.passes + 1, tested: compare_sides(script, values), values }
+  (passes, tested) = (state.passes + 1, compare_sides(script, values))
+  skip = if script.stop.comparison is :equal {
+    jump_between(state.tested, tested, passes)
+  } else {
+    none
+  }
+
+  State { passes, values, tested, skip }
+}
+
+fn jump_between(earlier: Tested, later: Tested, pass: Int) -> Jump? {
+  :sides(before) = earlier else return none
+  :sides(after) = later else return none
+  if (before.comparison, after.comparison) is not (:less, :greater) | (:greater, :less) {
+    return none
+  }
+
+  Jump { pass: Integer.from_int(pass), before, after }
 }
 
 // Returns what's being skipped after this line.

@@ -1,5 +1,6 @@
 // Runs a loop pass by pass, until it ends or the run has to give up.
 import ./calculation
+import ./journal { Journal }
 import ./passes { State }
 import ./script { Fault, Script }
 
@@ -12,17 +13,27 @@ pub type End =
   | fault(Fault)  // The pass after the last couldn't be finished.
 
 // `last` is the loop after the last pass that was finished.
-pub data Run { end: End, last: State }
+pub data Run { end: End, last: State, journal: Journal }
 
 // The script can't have anything that's unrunnable.
 pub fn run(script: Script) -> Run {
-  var before: State? = none, last = passes.start(script)
+  var journal = Journal {}, before: State? = none, last = passes.start(script)
   loop {
-    if end_at(last, before, script) is some(end) { return Run { end, last } }
-    after = passes.next(script, last) catch fault { return Run { end: :fault(fault), last } }
+    journal.add(before, last)
+    if end_at(last, before, script) is some(end) { return finish(end, before, last, journal) }
+    after = passes.next(script, last) catch fault {
+      return finish(:fault(fault), before, last, journal)
+    }
+
     before = last
     last = after
   }
+}
+
+// The last two passes aren't traced if their numbers are likely to fill the screen.
+fn finish(end: End, before: State?, take last: State, take journal: Journal) -> Run {
+  if end is not :fault(Fault { problem: :too_long, .. }) { journal.trace_both(before, last) }
+  Run { end, last, journal }
 }
 
 // Returns none if the next pass's updates are to be run.

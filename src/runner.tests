@@ -1,5 +1,6 @@
 import ./helpers { whole }
 import ./parser
+import ./skips
 
 // The loop has `;` in place of its line breaks.
 fn run_of(source: Str) -> Run { run(parser.parse(source.replace(";", "\n"))) }
@@ -56,7 +57,6 @@ test "the comparison belongs to the pass after it" {
 }
 
 test "the millionth pass is like any other, and is the last" {
-  set_time_limit(120s)
   (source, end) = each(
     ("while i < 1_000_000:; i++", End.stopped),
     ("while i < 1_000_001:; i++", End.out_of_passes),
@@ -65,4 +65,34 @@ test "the millionth pass is like any other, and is the last" {
     ("while 0 % (i - 1_000_000) == 0:; i++", End.fault(Fault { line: 2, problem: :zero_divisor })),
   )
   expect ending("i = 0;" + source) == (1_000_000, end)
+}
+
+fn traced(source: Str) -> List<Int> { run_of(source).journal.traced.map(state => state.passes) }
+
+test "the trace has the first passes and the last two, as far as the run got" {
+  expect traced("i = 0;while i // 2 < 10:; i++") == [0, 1, 2, 3, 4, 5, 19, 20]
+  expect traced("i = 0;while i // 2 < 3:; i++") == [0, 1, 2, 3, 4, 5, 6]
+  expect traced("i = 0;while i // 2 < 0:; i++") == [0]
+  expect traced("i = 0;while i < 99:; i += 1 + 0 // (i - 2)") == [0, 1, 2]
+  expect traced("i = 0;while i < 99:; i += 1 ** (9 - i)") == [0, 1, 2, 3, 4, 5, 9, 10]
+}
+
+test "the trace leaves out the last two passes if a number got too long" {
+  expect traced("x = 1;while x != 1000:; x *= 2") == [0, 1, 2, 3, 4, 5, 9, 10]
+  expect traced("x = 2;while x > 0:; x **= 100") == [0, 1]
+}
+
+test "the first five skips are listed and traced, and all are counted" {
+  journal = run_of("i = 0;while (-1) ** (i // 10) * (75 - i) != 0:; i++").journal
+  expect journal.jumps.map(jump => jump.pass) == [10, 20, 30, 40, 50].map(pass => whole(pass))
+  expect journal.skip_count == 7
+  expect journal.traced[6..].map(state => state.passes)
+    == [9, 10, 19, 20, 29, 30, 39, 40, 49, 50, 74, 75]
+  expect journal.remedy() == skips.Remedy { pass: whole(10), stop: :at_most }
+}
+
+test "only an equality test is skipped, and only between sides that were worked out" {
+  expect run_of("x = 1;while x < 100:; x *= 2").journal.skip_count == 0
+  expect run_of("x = 1;while x != 3 + 0 // (x - 4):; x *= 2").journal.remedy() is none
+  expect run_of("x = 1;while x != 3:; x *= 2 + 0 // (x - 4)").journal.skip_count == 1
 }
