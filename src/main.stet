@@ -1,4 +1,4 @@
-// loopcalc [FILE]
+// loopcalc [--run] [FILE]
 //
 // Reads a loop from the file, or from standard input if there's none, and prints what it computes.
 import cli
@@ -10,8 +10,14 @@ import ./report
 // Turns a loop of additions into exact formulas, and finds the pass on which it stops. Write
 // starting values such as `i = 0`, one to a line, then a line such as `while i < 10:` or
 // `until i == 10:`, and then indented updates such as `i += 3`.
+//
+// With --run, a loop that the formulas don't cover is run pass by pass. That takes whole numbers,
+// `+`, `-`, `*`, `//`, `%`, `**`, `if`, `elif` and `else`. It refuses `/`, `^`, `!`, bit
+// operations, decimals, calls and truth values used as numbers. It gives up after 1,000,000 passes,
+// on a number of more than 1,000 digits, or on a negative exponent.
 data Options {
   file: cli.File?,  // the loop, which is read from standard input if this is left out
+  run: Bool,        // run the loop pass by pass if anything in it is left unsolved
 }
 
 Options is cli.Cli { file as "FILE" }
@@ -32,7 +38,11 @@ fn main() -> u8 {
     return complain(1, place + refusal.message)
   }
 
-  io.with_stdout(print => print(report.explain(script))) catch e {
+  text = report.explain(script, may_run: options.run) catch refusal {
+    return complain(1, "line {refusal.line}: --run can't run {refusal.reason.description}")
+  }
+
+  io.with_stdout(print => print(text)) catch e {
     return complain(3, "the output is incomplete: {e}")
   }
 

@@ -34,6 +34,20 @@ test "each failure has its message and exit code" with scenarios {
   })
 }
 
+test "--run runs a loop, or refuses the first line that it can't" with scenarios {
+  with_tool(() => {
+    halving = "x = 80\nsteps = 0\nwhile x > 1:\n    steps += 1\n    x = x / 2\n"
+    why = "`/`, which rounds in some languages and not in others. To round down, write `//`"
+    expect run_command("--run", input: halving)
+      == CommandResult { exit_code: 1, stderr: "loopcalc: line 5: --run can't run {why}\n" }
+
+    mended = run_command("--run", input: halving.replace("/", "//"))
+    expect mended.exit_code == 0 and mended.stdout.ends_with("Final values\n  x = 1\n  steps = 6\n")
+    expect run_command("--run countdown.loop") == run_command("countdown.loop")
+    expect run_command("--help").stdout.contains(each("--run", "1,000,000 passes", "1,000 digits"))
+  })
+}
+
 test "a line that isn't UTF-8 is refused with its number" with scenarios {
   with_tool(() => {
     scenarios.write_file("latin1", concat(["i = 3\nwhile i > 0:\n  i -= 1  # caf", [0xe9], "\n"]))

@@ -6,31 +6,51 @@ import ./outline
 import ./outlook
 import ./powers { Powers }
 import ./program { Hazard, Program, Update }
+import ./runner { Run }
 import ./script { Script }
 import ./sequence { Sequence }
-import ./skips { Sides }
+import ./skips { Jump, Remedy, Sides }
 import ./solver { Solution }
 import ./stopping { Answer, Ending }
 import ./symbolic { Obstacle }
-import ./values { Mark }
+import ./unrunnable
+import ./values { Mark, Row }
 
-part report_ending, report_trace
+part report_ending, report_run, report_trace
 
-pub fn explain(script: Script) -> Text {
+// Fails with an Unrunnable if the loop is to be run, and can't be.
+pub fn explain(script: Script, may_run: Bool = false) -> Text {
   program = outline.of(script)
   solution = solver.solve(program)
   n = name_for_passes(program)
   answer = stopping.answer_for(program, solution.outcomes)
-  sections: List<Text> = [
+  unsolved = unsolved_lines(program, solution)
+  needs_run = answer is :unknown(_) or (answer is :found(_) and not unsolved.is_empty())
+  var sections: List<Text> = [
     section("Formulas, after {n} passes", formula_lines(program, solution, n)),
-    section("Left unsolved", unsolved_lines(program, solution)),
-    section("When it stops", answer_lines(program, answer, n)),
+    section("Left unsolved", unsolved),
+  ]
+
+  if may_run and needs_run {
+    if unrunnable.first_in(script) is some(refusal) { fail refusal }
+    sections.append(run_sections(runner.run(script), program, solution, answer, n))
+  } else {
+    sections.push(section("When it stops", answer_lines(program, answer, n)))
+    sections.append(later_sections(program, solution, answer, n))
+  }
+
+  sections.filter(text => not text.is_empty()).join("\n")
+}
+
+// These are the sections after "When it stops", as the formulas give them.
+fn later_sections(program: Program, solution: Solution, answer: Answer, n: Str) -> List<Text> {
+  proved require solver.are_right(solution.outcomes, program), answer.is_right(program)
+
+  [
     section("Skipped equality test", skip_lines(program, answer)),
     section(trace_title(answer), trace_lines(program, solution, answer, n)),
     section("Final values", final_lines(program, solution, answer)),
   ]
-
-  sections.filter(text => not text.is_empty()).join("\n")
 }
 
 // A section with no lines is left out.

@@ -4,7 +4,7 @@ part of report
 fn answer_lines(program: Program, answer: Answer, n: Str) -> List<Text> {
   test = compared(program, program.stop.comparison.symbol)
   ending = match answer {
-    :at_once => return ["The loop stops before its first pass, because {test} already."]
+    :at_once => return [stop_line(program, Integer.from_int(0))]
     :found(ending) => ending
     :unknown(obstacle) => return [
       "The test {test} is unsolved, because {reason(obstacle, program)}.",
@@ -17,8 +17,17 @@ fn answer_lines(program: Program, answer: Answer, n: Str) -> List<Text> {
     else return ["The loop never stops, because {test} is never true."]
       + never_lines(program, ending, n)
       + warnings
+  [stop_line(program, stop)] + warnings
+}
+
+fn stop_line(program: Program, stop: Integer) -> Text {
+  test = compared(program, program.stop.comparison.symbol)
+  if stop.is_zero() {
+    return "The loop stops before its first pass, because {test} already."
+  }
+
   passes = if stop.to_int() == 1 { "1 pass" } else { "{number(stop)} passes" }
-  ["The loop stops after {passes}, the first time that {test}."] + warnings
+  "The loop stops after {passes}, the first time that {test}."
 }
 
 fn warning(hazard: Hazard) -> Text {
@@ -63,15 +72,19 @@ fn skip_lines(program: Program, answer: Answer) -> List<Text> {
 
   :found(ending) = answer else return []
   remedy = skips.remedy_for(ending, proof_only(program)) else return []
-  var lines = skips.jumps_of(ending, proof_only(program)).map(jump => {
-    (before, after) = (sides_text(jump.before), sides_text(jump.after))
-    "Pass {number(jump.pass)} jumps over {compared(program, "==")}: it goes from {before} to {after}."
-  })
+  jumps = skips.jumps_of(ending, proof_only(program))
+  jumps.map(jump => jump_line(program, jump)) + [remedy_line(program, remedy)]
+}
 
+fn jump_line(program: Program, jump: Jump) -> Text {
+  (before, after) = (sides_text(jump.before), sides_text(jump.after))
+  "Pass {number(jump.pass)} jumps over {compared(program, "==")}: it goes from {before} to {after}."
+}
+
+fn remedy_line(program: Program, remedy: Remedy) -> Text {
   go_on = compared(program, remedy.stop.opposite().symbol)
   stop = compared(program, remedy.stop.symbol)
-  lines.push("To stop after pass {number(remedy.pass)}, write `while {go_on}` or `until {stop}`.")
-  lines
+  "To stop after pass {number(remedy.pass)}, write `while {go_on}` or `until {stop}`."
 }
 
 fn sides_text(sides: Sides) -> Text {
@@ -81,7 +94,10 @@ fn sides_text(sides: Sides) -> Text {
 fn final_lines(program: Program, solution: Solution, answer: Answer) -> List<Text> {
   proved require solver.are_right(solution.outcomes, program), answer.is_right(program)
 
-  final = values.at_the_end(answer, solution.outcomes, program) else return []
+  value_lines(program, values.at_the_end(answer, solution.outcomes, program) else return [])
+}
+
+fn value_lines(program: Program, final: [Integer?]) -> List<Text> {
   List.filled_by(final.size, i => {
     name = program.variables[i].name
     if final[i] is some(value) { "{name} = {number(value)}" } else { "{name} is unsolved" }

@@ -8,14 +8,20 @@ fn trace_title(answer: Answer) -> Str {
 fn trace_lines(program: Program, solution: Solution, answer: Answer, n: Str) -> List<Text> {
   proved require solver.are_right(solution.outcomes, program), answer.is_right(program)
 
-  var header: List<Text> = [n]
+  var names = List<Text>()
   for i, outcome in solution.outcomes {
-    if outcome is :solved(_) { header.push(program.variables[i].name) }
+    if outcome is :solved(_) { names.push(program.variables[i].name) }
   }
 
-  if header.size == 1 { return [] }
+  table_lines(n, names, values.trace_rows(answer, solution.outcomes, proof_only(program)))
+}
+
+// `names` are those of the variables that have values in the rows.
+fn table_lines(n: Str, names: [Text], rows: [Row]) -> List<Text> {
+  if names.is_empty() { return [] }
+  var header: List<Text> = [n]
+  header.extend(names)
   var lines: List<List<Text>> = [header]
-  rows = values.trace_rows(answer, solution.outcomes, proof_only(program))
   for i, row in rows {
     if i > 0 and rows[i - 1].pass.add_int(1) != row.pass { lines.push(["..."]) }
     var cells: List<Text> = [number(row.pass)]

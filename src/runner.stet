@@ -3,6 +3,7 @@ import ./calculation
 import ./journal { Journal }
 import ./passes { State }
 import ./script { Fault, Script }
+import ./values { Mark }
 
 pub const max_passes = 1_000_000
 
@@ -11,6 +12,15 @@ pub type End =
   | unchanged  // The last pass left every variable as it was.
   | out_of_passes
   | fault(Fault)  // The pass after the last couldn't be finished.
+
+// The loop itself may well have gone on.
+pub fn End.gave_up(self) -> Bool {
+  match self {
+    :stopped | :unchanged => false
+    :out_of_passes => true
+    :fault(fault) => fault.problem is not :zero_divisor
+  }
+}
 
 // `last` is the loop after the last pass that was finished.
 pub data Run { end: End, last: State, journal: Journal }
@@ -45,4 +55,9 @@ fn end_at(state: State, before: State?, script: Script) -> End? {
     :sides(_) if before is some(earlier) and earlier.values == state.values => :unchanged
     :sides(_) => if state.passes == max_passes { :out_of_passes } else { none }
   }
+}
+
+pub fn Run.mark_for(self, state: State) -> Mark? {
+  if @end is :stopped and state.passes == @last.passes { return :stop }
+  if state.skip is none { none } else { :skip }
 }
