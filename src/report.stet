@@ -37,6 +37,9 @@ pub fn explain(script: Script, may_run: Bool = false) -> Text {
   } else {
     sections.push(section("When it stops", answer_lines(program, answer, n)))
     sections.append(later_sections(program, solution, answer, n))
+    if needs_run and unrunnable.first_in(script) is none {
+      sections.push("To run this loop pass by pass, add --run.\n")
+    }
   }
 
   sections.filter(text => not text.is_empty()).join("\n")

@@ -234,6 +234,8 @@ test "a loop that does run stays unsolved, though it would stop after one pass" 
             ...
       1,000,000  1,000,000
 
+    To run this loop pass by pass, add --run.
+
     """
 }
 
@@ -285,6 +287,8 @@ test "a loop that never stops is warned of a line that could end it" {
               5         15
             ...
       1,000,000  3,000,000
+
+    To run this loop pass by pass, add --run.
 
     """
 }
@@ -419,4 +423,18 @@ test "dividing by a written number other than zero gets no warning" {
 test "a comment gets no warning" {
   expect section_of("When", "i = 0;while i < 1:; i++  # f(1 / i); # exit()")
     == ["The loop stops after 1 pass, the first time that i >= 1."]
+}
+
+test "--run is suggested just where it would run the loop" {
+  (source, is_suggested) = each(
+    ("while x < 9:; x *= 2", true),
+    ("while x ** 2 < 9:; x++", true),
+    ("while x < 9:; x %= 2; x = 9", true),
+    ("while x < 9:; x++", false),
+    ("while x > 9:; x *= 2", false),
+    ("while x < 9:; x /= 2", false),
+    ("while x < 9:; if !x: x++", false),
+  )
+  report = report_of("x = 1\n" + source.replace(";", "\n"))
+  expect report.ends_with("\n\nTo run this loop pass by pass, add --run.\n") == is_suggested
 }
