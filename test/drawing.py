@@ -1,5 +1,6 @@
 """Draws the text of random loops, the same ones on every run."""
 import random
+import re
 
 NAMES = "abcd"
 UNSUPPORTED = ["/", "//", "%", "**", "^", "<<", ">>", "&", "|"]
@@ -75,19 +76,20 @@ def condition():
     return rng.choice(forms).format(tangled_expression(), expression(NAMES, 0))
 
 
-def block(size, depth):
+def block(size, depth, update=tangled_update, condition=condition):
     lines = []
     for _ in range(size):
         if depth == 0 or rng.random() < 0.8:
-            lines.append(tangled_update())
+            lines.append(update())
             continue
         alternative = rng.choice(["elif", "else if"])
         headers = [f"if {condition()}:", f"{alternative} {condition()}:", "else:"]
         for header in [headers[0], *(header for header in headers[1:] if rng.random() < 0.4)]:
             if rng.random() < 0.5:
-                lines.append(f"{header} {tangled_update()}")
+                lines.append(f"{header} {update()}")
             else:
-                lines += [header, *(f"  {line}" for line in block(rng.randint(1, 2), depth - 1))]
+                inner = block(rng.randint(1, 2), depth - 1, update, condition)
+                lines += [header, *(f"  {line}" for line in inner)]
     return lines
 
 
@@ -126,3 +128,41 @@ def dividing_loop():
         lines += place.replace("?", rng.choice(["/", "//", "%"])).format(divisor()).splitlines()
     header = ("while", rng.choice("aaab"), rng.choice(["<", "!=", ">"]), str(rng.randint(-5, 9)))
     return source_of([rng.randint(-2, 2) for _ in NAMES], lines, header)
+
+
+def whole_arithmetic(depth):
+    """It has few brackets, so that the operators' ranks decide what it means."""
+    if depth == 0 or rng.random() < 0.25:
+        return rng.choice([*NAMES, "-" + rng.choice(NAMES), *map(str, rng.sample(range(-4, 12), 4))])
+    form = rng.choice(["{} ? {}"] * 6 + ["({} ? {})", "-({}) ? {}", "{} ** 2 ? {}"])
+    operator = rng.choice(["+", "-", "*", "//", "%"] * 3 + ["**"])
+    return form.replace("?", operator).format(*(whole_arithmetic(depth - 1) for _ in range(2)))
+
+
+def whole_condition(depth):
+    """Now and then it uses a truth value as a number."""
+    if depth == 0 or rng.random() < 0.3:
+        text = whole_arithmetic(1)
+        for _ in range(rng.choice([0, 1, 1, 1, 2, 3])):
+            text += f" {rng.choice(['==', '!=', '<', '<=', '>', '>='])} {whole_arithmetic(1)}"
+        return rng.choice([text] * 20 + ["True", "False", f"({text})"])
+    forms = ["{} and {}", "{} or {}", "{} && {}", "{} || {}", "not {}", "not ({})", "({}) and {}"]
+    form = rng.choice(["({}) + 1", "a < ({})", "!({})"] if rng.random() < 0.03 else forms)
+    return form.format(whole_condition(depth - 1), whole_condition(depth - 1))
+
+
+def whole_update():
+    operator = rng.choice(["", "", "+", "+", "-", "-", "*", "//", "%"] * 2 + ["**"])
+    return f"{rng.choice(NAMES)} {operator}= {whole_arithmetic(rng.randint(0, 2))}"
+
+
+def whole_loop():
+    """It's for --run. Often a counter ends it, or decides which side of the test it's on."""
+    lines = block(rng.randint(1, 4), 3, whole_update, lambda: whole_condition(2))
+    symbol = rng.choice(["!=", "!=", "!=", "==", "<", "<=", ">", ">="])
+    header = ("while", whole_arithmetic(1), symbol, whole_arithmetic(1))
+    if rng.random() < 0.6:
+        lines = [re.sub(r"\ba( [-+*/%]*= )", r"b\1", line) for line in lines] + ["a++"]
+        left = rng.choice(["a", "a + a", "(a - ?) * (-1) ** (a // 3)", "a + 1 // (30 - a)"])
+        header = ("until", left.replace("?", str(rng.randint(9, 60))), "==", str(rng.randint(0, 40)))
+    return source_of([rng.randint(-9, 9) for _ in NAMES], lines, header)

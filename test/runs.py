@@ -1,0 +1,211 @@
+#!/usr/bin/env python3
+"""Has Python run random loops, and checks every line that --run prints for them.
+
+What the program says without the option is taken as given, since against_python.py checks that.
+"""
+import ast
+import operator
+import os
+import re
+import subprocess
+from collections import Counter
+
+from drawing import any_loop, tangled_loop, whole_loop
+from loops import in_python
+from reports import OPPOSITES, evaluate
+
+HINT = "\nTo run this loop pass by pass, add --run.\n"
+MILLION, TOO_LONG = 1_000_000, 10**1000
+BY_ZERO, NEGATIVE = "divides by zero", "has a negative exponent"
+LONG = "makes a number of more than 1,000 digits"
+STEPS = {ast.Add: "add", ast.Sub: "sub", ast.Mult: "mul", ast.FloorDiv: "floordiv", ast.Mod: "mod"}
+STEPS |= {ast.Pow: "pow", ast.USub: "neg"}
+ADVICE = {"<": ("<", ">="), ">": (">", "<=")}
+
+
+class Fault(Exception):
+    """It has a line and a problem."""
+
+
+def step(line, name, *operands):
+    if name == "pow" and operands[1] < 0:
+        raise Fault(line, NEGATIVE)
+    if name == "pow" and abs(operands[0]) > 1 and operands[1] > 4000:
+        raise Fault(line, LONG)
+    try:
+        value = getattr(operator, name)(*operands)
+    except ZeroDivisionError:
+        raise Fault(line, BY_ZERO)
+    if abs(value) >= TOO_LONG:
+        raise Fault(line, LONG)
+    return value
+
+
+class Stepper(ast.NodeTransformer):
+    """Sends each operator through `step`, and leaves the order and the conditions to Python."""
+
+    def call(self, node, *operands):
+        labels = [ast.Constant(node.lineno), ast.Constant(STEPS[type(node.op)])]
+        return ast.Call(ast.Name("step", ast.Load()), [*labels, *map(self.visit, operands)], [])
+
+    def visit_BinOp(self, node):
+        return self.call(node, node.left, node.right)
+
+    def visit_UnaryOp(self, node):
+        return self.call(node, node.operand) if type(node.op) in STEPS else self.generic_visit(node)
+
+    def visit_AugAssign(self, node):
+        current = ast.Name(node.target.id, ast.Load())
+        return ast.Assign([node.target], self.call(node, current, node.value))
+
+
+def compiled(node, mode):
+    return compile(ast.fix_missing_locations(Stepper().visit(node)), "loop", mode)
+
+
+def is_number(node):
+    match node:
+        case ast.BinOp(_, sign, _) | ast.UnaryOp(sign, _):
+            return type(sign) in STEPS
+    return isinstance(node, ast.Name) or isinstance(node, ast.Constant) and type(node.value) is int
+
+
+def is_refused(node):
+    match node:
+        case ast.BinOp(left, _, right) | ast.AugAssign(left, _, right):
+            return type(node.op) not in STEPS or not (is_number(left) and is_number(right))
+        case ast.UnaryOp(ast.USub() | ast.Invert(), operand):
+            return not (is_number(node) and is_number(operand))
+        case ast.Compare(left, _, others):
+            return not all(map(is_number, [left, *others]))
+    return isinstance(node, ast.Call) or isinstance(node, ast.Constant) and type(node.value) is float
+
+
+class Run:
+    def __init__(self, source):
+        lines = source.splitlines()
+        *starts, self.loop = ast.parse("\n".join(map(in_python, lines))).body
+        self.starts = {start.targets[0].id: ast.literal_eval(start.value) for start in starts}
+        self.refused = [node.lineno for node in ast.walk(self.loop) if is_refused(node)]
+        self.refused += [at + 1 for at, line in enumerate(lines) if re.search("!(?!=)", line)]
+        header = re.fullmatch(r"(\w+) (.*) ([=!<>]=|[<>]) (.*):", lines[len(starts)])
+        keyword, self.left, symbol, self.right = header.groups()
+        self.symbol = symbol if keyword == "until" else OPPOSITES[symbol]
+
+    def test(self, symbol):
+        return f"{self.left} {symbol} {self.right}"
+
+    def run(self):
+        """Yields after each pass, and leaves its sentence in `end`."""
+        pair = ast.Tuple([self.loop.test.left, *self.loop.test.comparators], ast.Load())
+        sides = compiled(ast.Expression(pair), "eval")
+        body, scope = compiled(ast.Module(self.loop.body, []), "exec"), {"step": step}
+        is_met = eval(f"lambda left, right: left {self.symbol} right")
+        state, self.states, self.skips, before = dict(self.starts), [], {}, (0, 0)
+        try:
+            for n in range(MILLION + 1):
+                self.states.append(tuple(state.values()))
+                now = eval(sides, scope, state)
+                if self.symbol == "==" and (before[0] - before[1]) * (now[0] - now[1]) < 0:
+                    self.skips[n] = before, now
+                before = now
+                if is_met(*now):
+                    passes = "1 pass" if n == 1 else f"{n:,} passes"
+                    when = f"after {passes}, the first time that {self.test(self.symbol)}."
+                    at_once = f"before its first pass, because {self.test(self.symbol)} already."
+                    self.end = f"The loop stops {when if n else at_once}"
+                    return
+                if n > 0 and self.states[n - 1] == self.states[n]:
+                    why = f"pass {n:,} leaves every variable as it was"
+                    self.end = f"The loop never stops, because {why}."
+                    return
+                if n < MILLION:
+                    exec(body, scope, state)
+                    yield n
+            self.end = "The run gave up after 1,000,000 passes."
+        except Fault as fault:
+            what = "The loop crashes" if fault.args[1] == BY_ZERO else "The run gave up"
+            self.end = "{} on pass {:,}, because line {} {}.".format(what, n + 1, *fault.args)
+
+    def later_sections(self):
+        has_stopped, last = self.end.startswith("The loop stops"), len(self.states) - 1
+        listed, jumps = list(self.skips)[:5], []
+        for n in listed:
+            before, now = (f"{x:,} {'<' if x < y else '>'} {y:,}" for x, y in self.skips[n])
+            jumps.append(f"Pass {n:,} jumps over {self.test('==')}: it goes from {before} to {now}.")
+        if len(self.skips) > 5:
+            jumps.append(f"The run made {len(self.skips):,} such jumps in all.")
+        if listed and not has_stopped:
+            left, right = self.skips[listed[0]][0]
+            go_on, stop = map(self.test, ADVICE["<" if left < right else ">"])
+            jumps.append(f"To stop after pass {listed[0]:,}, write `while {go_on}` or `until {stop}`.")
+
+        shown = {*range(6), *listed, *(n - 1 for n in listed)}
+        shown |= set() if LONG in self.end else {last - 1, last}
+        rows = [" ".join(["n", *self.starts])]
+        for n in sorted(n for n in shown if 0 <= n <= last):
+            rows += ["..."] if n > 0 and n - 1 not in shown else []
+            mark = " <- stops" if has_stopped and n == last else " <- skips the test" * (n in self.skips)
+            rows.append(" ".join(f"{value:,}" for value in [n, *self.states[n]]) + mark)
+
+        final = [f"{name} = {value:,}" for name, value in zip(self.starts, self.states[last])]
+        sections = [["Skipped equality test", *jumps], ["Trace", *rows]]
+        sections += [["Final values", *final]] if has_stopped else []
+        return [section for section in sections if section[1:]]
+
+
+def sections_in(report):
+    texts = report.removesuffix(HINT).split("\n\n")
+    return [[" ".join(line.split()) for line in text.splitlines()] for text in texts]
+
+
+def ask(source, *options):
+    command = [os.environ["PROGRAM"], *options]
+    return subprocess.run(command, input=source, capture_output=True, text=True)
+
+
+def check(source, may_be_long):
+    """Returns the kinds of thing that it saw."""
+    run, plain = Run(source), ask(source).stdout
+    if "unsolved" not in plain or "stops before its first pass" in plain:
+        assert HINT not in plain and ask(source, "--run").stdout == plain
+        return ["usual"]
+    if run.refused:
+        refusal = ask(source, "--run")
+        assert HINT not in plain and (refusal.returncode, refusal.stdout) == (1, "")
+        assert refusal.stderr.startswith(f"loopcalc: line {min(run.refused)}: --run can't run ")
+        return ["refused"]
+
+    assert plain.endswith(HINT)
+    if any(n > 4000 and not may_be_long for n in run.run()):
+        return ["too slow for Python"]
+    usual = sections_in(plain)
+    at = [section[0] for section in usual].index("When it stops")
+    gave_up, is_solved = run.end.startswith("The run gave"), "may or may not" not in plain
+    verdict = ["When it stops", run.end, *(usual[at][1:] if gave_up else [])]
+    later = usual[at + 1 :] if gave_up and is_solved else run.later_sections()
+    found = ask(source, "--run")
+    assert found.returncode == 0 and sections_in(found.stdout) == [*usual[:at], verdict, *later]
+
+    for line in usual[0][1:] if usual[0][0].startswith("Formulas") else []:
+        name, formula = line.replace(" (for n", "  (for n").split(" = ", 1)
+        for n in {0, len(run.states) // 2, len(run.states) - 1}:
+            assert evaluate(formula, n) == run.states[n][list(run.starts).index(name)]
+    kinds = ["stops after", "stops before", "never stops", BY_ZERO, NEGATIVE, LONG, "up after"]
+    kinds += ["such jumps", "To stop"]
+    said = run.end + str(run.later_sections())
+    return [kind for kind in kinds if kind in said] + ["formulas take over"] * (gave_up and is_solved)
+
+
+seen = Counter()
+for draw, count in [(whole_loop, 3000), (tangled_loop, 600), (any_loop, 400)]:
+    for _ in range(count):
+        source = draw()
+        try:
+            seen.update(check(source, may_be_long=seen["up after"] < 2))
+        except Exception:
+            print(source, ask(source, "--run"), sep="\n")
+            raise
+
+print(seen)
+assert len(seen) == 13 and all(count >= 10 or kind == "up after" for kind, count in seen.items())
