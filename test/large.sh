@@ -3,8 +3,10 @@
 set -eu
 
 expect_line() {
-  "$PROGRAM" loop > out
-  grep -qxF -- "  $1" out || { echo "expected the line: $1"; cut -c 1-200 out | head -40; exit 1; }
+  line=$1
+  shift
+  "$PROGRAM" "$@" loop > out
+  grep -qxF -- "  $line" out || { echo "expected the line: $line"; cut -c 1-200 out | head -40; exit 1; }
 }
 
 # A limit with 5,001 digits.
@@ -49,3 +51,30 @@ expect_line 'Warning: line 6 ends the loop if it divides by zero.'
 # A comparison with 200,000 terms that's met at the start, though x has no formula.
 { printf 'x = 1\nuntil 200_000 == '; yes x | head -200000 | paste -sd +; echo ' x *= 2'; } > loop
 expect_line 'x = 1'
+
+# A million passes take about half a second.
+printf 'i = 0\nx = 0\nwhile i < 1_000_000:\n if i %% 3 == 0 or i %% 5 == 0: x += i\n i++\n' > loop
+(ulimit -t 5; expect_line 'x = 233,333,166,668' --run)
+
+# One pass, whose lines come from standard input. It has to take x from 1 to this value.
+expect_pass() {
+  { printf 'i = 0\nx = 1\nuntil i > 0:\n i++\n'; cat; } > loop
+  expect_line "x = $1" --run
+}
+
+repeated() { yes "$2" | head -"$1" | tr -d '\n'; }
+
+# Rows of 200,000 operators, of every kind.
+echo " x = 7$(repeated 100000 ' * 3 // 3')$(repeated 200000 ' - x')" | expect_pass -199,993
+echo " x = 2$(repeated 200000 ' ** x')" | expect_pass 2
+echo " if $(repeated 200000 'not ')x$(repeated 200000 ' <= x'): x++" | expect_pass 2
+echo " if $(repeated 200000 '0 or ')x$(repeated 200000 ' and x'): x++" | expect_pass 2
+
+# 100,000 branches in a row, and 3,000 inside each other.
+{ echo ' if 0: x = 0'; seq -f ' elif 100_000 == %g: x++' 100000; } | expect_pass 2
+{ for depth in $(seq 3000); do printf "%${depth}sif x:\n" ''; done; printf '%3001sx++\n' ''; } |
+  expect_pass 2
+
+# Brackets that are as deep as they can be.
+echo " x %= $(repeated 999 '1 + x * -x ** (')1$(repeated 999 ')') + 2" | expect_pass 1
+echo " if $(repeated 999 '0 or x and not (')0$(repeated 999 ')'): x++" | expect_pass 2
