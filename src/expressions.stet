@@ -94,7 +94,11 @@ fn read_term(edit input: Scanner, names: Names, place: Place) -> Arithmetic {
 
 pub fn read_operator(edit input: Scanner, suffix: Str) -> Operator? {
   for operator in Operator.all {
-    if input.eat_token("{operator.symbol}{suffix}") { return operator }
+    var ahead = input
+    if ahead.eat_token(operator.symbol) and ahead.eat(suffix) {
+      input = ahead
+      return operator
+    }
   }
 
   none
