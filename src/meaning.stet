@@ -3,7 +3,11 @@
 // A run refuses some things before it starts. They're given any value here, and the code panics on
 // them.
 import big { Integer }
-import ./script { Arithmetic, Base, Condition, Factor, Link, Operator, Prefix, Problem, Term }
+import ./program { Comparison }
+import ./script {
+  Arithmetic, Base, Condition, Factor, Fault, Line, Link, Operator, Prefix, Problem, Script,
+  Skipping, Term,
+}
 
 pub spec fn numbers(values: [Integer]) -> [Int] { values.map(value => value.value()) }
 
@@ -89,4 +93,81 @@ pub spec fn all_true(parts: [Condition], state: [Int]) -> Bool fails Problem {
 pub spec fn any_true(parts: [Condition], state: [Int]) -> Bool fails Problem {
   first = parts.first() else return false
   truth(first, state) or any_true(parts[1..], state)
+}
+
+// Partway through a pass.
+pub spec data Progress { state: List<Int>, skipping: Skipping }
+
+pub spec fn after_line(line: Line, now: Progress) -> Progress fails Problem {
+  if now.skipping is :false_branch(depth) | :finished_if(depth) and line.depth > depth {
+    return now
+  }
+
+  match line.statement {
+    :update(target, arithmetic, _) => {
+      number = value(arithmetic, now.state)
+      if target >= now.state.size { return Progress { ..now, skipping: :nothing } }
+      Progress { state: now.state.with_item_at(target, number), skipping: :nothing }
+    }
+    :branch(is_alternative, condition) => {
+      skipping: Skipping = if is_alternative and now.skipping != :false_branch(line.depth) {
+        :finished_if(line.depth)
+      } else if truth(condition, now.state) {
+        :nothing
+      } else {
+        :false_branch(line.depth)
+      }
+
+      Progress { ..now, skipping }
+    }
+  }
+}
+
+// Runs the lines in their written order.
+pub spec fn after_lines(lines: [Line], now: Progress) -> [Int] fails Fault {
+  line = lines.first() else return now.state
+  after = after_line(line, now) catch problem { fail Fault { line: line.number, problem } }
+  after_lines(lines[1..], after)
+}
+
+// The value of each variable after n passes, whatever the loop's comparison says.
+pub spec fn after_passes(script: Script, n: Int) -> [Int] fails Fault {
+  if n <= 0 {
+    return script.variables.map(variable => variable.start.value())
+  }
+
+  after_lines(script.body, Progress { state: after_passes(script, n - 1), skipping: :nothing })
+}
+
+// The comparison's two sides after n passes.
+pub spec fn sides(script: Script, n: Int) -> (Int, Int) fails Fault {
+  state = after_passes(script, n)
+  (value(script.stop.left.value, state), value(script.stop.right.value, state)) catch problem {
+    fail Fault { line: script.stop.line, problem }
+  }
+}
+
+pub spec fn meets(script: Script, comparison: Comparison, n: Int) -> Bool {
+  sides(script, n) returns (left, right) and comparison.holds(left, right)
+}
+
+// After n passes, the comparison lets the next one begin.
+pub spec fn goes_on(script: Script, n: Int) -> Bool {
+  sides(script, n) succeeds and not meets(script, script.stop.comparison, n)
+}
+
+// Pass n leaves every variable as it was.
+pub spec fn stands_still(script: Script, n: Int) -> Bool {
+  n >= 1
+    and after_passes(script, n - 1) returns before
+    and after_passes(script, n) returns after
+    and before == after
+}
+
+// Pass n takes the sides of an equality test straight past each other.
+pub spec fn skips_on(script: Script, n: Int) -> Bool {
+  n >= 1
+    and script.stop.comparison is :equal
+    and ((meets(script, :less, n - 1) and meets(script, :greater, n))
+      or (meets(script, :greater, n - 1) and meets(script, :less, n)))
 }

@@ -1,9 +1,13 @@
 // Runs a loop pass by pass, until it ends or the run has to give up.
 import ./calculation
 import ./journal { Journal }
+import ./meaning { goes_on, stands_still }
 import ./passes { State }
+import ./polynomial { Pass }
 import ./script { Fault, Script }
 import ./values { Mark }
+
+part proofs/runner
 
 pub const max_passes = 1_000_000
 
@@ -25,10 +29,45 @@ pub fn End.gave_up(self) -> Bool {
 // `last` is the loop after the last pass that was finished.
 pub data Run { end: End, last: State, journal: Journal }
 
+// This is what happens once the loop has made n passes.
+pub spec fn End.is_right(self, script: Script, n: Int) -> Bool {
+  is_moving = goes_on(script, n) and not stands_still(script, n)
+  match self {
+    :stopped => meaning.meets(script, script.stop.comparison, n)
+    :unchanged => stands_still(script, n)
+    :out_of_passes => is_moving and n == 1_000_000
+    :fault(fault) => (meaning.sides(script, n) fails found and found == fault)
+      or (is_moving
+        and n < 1_000_000
+        and meaning.after_passes(script, n + 1) fails found
+        and found == fault)
+  }
+}
+
 // The script can't have anything that's unrunnable.
 pub fn run(script: Script) -> Run {
+  claim terminates
+  claim result.last.is_right(script) and result.last.passes <= 1_000_000
+
+  // Its end is real, and is the first to happen.
+  claim result.end.is_right(script, result.last.passes)
+  claim every n in 0..result.last.passes { goes_on(script, n) and not stands_still(script, n) }
+
+  // A loop that's said never to stop neither stops nor crashes, however long it runs.
+  claim every pass: Pass {
+    if result.end is :unchanged { goes_on(script, pass.number) }
+  } by {
+    stays_still(script, result.last.passes, pass.number)
+  }
+
   var journal = Journal {}, before: State? = none, last = passes.start(script)
   loop {
+    decreases max_passes - last.passes
+    invariant last.is_right(script)
+      and last.passes <= max_passes
+      and passes.is_before(before, last, script)
+    invariant every n in 0..last.passes { goes_on(script, n) and not stands_still(script, n) }
+
     journal.add(before, last)
     if end_at(last, before, script) is some(end) { return finish(end, before, last, journal) }
     after = passes.next(script, last) catch fault {
@@ -48,6 +87,15 @@ fn finish(end: End, before: State?, take last: State, take journal: Journal) -> 
 
 // Returns none if the next pass's updates are to be run.
 fn end_at(state: State, before: State?, script: Script) -> End? {
+  proved require state.is_right(script), passes.is_before(before, state, script)
+  claim if result is some(end) { end.is_right(script, state.passes) }
+  claim if result is none {
+    goes_on(script, state.passes)
+      and not stands_still(script, state.passes)
+      and state.passes != max_passes
+  }
+
+  proof if before is some(earlier) { equal_by_value(earlier.values, state.values) }
   match state.tested {
     :problem(problem) => :fault(Fault { line: script.stop.line, problem })
     :sides(sides) if calculation.compares(sides.left, script.stop.comparison, sides.right) =>
