@@ -49,6 +49,9 @@ pub fn run(script: Script) -> Run {
   claim terminates
   claim result.last.is_right(script) and result.last.passes <= 1_000_000
 
+  claim result.journal.has_right_skips(script, result.last.passes)
+  claim result.journal.has_right_rows(script, result.last.passes)
+
   // Its end is real, and is the first to happen.
   claim result.end.is_right(script, result.last.passes)
   claim every n in 0..result.last.passes { goes_on(script, n) and not stands_still(script, n) }
@@ -67,8 +70,10 @@ pub fn run(script: Script) -> Run {
       and last.passes <= max_passes
       and passes.is_before(before, last, script)
     invariant every n in 0..last.passes { goes_on(script, n) and not stands_still(script, n) }
+    invariant journal.has_right_skips(script, last.passes - 1)
+    invariant journal.has_right_rows(script, last.passes - 1)
 
-    journal.add(before, last)
+    journal.add(before, last, proof_only(script))
     if end_at(last, before, script) is some(end) { return finish(end, before, last, journal) }
     after = passes.next(script, last) catch fault {
       return finish(:fault(fault), before, last, journal)
