@@ -1,8 +1,40 @@
 // Turns what's written into what the solver follows: sums, products, and marks for all the rest.
-import ./program { Expression, Program, Side, Stop, Update }
+import ./meaning { Progress }
+import ./polynomial { Pass }
+import ./program { Expression, Program, Side, Stop, Update, Value }
 import ./script { Arithmetic, Factor, Line, Prefix, Script, Term }
 
+part proofs/outline
+
+pub spec fn allows(known: Value, number: Int) -> Bool {
+  known is :unknown or known == :known(number)
+}
+
+pub spec fn agree(known: [Value], real: [Int]) -> Bool {
+  known.size == real.size and every i in 0..real.size { allows(known[i], real[i]) }
+}
+
+// Whatever the program knows of the variables and the comparison after n passes is true of the
+// script.
+pub spec fn agrees_after(n: Int, program: Program, written: Script) -> Bool {
+  known = program.after_passes(n)
+  program.stop.comparison == written.stop.comparison
+    and (if meaning.after_passes(written, n) returns state { agree(known, state) })
+    and if meaning.sides(written, n) returns (left, right) {
+      allows(program.stop.left.value.evaluate(known), left)
+        and allows(program.stop.right.value.evaluate(known), right)
+    }
+}
+
 pub fn of(written: Script) -> Program {
+  claim every pass: Pass { agrees_after(pass.number, result, written) } by {
+    passes_agree(result, written, pass.number)
+    if meaning.after_passes(written, pass.number) returns real {
+      views = Views { real, known: result.after_passes(pass.number) }
+      prove agree(views.known, views.real)
+    }
+  }
+
   (left, right) = (written.stop.left, written.stop.right)
   stop = Stop {
     left: Side { value: expression_of(left.value), source: left.source },
@@ -21,8 +53,12 @@ pub fn of(written: Script) -> Program {
 
 // An update under an `if` is unsupported whatever the condition is.
 fn updates_in(body: [Line]) -> List<Update> {
+  claim are_updates_of(result, body, body.size)
+
   var updates = List<Update>()
-  for line in body {
+  for done, line in body {
+    invariant are_updates_of(updates, body, done)
+
     :update(target, written, source) = line.statement else continue
     value: Expression = if line.depth == 0 { expression_of(written) } else { :unsupported(:branch) }
     updates.push(Update { target, value, line: line.number, source })
@@ -32,6 +68,8 @@ fn updates_in(body: [Line]) -> List<Update> {
 }
 
 pub fn expression_of(arithmetic: Arithmetic) -> Expression {
+  claim stands_for(result, arithmetic)
+
   match arithmetic {
     :number(number) => :number(number)
     :variable(index) => :variable(index)
@@ -55,8 +93,18 @@ fn with_prefix(prefix: Prefix?, take operand: Expression) -> Expression {
 }
 
 fn sum_of(first: Arithmetic, terms: [Term]) -> Expression {
+  claim stands_for(result, :sum(first, terms))
+
   var operands: List<Expression> = [expression_of(first)]
-  for term in terms {
+  for done, term in terms {
+    invariant every now: Views {
+      if agree(now.known, now.real)
+          and meaning.value(:sum(first, terms), now.real) returns whole
+          and total(operands, :sum, now.known) is :known(so_far) {
+        meaning.sum(so_far, terms[done..], now.real) == whole
+      }
+    }
+
     operand = expression_of(term.operand)
     operands.push(if term.is_subtracted { :negation(operand) } else { operand })
   }
@@ -66,19 +114,47 @@ fn sum_of(first: Arithmetic, terms: [Term]) -> Expression {
 
 // One unsupported operator leaves the whole product unsolved, so it's just one more factor.
 fn product_of(first: Arithmetic, factors: [Factor]) -> Expression {
+  claim stands_for(result, :product(first, factors))
+
   var operands = factors_in(first)
-  for factor in factors {
+  for done, factor in factors {
+    invariant every now: Views {
+      if agree(now.known, now.real)
+          and meaning.value(:product(first, factors), now.real) returns whole
+          and total(operands, :product, now.known) is :known(so_far) {
+        meaning.product(so_far, factors[done..], now.real) == whole
+      }
+    }
+
     if factor.operator.feature is some(feature) { operands.push(:unsupported(feature)) }
+    spec at = operands.size
     operands.append(factors_in(factor.operand))
+    prove every now: Views {
+      total(operands, :product, now.known) == combined(
+        total(operands[..at], :product, now.known),
+        total(operands[at..], :product, now.known),
+        :product,
+      )
+    } by {
+      total_splits(operands, at, :product, now.known)
+    }
   }
 
   joined(operands, :product)
 }
 
 fn factors_in(arithmetic: Arithmetic) -> List<Expression> {
+  claim every now: Views {
+    if agree(now.known, now.real) and meaning.value(arithmetic, now.real) returns number {
+      allows(total(result, :product, now.known), number)
+    }
+  }
+
   :powers(bases, exponent) = arithmetic else return [expression_of(arithmetic)]
   var operands = List<Expression>()
-  for base in bases {
+  for done, base in bases {
+    invariant if done == 0 { operands.is_empty() } else { operands.last() == :unsupported(:power) }
+
     operands.push(with_prefix(base.prefix, expression_of(base.operand)))
     operands.push(:unsupported(:power))
   }
@@ -92,6 +168,11 @@ type Join = sum | product
 // Joins by halves, so that a long line doesn't make a deep tree.
 fn joined(operands: [Expression], join: Join) -> Expression {
   require operands.size > 0
+  claim every now: Views {
+    result.evaluate(now.known) == total(operands, join, now.known)
+  } by {
+    total_splits(operands, operands.size / 2, join, now.known)
+  }
 
   if operands.size == 1 { return operands[0] }
   half = operands.size / 2

@@ -1,6 +1,7 @@
 // Puts the answers into words.
 import big { Integer }
 import unicode
+import ./agreement
 import ./notices
 import ./outline
 import ./outlook
@@ -33,6 +34,7 @@ pub fn explain(script: Script, may_run: Bool = false) -> Text {
 
   if may_run and needs_run {
     if unrunnable.first_in(script) is some(refusal) { fail refusal }
+    proof agreement.always_holds(script, program, solution.outcomes, answer)
     sections.append(run_sections(runner.run(script), program, solution, answer, n))
   } else {
     sections.push(section("When it stops", answer_lines(program, answer, n)))

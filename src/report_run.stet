@@ -10,6 +10,7 @@ fn run_sections(
   n: Str,
 ) -> List<Text> {
   proved require solver.are_right(solution.outcomes, program), answer.is_right(program)
+  proved require agreement.holds(run, solution.outcomes, answer)
 
   var verdict: List<Text> = [end_line(run, program)]
   if run.end.gave_up() { verdict.append(answer_lines(program, answer, n)) }
