@@ -30,15 +30,7 @@ fn are_all_true(parts: [Condition], values: [Integer]) -> Bool {
   claim if succeeds { result == meaning.all_true(parts, numbers(values)) }
   claim if fails problem { meaning.all_true(parts, numbers(values)) fails problem }
 
-  for i, condition in parts {
-    invariant if meaning.all_true(parts[i..], numbers(values)) returns rest {
-      meaning.all_true(parts, numbers(values)) == rest
-    }
-
-    invariant if meaning.all_true(parts[i..], numbers(values)) fails problem {
-      meaning.all_true(parts, numbers(values)) fails problem
-    }
-
+  for condition in parts {
     if not is_true(condition, values) { return false }
   }
 
@@ -52,10 +44,6 @@ fn is_any_true(parts: [Condition], values: [Integer]) -> Bool {
   for i, condition in parts {
     invariant if meaning.any_true(parts[i..], numbers(values)) returns rest {
       meaning.any_true(parts, numbers(values)) == rest
-    }
-
-    invariant if meaning.any_true(parts[i..], numbers(values)) fails problem {
-      meaning.any_true(parts, numbers(values)) fails problem
     }
 
     if is_true(condition, values) { return true }

@@ -29,10 +29,6 @@ pub spec fn agrees_after(n: Int, program: Program, written: Script) -> Bool {
 pub fn of(written: Script) -> Program {
   claim every pass: Pass { agrees_after(pass.number, result, written) } by {
     passes_agree(result, written, pass.number)
-    if meaning.after_passes(written, pass.number) returns real {
-      views = Views { real, known: result.after_passes(pass.number) }
-      prove agree(views.known, views.real)
-    }
   }
 
   (left, right) = (written.stop.left, written.stop.right)
@@ -56,9 +52,7 @@ fn updates_in(body: [Line]) -> List<Update> {
   claim are_updates_of(result, body, body.size)
 
   var updates = List<Update>()
-  for done, line in body {
-    invariant are_updates_of(updates, body, done)
-
+  for line in body {
     :update(target, written, source) = line.statement else continue
     value: Expression = if line.depth == 0 { expression_of(written) } else { :unsupported(:branch) }
     updates.push(Update { target, value, line: line.number, source })

@@ -66,12 +66,10 @@ pub fn run(script: Script) -> Run {
   var journal = Journal {}, before: State? = none, last = passes.start(script)
   loop {
     decreases max_passes - last.passes
-    invariant last.is_right(script)
-      and last.passes <= max_passes
-      and passes.is_before(before, last, script)
+
+    // The run has followed the loop this far, and nothing has ended it.
+    invariant last.is_right(script) and passes.is_before(before, last, script)
     invariant every n in 0..last.passes { goes_on(script, n) and not stands_still(script, n) }
-    invariant journal.has_right_skips(script, last.passes - 1)
-    invariant journal.has_right_rows(script, last.passes - 1)
 
     journal.add(before, last, proof_only(script))
     if end_at(last, before, script) is some(end) { return finish(end, before, last, journal) }

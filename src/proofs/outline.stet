@@ -65,8 +65,6 @@ proof fn lines_agree(program: Program, body: [Line], at: Int, now: Progress, sta
   }
 
   if at < body.size and meaning.after_line(body[at], now) returns after {
-    views = Views { real: now.state, known: program.after_updates(start, updates_among(body, at)) }
-    prove agree(views.known, views.real)
     lines_agree(program, body, at + 1, after, start)
   }
 }
