@@ -1,6 +1,6 @@
 # What This Loop Computes
 
-`loopcalc` turns a small loop of additions into an exact formula for each variable, and solves for the pass on which it stops. If the loop never stops, it says why. If the loop jumps over the equality test that would have stopped it, it points that out.
+`loopcalc` turns a small loop of additions into an exact formula for each variable, and solves for the pass on which it stops. If the loop never stops, it says why. If the loop jumps over the equality test that would have stopped it, it points that out. With `--run`, it runs a loop that has no formula pass by pass.
 
 Build it with `stet release -o out/loopcalc`. Give it a file, or type the loop on standard input.
 
@@ -61,10 +61,53 @@ Any other line, such as `break` or `print(i)`, is refused with its number. The e
 
 The time grows with the formulas' degree, the number of variables and the length of the numbers. It hardly depends on the number of passes. One formula of degree 500 takes under a second with small numbers, and several seconds with numbers in the millions. Degree 2,000 takes about a minute. A chain of 100 formulas up to degree 200 can take five seconds.
 
-## What's proved
-These hold for every loop, once it has been read, and for any number of passes. src/program.stet defines what running a loop means. The proofs start after the text is read, and stop before the answers are put into words. They show that an answer is right if there is one. That one is found is only tested, unless the loop never runs.
+## Running a loop that has no formula
+`--run` runs the loop pass by pass. A report suggests it wherever it would do so.
 
-They take it that an unsupported update or an `if`'s condition changes no other variable, and doesn't end the loop. So a loop that would end by dividing by zero, or in a call of `exit()`, can be said never to stop. The warnings beside that verdict are only tested.
+```
+$ out/loopcalc --run examples/euclid.loop
+...
+When it stops
+  The loop stops after 3 passes, the first time that b == 0.
+
+Trace
+  n      a    b  rest
+  0  1,071  462     0
+  1    462  147   147
+  2    147   21    21
+  3     21    0     0  <- stops
+
+Final values
+  a = 21
+  b = 0
+  rest = 0
+```
+
+A loop gets its usual report, and is neither run nor refused, if nothing in it is unsolved or unsupported, or if that report says it stops before its first pass.
+
+It runs whole-number arithmetic, and `if`, `elif` and `else`, as Python does:
+- `//` rounds down, and `%` takes its divisor's sign. Both rank with `*`, from the left. `-2 ** 2` is -4, and `2 ** 3 ** 2` is 512.
+- Comparisons bind tighter than `not`, and then come `and` (`&&`) and `or` (`||`). `0 < i < 5` means `0 < i and i < 5`. A condition is worked out only until its answer is known. Any number but zero is true.
+
+It refuses `/`, `^`, `!`, bit operations, decimals, calls and truth values that are used as numbers, with exit code 1 and the first such line's number.
+
+The first of these to happen ends the run. The comparison belongs to the pass after it.
+- The loop stops.
+- It crashes, because a line divides or takes a remainder by zero.
+- A pass leaves every variable as it was, so it never stops. A longer cycle isn't noticed.
+- The run gives up, after 1,000,000 passes, on a negative exponent, or when any step of a line's arithmetic makes a number of more than 1,000 digits.
+
+"Formulas" and "Left unsolved" stay as they are, and the rest comes from the run, with no warnings. The first five skips of an equality test are listed, and all are counted. The advice on them is left out if the run reaches the stop, and only then are there final values. The trace has every variable, for passes 0 to 5, the two around each listed skip, and the last two unless a number got too long.
+
+If the run gives up, the usual verdict and its warnings follow. If the formulas solve the comparison, the later sections are then the usual ones too.
+
+A million passes of a short loop take under a second with small numbers, and a second or two with numbers of several hundred digits. The time grows with the loop's length and the number of variables.
+
+## What's proved
+These hold for every loop, once it has been read, and for any number of passes. src/program.stet defines what running a loop means for the formulas, and src/meaning.stet for `--run`. The proofs start after the text is read, and stop before the answers are put into words. They show that an answer is right if there is one. That one is found is only tested, unless the loop never runs.
+
+### The formulas
+These proofs take it that an unsupported update or an `if`'s condition changes no other variable, and doesn't end the loop. So a loop that would end by dividing by zero, or in a call of `exit()`, can be said never to stop. The warnings beside that verdict are only tested.
 - Each formula gives the value that running the updates in their written order gives. A value that's worked out from an unsupported update never gets a formula.
 - A formula's value at a given pass is exact, and so is rewriting it in powers of n.
 - The stopping pass meets the comparison, and no earlier pass does.
@@ -76,8 +119,17 @@ They take it that an unsupported update or an `if`'s condition changes no other 
 - The values in the trace, and the final values, are the running loop's. Every solved variable has them. No unsolved one does, apart from its final value in a loop that never runs.
 - Every update that uses something unsupported, or whose variable is unsolved, is picked out to be named.
 
+### A run
+- It always ends, within 1,000,000 passes.
+- Each value that it keeps for the trace or the end is what running the lines in their written order gives.
+- Its stop or crash is real, and is the first. It gives up only at one of its three limits, and names the right pass and line.
+- If it finds that the loop never stops, then no pass ever meets the comparison or crashes.
+- It lists just the first five skips, with the right values, and counts them all. With the suggested comparison, the loop would stop on the first skip and no sooner.
+- Its values agree with each formula. If the formulas solve the comparison, the run doesn't go past their stop, stops on no other pass, and finds that the loop never stops only if they do.
+
 ## What's checked on every run
 - Reducing a formula's fraction leaves no remainder.
+- `--run` never works out anything that it should have refused.
 
 ## What's only tested
 The scripts in test/ need Python 3.10 or later.
@@ -85,5 +137,6 @@ The scripts in test/ need Python 3.10 or later.
 - Turning the answers into text: the digits, the written formulas, the wording, the trace's layout, and that each answer is printed in its place. Python runs 2,000 random loops, and checks their printed reports.
 - That just the right lines get warnings. Python's parser says which those are in the same loops, and any division or call that ends one of their first passes has to have been warned of.
 - That an unsolved variable's reason is true, that an update which is said to be replaced afterward is, and that each formula comes after those that it depends on. The same loops check these.
+- For `--run`: how operators rank and branches nest as they're read, which loops are run or refused, which passes the trace has and how they're marked, and the wording. Python checks the whole report for over 3,500 random loops. It follows only two of those for more than 4,000 passes.
 - That every loop in the supported forms does get solved, that the command finishes, and its exit codes.
 - That a minus sign or a constant factor doesn't make a loop much slower to solve.

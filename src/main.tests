@@ -37,7 +37,7 @@ test "each failure has its message and exit code" with scenarios {
 test "--run runs a loop, or refuses the first line that it can't" with scenarios {
   with_tool(() => {
     halving = "x = 80\nsteps = 0\nwhile x > 1:\n    steps += 1\n    x = x / 2\n"
-    why = "`/`, which rounds in some languages and not in others. To round down, write `//`"
+    why = "`/`, which only rounds in some languages. To round down, write `//`"
     expect run_command("--run", input: halving)
       == CommandResult { exit_code: 1, stderr: "loopcalc: line 5: --run can't run {why}\n" }
 

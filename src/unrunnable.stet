@@ -2,7 +2,7 @@
 import ./script { Arithmetic, Condition, Operator, Script }
 
 pub table Reason  | description: Str {
-  slash           | "`/`, which rounds in some languages and not in others. To round down, write `//`"
+  slash           | "`/`, which only rounds in some languages. To round down, write `//`"
   caret           | "`^`, which is a bit operation in C and Python. For a power, write `**`"
   exclamation     | "`!`, which binds more tightly than `not` does. Write `not`"
   bits            | "a bit operation, since it only does arithmetic"
