@@ -137,6 +137,6 @@ The scripts in test/ need Python 3.10 or later.
 - Turning the answers into text: the digits, the written formulas, the wording, the trace's layout, and that each answer is printed in its place. Python runs 2,000 random loops, and checks their printed reports.
 - That just the right lines get warnings. Python's parser says which those are in the same loops, and any division or call that ends one of their first passes has to have been warned of.
 - That an unsolved variable's reason is true, that an update which is said to be replaced afterward is, and that each formula comes after those that it depends on. The same loops check these.
-- For `--run`: how operators rank and branches nest as they're read, which loops are run or refused, which passes the trace has and how they're marked, and the wording. Python checks the whole report for over 3,500 random loops. It follows only two of those for more than 4,000 passes.
+- For `--run`: how operators rank and branches nest as they're read, which loops are run or refused, which passes the trace has and how they're marked, and the wording. Python checks the whole report for over 3,500 random loops. Only a few of those go past 4,000 passes.
 - That every loop in the supported forms does get solved, that the command finishes, and its exit codes.
 - That a minus sign or a constant factor doesn't make a loop much slower to solve.
