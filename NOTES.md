@@ -1,9 +1,8 @@
 # Notes
 
 ## Open questions
-- What should `--run` do with a loop that has a `/` or the like, but stops before its first pass? The ticket both refuses it and gives it the usual report. It gets the report, as rule 7 asks.
-- Is `0 ** -1` a crash? Python says that it divides by zero. The run gives up on it as on any negative exponent, and the formulas' verdict then follows with no warning for it, even if that's "never stops".
-- Does the limit on digits cover a longer number that's only read, copied or compared? We say that it doesn't, since the line hasn't made it. Any arithmetic whose result is that long gives up, even a minus sign.
+- Should `--run` accept a print whose arithmetic it would refuse in an update, as in `print(x / 2)` or `print(abs(x))`? It refuses that line, since rules 9 and 10 need it to know whether the line crashes. A print after the loop is never refused for that.
+- Does a print's arithmetic count, though what's printed isn't shown? We say that it does, by rules 8 and 9. So `print(10 // i)` gets a warning and can crash a run, and `print(x ** x)` can make a run give up.
 
 ## Rules that must always hold
 1. A formula gives the value that I'd get by running the updates in the order I wrote them, after any number of passes.
@@ -16,6 +15,8 @@
 8. If the formulas tell me when my loop stops, or that it never does, I'm warned of each line that could end it first by dividing by zero or in a call.
 9. Every value, stop and crash that a run shows is what running my lines in their written order gives, and agrees with each formula.
 10. A run always ends, and says that my loop never stops only if that's true.
+11. A print never changes a variable's formula.
+12. Every line number that I'm given counts my print lines too.
 
 ## Other rules
 - Numbers never round or overflow, so a loop that would stop only by overflowing in C or Java is said never to stop.
@@ -33,15 +34,20 @@
 - The formulas' trace has passes 0 to 5, the two around each skip, and the last two. With no known last pass, it has pass 1,000,000. It leaves out unsolved variables.
 - A run's trace marks each of its rows that skips the test, whether or not that skip is listed.
 - A run works out a line from the left, and a row of `**` from the right once it has all their operands. `0 ** 0` is 1.
+- A run gives up on `0 ** -1` as on any negative exponent, though Python crashes. The formulas' verdict then follows with no warning for it.
+- A number of more than 1,000 digits doesn't end a run if it's only read, copied, compared or printed. Any arithmetic whose result is that long does, even a minus sign.
 - A run tests the comparison after its millionth pass too, so it can crash or give up on pass 1,000,001.
 - `--run` refuses a line even if no pass would reach it. A line that can't be read at all is refused first, wherever it is.
 - What a comparison, `not`, `and` or `or` gives is a truth value, and comparing one uses it as a number. So `--run` refuses `(a or b) + 1`, `(a < b) == (c < d)` and `x == True`.
 - In a condition, `true` and `false` are truth values, unless the loop has a variable of that name.
 - A line ends at a line feed, a carriage return or the two together.
 - Every line has to be UTF-8, even in a comment. One byte-order mark can come first.
-- A line after the loop is refused, so that an update which wasn't indented is noticed.
+- Any line after the loop but a print is refused, so that an update which wasn't indented is noticed.
+- A print that lines up with the `while` follows the loop, even if nothing is indented above it. It can't come straight after an `if` that has no lines yet.
+- A print can have spaces before its bracket, and a comma after its last argument, as a call can.
+- `print(` is only a print where an update could start. In `x = print(i)` it's a call. A variable can be called `print`, `end` or `sep`, and prints still work.
 - As in Python, the lines under an `if` have to line up, and an `elif` or an `else` needs an `if` that lines up with it. `else if` means `elif`.
 - A variable or a function can't be called `while`, `until`, `if`, `elif`, `else`, `and`, `or`, `not`, `True`, `False`, `break`, `continue` or `return`.
 - A function's name can have dots in it, as `math.sqrt` does. A variable's can't, so `math.pi` is refused.
 - `--i` inside an expression is refused, since C and Python disagree about it.
-- Brackets nested 1,000 deep are refused, since they could overflow the stack. There's no other limit on a loop's size.
+- Brackets nested 1,000 deep are refused, since they could overflow the stack. A print's own pair doesn't count. There's no other limit on a loop's size.
