@@ -1,15 +1,23 @@
 // Finds how a line could end the loop early.
 //
 // This goes by the line's text, once that's been accepted. Its Expression won't do, since that
-// leaves out a condition, a function's arguments and an update under an `if`.
+// leaves out a condition, a function's arguments, a print and an update under an `if`.
 import scan { Scanner }
 import ./expressions { read_numeral, read_operator }
+import ./prints
 import ./program { Hazard, Risk }
 
 pub fn in_line(code: Str, line: Int) -> List<Hazard> {
   var input = scan.new(code), risks = Set<Risk>()
+
+  // A print isn't a call. It can start the line, or follow a branch's colon.
+  _ = prints.eat_opening(edit input)
   while input.skip_to_token() is not none {
-    if read_token(edit input) is some(risk) { _ = risks.add(risk) }
+    if input.eat(":") {
+      _ = prints.eat_opening(edit input)
+    } else if read_token(edit input) is some(risk) {
+      _ = risks.add(risk)
+    }
   }
 
   Risk.all.filter(risk => risks.has(risk)).map(risk => Hazard { line, risk })

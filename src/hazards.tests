@@ -37,3 +37,14 @@ test "a division comes before a call, wherever they are in the line" {
 test "other errors aren't looked for" {
   expect risks(each("x = i ** -1", "x <<= i", "x = 0.5 & i")).is_empty()
 }
+
+test "a print isn't a call, but what's in it counts" {
+  place = each("?", "if x: ?", "else:?")
+  expect risks(place.replace("?", each("print()", "print (x / 2, (i) % 3)"))).is_empty()
+  expect risks(place.replace("?", "print(x, 1 // i)")) == [:zero_divisor]
+  expect risks(place.replace("?", each("print(abs(x))", "print(print(x))"))) == [:failed_call]
+}
+
+test "print is a call where an update can't start" {
+  expect risks(each("x = print(i)", "if print(i): print(i)")) == [:failed_call]
+}

@@ -95,6 +95,13 @@ pub spec fn any_true(parts: [Condition], state: [Int]) -> Bool fails Problem {
   truth(first, state) or any_true(parts[1..], state)
 }
 
+// A print's arguments are worked out from the left.
+pub spec fn first_problem(arguments: [Arithmetic], state: [Int]) -> Problem? {
+  first = arguments.first() else return none
+  _ = value(first, state) catch problem { return problem }
+  first_problem(arguments[1..], state)
+}
+
 // Partway through a pass.
 pub spec data Progress { state: List<Int>, skipping: Skipping }
 
@@ -119,6 +126,10 @@ pub spec fn after_line(line: Line, now: Progress) -> Progress fails Problem {
       }
 
       Progress { ..now, skipping }
+    }
+    :print(arguments) => {
+      if first_problem(arguments, now.state) is some(problem) { fail problem }
+      Progress { ..now, skipping: :nothing }
     }
   }
 }

@@ -4,6 +4,7 @@ import scan { Scanner }
 import ./conditions
 import ./expressions { Mistake, Names, expected, read_expression, read_name, read_one_of }
 import ./hazards
+import ./prints
 import ./program { Hazard, Variable }
 import ./script {
   Arithmetic, Condition, Factor, Line, Operator, Script, Side, Statement, Stop, Term,
@@ -143,7 +144,7 @@ fn Reader.read_body_line(edit self, code: Str, indent: Str, line: Int) {
   @opener = if input.is_at_end() { line } else { none }
   if @opener is not none { return }
 
-  @body.push(Line { number: line, depth, statement: read_update(input.rest, @names) })
+  @body.push(Line { number: line, depth, statement: read_statement(input.rest, @names) })
 }
 
 // `otherwise` is an `else` with no condition.
@@ -170,7 +171,7 @@ fn read_branch(edit input: Scanner, names: Names, clause: Clause) -> Statement {
   :branch(is_alternative: clause is not :first, condition)
 }
 
-// `clause` is none for a plain update.
+// `clause` is none for a plain update or print.
 fn Block.add(edit self, clause: Clause?) {
   if clause is some(:alternative | :otherwise) and not @has_open_if {
     fail Mistake { message: "this line has no `if` to go with it" }
@@ -198,6 +199,11 @@ fn Reader.read_indent(edit self, indent: Str) {
 
 fn is_deeper(indent: Str, outer: Str) -> Bool {
   indent.size > outer.size and indent.starts_with(outer)
+}
+
+fn read_statement(code: Str, names: Names) -> Statement {
+  arguments = prints.read_print(code, names) else return read_update(code, names)
+  :print(arguments)
 }
 
 fn read_update(code: Str, names: Names) -> Statement {

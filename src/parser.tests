@@ -82,7 +82,7 @@ test "mistakes in the comparison" {
 
 test "mistakes in the updates" {
   top = "x = 0\nwhile x < 9:\n  x += 1\n"
-  expect refusal(top + each("  break", "  print(x)", "  x == 1", "  while x < 3:"))
+  expect refusal(top + each("  break", "  show(x)", "  x == 1", "  while x < 3:"))
     .starts_with("4: expected an update")
   expect refusal(top + "x += 1") == "4: this line is outside the loop. Indent it, or leave it out"
   expect refusal(top + each(" x++", "   x++", "\tx++"))

@@ -438,3 +438,17 @@ test "--run is suggested just where it would run the loop" {
   report = report_of("x = 1\n" + source.replace(";", "\n"))
   expect report.ends_with("\n\nTo run this loop pass by pass, add --run.\n") == is_suggested
 }
+
+test "a solved loop stays solved if it gains an if that only prints" {
+  plain = "i = 0\nwhile i < 9:\n i += 2\n"
+  printing = plain + " if i % 3 == 0: print(i / 2, i ** 2)\n else:\n  print(0.5)\n"
+  expect explain(parser.parse(printing), may_run: each(false, true)) == report_of(plain)
+}
+
+test "a print that could end the loop is warned of" {
+  expect section_of("When", "i = 0;while i < 9:; print(i); print(1 // i, abs(i)); i++") == [
+    "The loop stops after 9 passes, the first time that i >= 9.",
+    "Warning: line 4 ends the loop if it divides by zero.",
+    "Warning: line 4 ends the loop if a function it calls fails or exits.",
+  ]
+}

@@ -1,5 +1,6 @@
 import ./helpers { whole }
 import ./parser
+import ./script { Problem }
 import ./skips
 
 // The loop has `;` in place of its line breaks.
@@ -95,4 +96,21 @@ test "only an equality test is skipped, and only between sides that were worked 
   expect run_of("x = 1;while x < 100:; x *= 2").journal.skip_count == 0
   expect run_of("x = 1;while x != 3 + 0 // (x - 4):; x *= 2").journal.remedy() is none
   expect run_of("x = 1;while x != 3:; x *= 2 + 0 // (x - 4)").journal.skip_count == 1
+}
+
+test "a print changes nothing, and keeps its place among the branches" {
+  expect ending("x = 9;while x >= 0:; print(x + 1); x //= 2") == (5, :unchanged)
+  expect ending("x = 0;while x < 9:; if x < 3: print(x); else: x = 9") == (1, :unchanged)
+  expect ending("x = 3;while x < 9:; if x < 3: print(1 // 0); else: x = 9") == (1, :stopped)
+}
+
+test "a print's first argument that can't be worked out ends the run" {
+  (arguments, problem) = each(
+    ("i, 1 // (2 - i)", Problem.zero_divisor),
+    ("1 ** (1 - i), 1 // (2 - i)", Problem.negative_exponent),
+    ("10 ** (500 * i), 1 // (2 - i)", Problem.too_long),
+  )
+  expect ending("i = 0;while i < 9:; print({arguments}); i++")
+    == (2, :fault(Fault { line: 3, problem }))
+  expect ending("i = 0;x = {"9".repeat(1001)};while i < 9:; print(x); i++") == (9, :stopped)
 }

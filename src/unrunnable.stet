@@ -24,6 +24,7 @@ pub fn first_in(script: Script) -> Unrunnable? {
     found = match line.statement {
       :update(_, value, _) => in_arithmetic(value)
       :branch(_, condition) => in_condition(condition)
+      :print(arguments) => in_any(arguments, argument => in_arithmetic(argument))
     }
 
     if found is some(reason) { return Unrunnable { line: line.number, reason } }

@@ -23,6 +23,7 @@ test "what can't be run is found wherever it is" {
     (2, "while ? < 9:"),
     (2, "until 9 == ?:; x /= 2"),
     (3, "while x < 9:; x = ?"),
+    (3, "while x < 9:; print(x, ?)"),
     (3, "while x < 9:; if False and not 0 < x < ?: x /= 2"),
     (3, "while x < 9:; if ? > 0 or x: x++"),
     (4, "while x < 9:; if x: x++; elif ?: x++"),

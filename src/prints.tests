@@ -1,0 +1,47 @@
+import ./parser
+
+// The loop begins on line 2, and has `;` in place of its line breaks.
+fn refusal(source: Str) -> Text {
+  _ = parser.parse("x = 0\n" + source.replace(";", "\n")) catch e {
+    return "{e.line else 0}: {e.message}"
+  }
+
+  "accepted"
+}
+
+const names: Names = Map.of_pairs([("x", 0), ("end", 1), ("print", 2)])
+
+test "a print keeps its arithmetic, in order" {
+  expect read_print(each("print()", "print ( )"), names) == some([])
+  expect read_print(each("print(x, (end))", "print (x,(end), )"), names)
+    == some([:variable(0), :brackets(:variable(1))])
+}
+
+test "a print can stand wherever an update can" {
+  body = parser.parse("x = 0\nwhile x < 9:\n print()\n if x: print()\n else:\n  print()").body
+  expect body.filter(line => line.statement == :print([])).map(line => (line.number, line.depth))
+    == [(3, 0), (4, 1), (6, 1)]
+  expect refusal("while x < 9:; if x: x++; print(); else: x++")
+    == "5: this line has no `if` to go with it"
+  expect refusal("while x < 9:; x++;  print()").starts_with("4: this line doesn't line up")
+  expect refusal("while x < 9: print()").starts_with("2: expected `:` after one comparison")
+}
+
+test "print is still a name like any other" {
+  expect read_print(each("print += 1", "print = (x)", "printf(x)", "x = print(x)"), names) is none
+  expect refusal("print = 1;while print < 9:; print++; print(print)") == "accepted"
+}
+
+test "mistakes in a print's arithmetic" {
+  top = "while x < 9:; "
+  expect refusal(top + each("print(x", "print((x)"))
+    == "3: expected `,` or `)` at the end of the line"
+  expect refusal(top + "print(x,; x)")
+    == "3: expected a number or a variable at the end of the line"
+  expect refusal(top + "print(,)") == "3: expected a number or a variable before `,)`"
+  expect refusal(top + "print(x < 3)") == "3: expected `,` or `)` before `< 3)`"
+  expect refusal(top + "print(x) + 1") == "3: expected the end of the line before `+ 1`"
+  expect refusal(top + each("print(y)", "print(x, f(y))")).starts_with("3: `y` has no starting")
+  expect refusal(top + each("print(x++)", "print(--x)", "print(010)", "print x")).starts_with("3: ")
+  expect refusal(top + "print" + "(".repeat(5000)) == "3: the brackets are nested too deeply"
+}
