@@ -23,7 +23,7 @@ pub fn in_line(code: Str, line: Int) -> List<Hazard> {
   Risk.all.filter(risk => risks.has(risk)).map(risk => Hazard { line, risk })
 }
 
-// Moves past one name, number or symbol, and returns the risk that it brings, if any.
+// Moves past one name, number, text or symbol, and returns the risk that it brings, if any.
 fn read_token(edit input: Scanner) -> Risk? {
   if expressions.read_name(edit input) is some(name) {
     if not expressions.is_keyword(name) and input.eat_token("(") { return :failed_call }
@@ -31,7 +31,7 @@ fn read_token(edit input: Scanner) -> Risk? {
     if operator.feature is some(:division | :remainder) and not has_safe_divisor(input) {
       return :zero_divisor
     }
-  } else if read_numeral(edit input) is none {
+  } else if read_numeral(edit input) is none and not prints.eat_text(edit input) {
     _ = input.next()
   }
 

@@ -48,3 +48,9 @@ test "a print isn't a call, but what's in it counts" {
 test "print is a call where an update can't start" {
   expect risks(each("x = print(i)", "if print(i): print(i)")) == [:failed_call]
 }
+
+test "a print's texts bring no risk, and hide none" {
+  expect risks(`print("1 / i", 'f(x)', "\": g(", end="%")`).is_empty()
+  expect risks(`print("\\", 1 / i, "'", f(x), "'")`) == [:zero_divisor, :failed_call]
+  expect risks(`print(":", print(x))`) == [:failed_call]
+}

@@ -33,7 +33,7 @@ pub fn parse(source: [u8]) -> Script {
   var reader = Reader {}
   for index, bytes in lines_of(source) {
     line = bytes.utf8() else fail Refusal { line: index + 1, message: "this line isn't UTF-8 text" }
-    (code, _) = line.cut('#')
+    code = prints.without_comment(line)
     if code.is_blank() { continue }
     reader.read_line(code.trim_end(), index + 1) catch e {
       message = match e {

@@ -1,7 +1,10 @@
 // Reads a print. Just its arithmetic is kept, since working that out can end the loop.
 import scan { Scanner }
-import ./expressions { Names, expected, read_expression }
+import ./expressions { Mistake, Names, expected, read_expression, read_name }
 import ./script { Arithmetic }
+
+const quotes = ascii_set("\"'")
+const quotes_and_hash = ascii_set("\"'#")
 
 // Moves past `print(`, if that comes next. It's only a print where an update could start.
 pub fn eat_opening(edit input: Scanner) -> Bool {
@@ -11,15 +14,96 @@ pub fn eat_opening(edit input: Scanner) -> Bool {
   true
 }
 
+pub fn is_print(code: Str) -> Bool {
+  var input = scan.new(code)
+  eat_opening(edit input)
+}
+
+// Only a print can have texts, and a `#` in one doesn't start a comment.
+pub fn without_comment(line: Str) -> Str {
+  (code, _) = line.cut('#')
+  (_, after_branch) = code.cut(':')
+  if not is_print(code) and not is_print(after_branch else "") { return code }
+
+  var input = scan.new(line)
+  loop {
+    _ = input.eat_until_one_of(quotes_and_hash)
+    if not eat_text(edit input) { break }
+  }
+
+  // A text that isn't closed runs to the end of the line.
+  if is_at_quote(input) { line } else { input.text_since(0) }
+}
+
+// Moves past a text, if one comes next and is closed.
+pub fn eat_text(edit input: Scanner) -> Bool {
+  if not is_at_quote(input) { return false }
+  var ahead = input
+  quote = ahead.next()
+  while ahead.next() is some(char) {
+    if char == '\\' {
+      _ = ahead.next()
+    } else if char == quote {
+      input = ahead
+      return true
+    }
+  }
+
+  false
+}
+
+fn is_at_quote(input: Scanner) -> Bool { input.peek_byte() is some(byte) and quotes.has(byte) }
+
 // Returns none if the code doesn't start as a print does.
 pub fn read_print(code: Str, names: Names) -> List<Arithmetic>? {
-  var input = scan.new(code), arguments = List<Arithmetic>()
+  var input = scan.new(code), arguments = List<Arithmetic>(), options = List<Text>()
   if not eat_opening(edit input) { return none }
   while not input.eat_token(")") {
-    arguments.push(read_expression(edit input, names))
+    if read_option(edit input) is some(option) {
+      if options.has(option) { fail Mistake { message: "`{option}=` can only come once" } }
+      if not read_text(edit input) { fail expected(input, "a text in quotes") }
+      options.push(option)
+    } else if not options.is_empty() and not input.is_at_end() {
+      fail Mistake { message: "`end=` and `sep=` have to come after what's printed" }
+    } else if not read_text(edit input) {
+      arguments.push(read_expression(edit input, names))
+    }
+
     if not input.eat_token(",") and input.peek() != ')' { fail expected(input, "`,` or `)`") }
   }
 
   if input.skip_to_token() is not none { fail expected(input, "the end of the line") }
   arguments
+}
+
+// Reads `end=` or `sep=`, if one comes next. Without the `=`, those are variables.
+fn read_option(edit input: Scanner) -> Text? {
+  var ahead = input
+  name = try read_name(edit ahead)
+  if ahead.eat_token("==") or not ahead.eat_token("=") { return none }
+  if name is not "end" | "sep" {
+    fail Mistake { message: "a print can have `end=` and `sep=`, but not `{name}=`" }
+  }
+
+  input = ahead
+  name
+}
+
+// Reads a text that's a whole argument. Returns false if the argument doesn't start with a text.
+fn read_text(edit input: Scanner) -> Bool {
+  _ = input.skip_to_token()
+  var ahead = copy input
+  if read_name(edit ahead) is some(prefix) and is_at_quote(ahead) {
+    fail Mistake {
+      message: "a text can't have `{prefix}` before it. Use commas, as in `print(\"i is\", i)`",
+    }
+  }
+
+  if not is_at_quote(input) { return false }
+  if not eat_text(edit input) { fail Mistake { message: "a text has no closing quote" } }
+  if input.skip_to_token() is some('+' | '-' | '*' | '/' | '%') {
+    fail Mistake { message: "a text can't be used in arithmetic" }
+  }
+
+  true
 }

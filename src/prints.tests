@@ -45,3 +45,55 @@ test "mistakes in a print's arithmetic" {
   expect refusal(top + each("print(x++)", "print(--x)", "print(010)", "print x")).starts_with("3: ")
   expect refusal(top + "print" + "(".repeat(5000)) == "3: the brackets are nested too deeply"
 }
+
+test "texts, end= and sep= are read and left out" {
+  code = each(
+    `print("a", x, 'b', end)`,
+    `print(x, "", end, end="")`,
+    `print(x, end, sep = ', ', end='',)`,
+    `print(x, end, end="\n", sep="=")`,
+  )
+  expect read_print(code, names) == some([:variable(0), :variable(1)])
+  expect read_print(`print(end="")`, names) == some([])
+}
+
+test "nothing in a text is code or a comment" {
+  text = each(`"#"`, `'#, )'`, `"(1 / y: f("`, `"it's"`, `'it\'s #'`, `"\\"`, `"\\\"#"`, `"\é → #"`)
+  place = each("?", "if x: ?", "if x: x++\n else :?")
+  line = place.replace("?", "print({text}, x, sep={text})" + each("", `  # don't "mind)`))
+  script = parser.parse("x = 0\nwhile x < 9:\n " + line)
+  expect script.body.last()?.statement == :print([:variable(0)])
+  expect script.hazards.is_empty()
+}
+
+test "a line without a print still ends at its first #" {
+  expect without_comment(`x = "#"`) == `x = "`
+  expect without_comment(`x++  # and: print("#")`) == "x++  "
+  expect without_comment(`# print("#")`) == ""
+}
+
+test "mistakes in a print's texts" {
+  (code, message) = each(
+    (`print("a)`, "a text has no closing quote"),
+    (`print('a")  # b`, "a text has no closing quote"),
+    (`print(x, "a\")`, "a text has no closing quote"),
+    (`print("a\`, "a text has no closing quote"),
+    (`print("a)"`, "expected `,` or `)` at the end of the line"),
+    (`print("a"  # )`, "expected `,` or `)` at the end of the line"),
+    (`print(end="",`, "expected a number or a variable at the end of the line"),
+    (`print("a" x)`, "expected `,` or `)` before `x)`"),
+    (`print("a" "b")`, "expected `,` or `)` before `\"b\")`"),
+    (`print("""a""")`, "expected `,` or `)` before `\"a\"\"\")`"),
+    (`print(f"{x}")`, "a text can't have `f` before it. Use commas, as in `print(\"i is\", i)`"),
+    (`print("*" * x)`, "a text can't be used in arithmetic"),
+    (`print(x, end="a" + "b")`, "a text can't be used in arithmetic"),
+    (`print(x * "*")`, "expected a number or a variable before `\"*\")`"),
+    (`print(len("a"))`, "expected a number or a variable before `\"a\"))`"),
+    (`print(end=x)`, "expected a text in quotes before `x)`"),
+    (`print(sep="", end="", sep="")`, "`sep=` can only come once"),
+    (`print(end="", x)`, "`end=` and `sep=` have to come after what's printed"),
+    (`print(sep="", "a")`, "`end=` and `sep=` have to come after what's printed"),
+    (`print(x, flush=True)`, "a print can have `end=` and `sep=`, but not `flush=`"),
+  )
+  expect refusal("while x < 9:; {code}; x++") == "3: {message}"
+}

@@ -16,7 +16,7 @@ pub data Line { number: Int, depth: Size, statement: Statement }
 pub type Statement =
   | update(target: Size, value: Arithmetic, source: Text)  // `x += 1` is kept as `x = x + 1`.
   | branch(is_alternative: Bool, condition: Condition)     // `else` is kept as `elif True`.
-  | print(arguments: List<Arithmetic>)
+  | print(arguments: List<Arithmetic>)                     // Its texts are left out.
 
 pub type Condition =
   | constant(Bool)
