@@ -1,4 +1,5 @@
 // Reads a loop: starting values, then a `while` or `until` line, then indented updates.
+// Prints can be among the updates, and can follow the loop.
 import big
 import scan { Scanner }
 import ./conditions
@@ -24,6 +25,7 @@ type Reader {
   loop_indent: Text = "",
   blocks: List<Block> = [],  // The loop's body, and then the branches that the last line is in.
   opener: Int? = none,       // The line that the next one has to be indented under, if any.
+  has_ended: Bool = false,   // A print has followed the loop.
 }
 
 // Lines that line up. An `elif` or an `else` can only come next if an `if` is still open.
@@ -67,7 +69,13 @@ fn lines_of(source: [u8]) -> List<List<u8>> {
 fn Reader.read_line(edit self, code: Str, line: Int) {
   var input = scan.new(code.trim_start())
   indent = code[..code.size - input.remaining()]
-  if @stop is not none {
+  if indent == @loop_indent and @stop is not none and prints.is_print(input.rest) {
+    @read_print_after_loop(input.rest)
+  } else if @has_ended {
+    fail Mistake {
+      message: "the loop has ended, so only a print that lines up with it can come here",
+    }
+  } else if @stop is not none {
     @read_body_line(input.rest, indent, line)
     @hazards.append(hazards.in_line(input.rest, line))
   } else if read_one_of(edit input, line_keywords) is some(keyword) {
@@ -82,7 +90,18 @@ fn Reader.read_line(edit self, code: Str, line: Int) {
   }
 }
 
+// It has to be well formed, but has no effect on the report.
+fn Reader.read_print_after_loop(edit self, code: Str) {
+  if @opener is some(line) { fail not_indented_under(line) }
+  _ = prints.read_print(code, @names)
+  @has_ended = true
+}
+
 fn Reader.read_start(edit self, code: Str) {
+  if prints.is_print(code) {
+    fail Mistake { message: "a print can't come before the loop" }
+  }
+
   var input = scan.new(code)
   form = "expected a starting value such as `i = 0`, or a loop such as `while i < 10:`"
   name = read_name(edit input) else fail Mistake { message: form }
@@ -187,7 +206,7 @@ fn Reader.read_indent(edit self, indent: Str) {
   }
 
   if @opener is some(line) and not is_deeper(indent, @blocks[@blocks.size - 1].indent) {
-    fail Mistake { message: "this line has to be indented under line {line}" }
+    fail not_indented_under(line)
   }
 
   if @opener is not none or @blocks.is_empty() { @blocks.push(Block { indent }) }
@@ -195,6 +214,10 @@ fn Reader.read_indent(edit self, indent: Str) {
   depth = @blocks.find_last_where(block => block.indent == indent)
     else fail Mistake { message: "this line doesn't line up with {others}" }
   @blocks.truncate(depth + 1)
+}
+
+fn not_indented_under(line: Int) -> Mistake {
+  Mistake { message: "this line has to be indented under line {line}" }
 }
 
 fn is_deeper(indent: Str, outer: Str) -> Bool {

@@ -97,3 +97,30 @@ test "mistakes in a print's texts" {
   )
   expect refusal("while x < 9:; {code}; x++") == "3: {message}"
 }
+
+test "prints after the loop leave no trace" {
+  source = each(
+    "x = 0\nwhile x < 9:\n x++\n",
+    "x = 0\nuntil x > 9:\n",
+    "x = 0\n\twhile x < 9:\n\t if x:\n\t  x++\n\t",
+  )
+  indent = if source.ends_with("\t") { "\t" } else { "" }
+  after = "print(\"#\", 1 / x, f(x))\n\n  # done\n{indent}print()  # x++\n"
+  expect parser.parse(source + after) == parser.parse(source)
+}
+
+test "only more prints can come after one that follows the loop" {
+  line = each(" x++", "x++", " print(x)", "y = 0", "while x < 3:", "if x: print(x)", "else:")
+  expect refusal("while x < 9:; x++;print(x);;# note;" + line)
+    == "7: the loop has ended, so only a print that lines up with it can come here"
+}
+
+test "mistakes in a print outside the loop" {
+  expect refusal(each("print(x)", ` print("#")`) + ";while x < 9:; x++")
+    == "2: a print can't come before the loop"
+  expect refusal("while x < 9:; x++;print(y)").starts_with("4: `y` has no starting value")
+  expect refusal(`while x < 9:; x++;print();print("a)`) == "5: a text has no closing quote"
+  expect refusal("while x < 9:; if x:;print(x)") == "4: this line has to be indented under line 3"
+  expect refusal(" while x < 9:;  x++;print(x)").starts_with("4: this line is outside the loop")
+  expect refusal("while x < 9:; x++;if x: print(x)").starts_with("4: this line is outside the loop")
+}
