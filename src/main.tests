@@ -64,6 +64,29 @@ test "a whole number with a leading zero is refused" with scenarios {
   })
 }
 
+test "a refusal's line number counts the prints" with scenarios {
+  with_tool(() => {
+    why = "the loop has ended, so only a print that lines up with it can come here"
+    expect run_command("", input: "i = 0\nwhile i < 5:\n    i += 1\nprint(i)\n    i += 1\n")
+      == CommandResult { exit_code: 1, stderr: "loopcalc: line 5: {why}\n" }
+
+    misspelled = """
+      i = 0
+      total = 0
+      while i < 5:
+          print("adding", i)
+          i += 1
+          total += i
+      print("total:", totl)
+      """
+    advice = "Add a line such as `totl = 0` above the loop"
+    expect run_command("", input: misspelled) == CommandResult {
+      exit_code: 1,
+      stderr: "loopcalc: line 7: `totl` has no starting value. {advice}\n",
+    }
+  })
+}
+
 // This goes through main, so it covers a refusal wherever it's made. No line can have the first two
 // of these, and the others are a stray byte, a cut character and a surrogate.
 test "whatever can't be read is refused with its line, however lines end" with scenarios {
