@@ -26,6 +26,10 @@ pub spec fn agrees_after(n: Int, program: Program, written: Script) -> Bool {
     }
 }
 
+pub spec fn update_lines(body: [Line]) -> [Line] {
+  body.filter(line => line.statement is :update(_, _, _))
+}
+
 pub fn of(written: Script) -> Program {
   claim every pass: Pass { agrees_after(pass.number, result, written) } by {
     passes_agree(result, written, pass.number)
@@ -50,6 +54,15 @@ pub fn of(written: Script) -> Program {
 // An update under an `if` is unsupported whatever the condition is.
 fn updates_in(body: [Line]) -> List<Update> {
   claim are_updates_of(result, body, body.size)
+
+  // Each comes from its own line alone, so a print has no part in any.
+  claim result.size == update_lines(body).size and every i in 0..result.size {
+    line = update_lines(body)[i]
+    line.statement is :update(target, written, _)
+      and result[i].target == target
+      and result[i].value
+        == if line.depth == 0 { expression_of(written) } else { :unsupported(:branch) }
+  }
 
   var updates = List<Update>()
   for line in body {
