@@ -2,7 +2,7 @@
 """Has Python run random loops, and checks what the built program printed."""
 from collections import Counter
 
-from drawing import any_loop, dividing_loop, tangled_loop, turning_loop
+from drawing import any_loop, dividing_loop, printing_loop, tangled_loop, turning_loop
 from loops import BY_ZERO, FEATURES, IN_A_CALL, UNDER_IF, Loop
 from reports import check_report
 
@@ -12,6 +12,7 @@ for draw, count, is_scrambled in [
     (turning_loop, 100, False),
     (tangled_loop, 600, True),
     (dividing_loop, 800, True),
+    (printing_loop, 600, True),
 ]:
     for _ in range(count):
         seen.update(check_report(Loop(draw(), is_scrambled)))

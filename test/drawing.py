@@ -166,3 +166,42 @@ def whole_loop():
         left = rng.choice(["a", "a + a", "(a - ?) * (-1) ** (a // 3)", "a + 1 // (30 - a)"])
         header = ("until", left.replace("?", str(rng.randint(9, 60))), "==", str(rng.randint(0, 40)))
     return source_of([rng.randint(-9, 9) for _ in NAMES], lines, header)
+
+
+def text():
+    pieces = ["a", " ", "#", ", ", "(", ")", ": ", "1 / b", "f(", "end=", "é", "\\\\", "\\n", "\\?", "~"]
+    quote, other = rng.sample("'\"", 2)
+    inside = "".join(rng.choices(pieces, k=rng.randint(0, 4)))
+    return quote + inside.replace("?", quote).replace("~", other) + quote
+
+
+def print_line(arithmetic):
+    arguments = [rng.choice([text, arithmetic])() for _ in range(rng.randint(0, 3))]
+    arguments += [f"{name}={text()}" for name in rng.sample(["end", "sep"], rng.choice([0, 0, 1, 2]))]
+    return f"print({', '.join(arguments)})" + rng.choice(["", "", "", "  # it's (1 / a)"])
+
+
+def with_prints(source, arithmetic):
+    """Adds lines that only print. Returns the loop, and the new numbers of its own lines."""
+    lines, numbers = [], []
+    for line in source.splitlines():
+        indent = re.match(" *", line)[0]
+        if indent and not line.lstrip().startswith("el") and rng.random() < 0.4:
+            added = block(1, 1, lambda: print_line(arithmetic), lambda: f"{arithmetic()} > 0")
+            lines += [indent + each for each in added]
+        lines.append(line)
+        numbers.append(len(lines))
+    lines += ["  " + print_line(arithmetic) for _ in range(rng.randint(0, 1))]
+    lines += [print_line(tangled_expression) for _ in range(rng.randint(0, 2))]
+    return "\n".join(lines) + "\n", numbers
+
+
+def printing_loop():
+    source = rng.choice([any_loop, tangled_loop, dividing_loop])()
+    return with_prints(source, rng.choice([tangled_expression, lambda: f"b // {divisor()}"]))[0]
+
+
+def whole_printing_loop():
+    """It's for --run, which now and then has to refuse a print."""
+    arithmetic = tangled_expression if rng.random() < 0.2 else lambda: whole_arithmetic(1)
+    return with_prints(rng.choice([whole_loop, whole_loop, any_loop])(), arithmetic)[0]

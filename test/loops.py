@@ -39,6 +39,29 @@ def in_python(line):
     return line
 
 
+def is_print(statement):
+    match statement:
+        case ast.Expr(ast.Call(ast.Name("print"))):
+            return True
+    return False
+
+
+class Silencer(ast.NodeTransformer):
+    """Has each print work out its arguments, and call nothing."""
+
+    def visit_Expr(self, node):
+        assert is_print(node)
+        return ast.copy_location(ast.Expr(ast.Tuple(node.value.args, ast.Load())), node)
+
+
+def parse(python):
+    """The starting values and the loop, without any prints that follow it."""
+    tree = ast.parse(python)
+    while is_print(tree.body[-1]):
+        tree.body.pop()
+    return ast.fix_missing_locations(Silencer().visit(tree))
+
+
 def feature_of(node):
     """What makes this node unsupported, if anything does."""
     if isinstance(node, ast.Call):
@@ -71,7 +94,7 @@ def updates_in(block, is_under_if=False):
     for statement in block:
         if isinstance(statement, ast.If):
             yield from updates_in(statement.body + statement.orelse, True)
-        else:
+        elif not isinstance(statement, ast.Expr):
             yield Update(statement, is_under_if)
 
 
@@ -135,12 +158,12 @@ class Loop:
     def __init__(self, source, is_scrambled):
         self.source, self.lines = source, source.splitlines()
         self.python = python = "\n".join(map(in_python, self.lines))
-        *starts, loop = ast.parse(python).body
+        *starts, loop = parse(python).body
         self.updates = list(updates_in(loop.body))
         self.line, self.test = loop.lineno, loop.test
         self.is_until = self.lines[self.line - 1].startswith("until")
 
-        body = ast.Module(ast.parse(python).body[-1].body, [])
+        body = ast.Module(parse(python).body[-1].body, [])
         if is_scrambled:
             body = ast.fix_missing_locations(Scrambler().visit(body))
         self.body, self.rng = compile(body, "loop", "exec"), random.Random(source)
@@ -159,13 +182,13 @@ class Loop:
 
     def hazards(self):
         """(line, hazard) pairs in order, by README.md's rule. There `^` binds as a power does."""
-        nodes = ast.walk(ast.parse(self.python.replace("^", "**")))
+        nodes = ast.walk(parse(self.python.replace("^", "**")))
         found = {(node.lineno, hazard_of(node)) for node in nodes if hazard_of(node)}
         return sorted(found, key=lambda pair: (pair[0], pair[1] == IN_A_CALL))
 
     def crashes(self, passes):
         """The (line, hazard) pairs that do end one of the first passes, if calls sometimes exit."""
-        body = Tamer().visit(ast.Module(ast.parse(self.python).body[-1].body, []))
+        body = Tamer().visit(ast.Module(parse(self.python).body[-1].body, []))
         code = compile(ast.fix_missing_locations(body), "loop", "exec")
 
         def call(*_):

@@ -10,8 +10,8 @@ import re
 import subprocess
 from collections import Counter
 
-from drawing import any_loop, tangled_loop, whole_loop
-from loops import in_python
+from drawing import any_loop, tangled_loop, whole_loop, whole_printing_loop
+from loops import in_python, parse
 from reports import OPPOSITES, evaluate
 
 HINT = "\nTo run this loop pass by pass, add --run.\n"
@@ -84,7 +84,7 @@ def is_refused(node):
 class Run:
     def __init__(self, source):
         lines = source.splitlines()
-        *starts, self.loop = ast.parse("\n".join(map(in_python, lines))).body
+        *starts, self.loop = parse("\n".join(map(in_python, lines))).body
         self.starts = {start.targets[0].id: ast.literal_eval(start.value) for start in starts}
         self.refused = [node.lineno for node in ast.walk(self.loop) if is_refused(node)]
         self.refused += [at + 1 for at, line in enumerate(lines) if re.search("!(?!=)", line)]
@@ -198,7 +198,8 @@ def check(source, may_be_long):
 
 
 seen = Counter()
-for draw, count in [(whole_loop, 3000), (tangled_loop, 600), (any_loop, 400)]:
+draws = [(whole_loop, 3000), (tangled_loop, 600), (any_loop, 400), (whole_printing_loop, 600)]
+for draw, count in draws:
     for _ in range(count):
         source = draw()
         try:
