@@ -11,15 +11,17 @@ import subprocess
 import warnings
 from collections import Counter
 
-from drawing import any_loop, rng, tangled_loop
-from loops import FEATURES, SOLVED, Loop, in_python
+from drawing import any_loop, printing_loop, rng, tangled_loop
+from loops import FEATURES, SOLVED, Loop, in_python, is_print
 from reports import check_report
 
-TOKEN = r"[\w.]+|\+\+|--|&&|\|\||(?:\*\*|//|<<|>>|[-+*/%^&|<>=!])=?|\S"
+TEXT = r""""(?:\\.|[^"\\])*"|'(?:\\.|[^'\\])*'"""
+TOKEN = TEXT + r"|[\w.]+|\+\+|--|&&|\|\||(?:\*\*|//|<<|>>|[-+*/%^&|<>=!])=?|\S"
 PIECES = """a b z 2 0.5 + - * / ** % << & ++ -- = += //= := == != < >= ( ) , : ; $ ! && || and or
 not if elif else while until break True""".split() + ["a ++", "b += 1", "( c )", "if a :", "else :"]
 PIECES += [".", ".5", "2.", "~", "z .", "z.f"]
 PIECES += ["0", "00", "010", "0_9", "010.5", "0.0"]
+PRINT_PIECES = ['"', "'", '"a"', "'#'", 'f"a"', "\\", "end =", 'sep = ""', "flush =", ",", "(", ")"]
 ARITHMETIC = (*SOLVED, *FEATURES)
 COMPARISONS = (ast.Eq, ast.NotEq, ast.Lt, ast.LtE, ast.Gt, ast.GtE)
 ONLY_IN_PYTHON = [
@@ -28,21 +30,32 @@ ONLY_IN_PYTHON = [
     r"\) [(.]",  # a function's name, or a part of it, in brackets
     r"\) ([-+*/%^&|]*|<<|>>)= ",  # an updated variable in brackets
     r" until\b|^until =",  # `until` as a name
+    r"(?<!print )(?<!print)\( *TEXT *\)",  # a text in brackets
 ]
 
 
 def damage(line):
     indent, tokens = len(line) - len(line.lstrip()), re.findall(TOKEN, line)
     at, how = rng.randrange(len(tokens)), rng.random()
+    pieces = rng.choice([PIECES, PRINT_PIECES]) if "print" in tokens else PIECES
     if how < 0.1 and indent > 0:
         indent += rng.choice([-2, -1, 1, 2])
     elif how < 0.6:
-        tokens.insert(rng.randint(0, len(tokens)), rng.choice(PIECES))
+        tokens.insert(rng.randint(0, len(tokens)), rng.choice(pieces))
     elif how < 0.8:
-        tokens[at] = rng.choice(PIECES)
+        tokens[at] = rng.choice(pieces)
     else:
         del tokens[at : min(at + rng.randint(1, 3), at + len(tokens) - 1)]
     return " " * indent + " ".join(tokens)
+
+
+def without_texts(line):
+    """Each text becomes the name TEXT, so that Python refuses `f"a"` and `"a" "b"` too."""
+    return re.sub(f"{TEXT}|#.*", lambda found: "" if found[0][0] == "#" else " TEXT ", line).rstrip()
+
+
+def is_text(node):
+    return isinstance(node, ast.Name) and node.id == "TEXT"
 
 
 def is_dotted_name(node):
@@ -91,13 +104,21 @@ class Forms:
             case ast.AugAssign(ast.Name(name), operator, value):
                 is_arithmetic = isinstance(operator, ARITHMETIC)
                 return is_arithmetic and name in self.names and self.is_value(value)
+            case ast.Expr(ast.Call(_, arguments, options)) if is_print(node):
+                names = sorted(str(option.arg) for option in options if is_text(option.value))
+                has_options = names in ([], ["end"], ["sep"], ["end", "sep"])
+                has_arguments = all(is_text(each) or self.is_value(each) for each in arguments)
+                return has_arguments and has_options and len(names) == len(options)
         return isinstance(node, ast.Pass)
 
     def is_loop(self):
         try:
-            *starts, loop = ast.parse(self.python).body
+            statements, after = ast.parse(self.python).body, []
         except SyntaxError:
             return False
+        while len(statements) > 1 and is_print(statements[-1]):
+            after.append(statements.pop())
+        *starts, loop = statements
         for start in starts:
             found = re.fullmatch(r"(\w+) = -? ?[\d_]+", ast.get_source_segment(self.python, start))
             if not found or found[1] in self.names:
@@ -106,11 +127,13 @@ class Forms:
         match loop:
             case ast.While(ast.Compare(left, [symbol], [right]), body, []):
                 is_test = isinstance(symbol, COMPARISONS) and all(map(self.is_value, [left, right]))
-                return is_test and body[0].lineno > loop.lineno and all(map(self.is_update, body))
+                is_below = body[0].lineno > loop.lineno
+                return is_test and is_below and all(map(self.is_update, body + after))
         return False
 
 
 def begins_a_loop(lines, is_whole):
+    lines = list(map(without_texts, lines))
     if any(re.search(pattern, lines[-1]) for pattern in ONLY_IN_PYTHON):
         return False
     python = list(map(in_python, lines))
@@ -118,7 +141,8 @@ def begins_a_loop(lines, is_whole):
         python.append("while 0 < 0:")
     if python[-1].endswith(":") and not is_whole:
         python.append(" " * 20 + "pass")
-    return Forms("\n".join(python)).is_loop()
+    # Unlike in Python, a loop can have nothing in it, so a print can come straight after it.
+    return Forms(re.sub(r"(?m)^(while.*\n)(?=print\b)", r"\1 pass\n", "\n".join(python))).is_loop()
 
 
 def check_damaged(source):
@@ -142,6 +166,7 @@ def check_damaged(source):
 
 
 warnings.simplefilter("ignore", SyntaxWarning)
-seen = Counter(check_damaged(rng.choice([any_loop, *[tangled_loop] * 3])()) for _ in range(4000))
-print(seen)
-assert all(seen[kind] >= 20 for kind in ["accepted", "refused there", "refused later"])
+for draws, count in [([any_loop, *[tangled_loop] * 3], 4000), ([printing_loop], 1500)]:
+    seen = Counter(check_damaged(rng.choice(draws)()) for _ in range(count))
+    print(seen)
+    assert all(seen[kind] >= 20 for kind in ["accepted", "refused there", "refused later"])
