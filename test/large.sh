@@ -78,3 +78,15 @@ echo " if $(repeated 200000 '0 or ')x$(repeated 200000 ' and x'): x++" | expect_
 # Brackets that are as deep as they can be.
 echo " x %= $(repeated 999 '1 + x * -x ** (')1$(repeated 999 ')') + 2" | expect_pass 1
 echo " if $(repeated 999 '0 or x and not (')0$(repeated 999 ')'): x++" | expect_pass 2
+
+# A print with 200,000 texts and as many numbers, a text of 1,000,000 characters, and 100,000 prints.
+echo " x *= 2" > doubling
+{ cat doubling; printf ' print(%s)\n' "$(repeated 200000 '"#", x // i, ')"; } | expect_pass 2
+{ cat doubling; printf ' print("%s")\n' "$(repeated 250000 '#\"(')"; } | expect_pass 2
+{ yes ' print(x, end="")' | head -100000; cat doubling; yes 'print(x)' | head -100000; } | expect_pass 2
+grep -qF 'line 100005: x *= 2' out
+{ cat doubling; echo " print($(repeated 999 '1 + -(')x$(repeated 999 ')'))"; } | expect_pass 2
+
+# A million passes that print.
+printf 'i = 0\nx = 0\nwhile i < 1_000_000:\n print("i:", i, i * i)\n if i %% 2: x++\n i++\n' > loop
+(ulimit -t 5; expect_line 'x = 500,000' --run)
