@@ -55,11 +55,36 @@ If the starting values already meet the comparison, the loop is said to stop bef
 
 An `if`'s condition can use all of that arithmetic, comparisons, `and`, `or`, `not`, `True` and `False`, or C's spellings of them. It can't change a variable, as `i++ > 3` would. A function's arguments can only be arithmetic.
 
-If the loop is said never to stop, or to stop after one pass or more, you're warned of each line inside it that could end it sooner. That's a line that calls a function, or that divides or takes a remainder by anything but a written number other than zero. A condition counts, as do a function's arguments and an update that's under an `if` or is replaced afterward. Other errors aren't looked for, such as a negative shift, or zero raised to a negative power.
+If the loop is said never to stop, or to stop after one pass or more, you're warned of each line inside it that could end it sooner. That's a line that calls a function, or that divides or takes a remainder by anything but a written number other than zero. A condition counts, as do the arguments of a function or a print, and an update that's under an `if` or is replaced afterward. Other errors aren't looked for, such as a negative shift, or zero raised to a negative power.
 
-Any other line, such as `break` or `print(i)`, is refused with its number. The exit code is 0 for a report, 1 for a refused loop, 2 for a wrong option or an unreadable file, and 3 if output was lost. A closed pipe ends it with 141, as it does other commands.
+Prints are accepted, as described below. Any other line, such as `break`, is refused with its number. The exit code is 0 for a report, 1 for a refused loop, 2 for a wrong option or an unreadable file, and 3 if output was lost. A closed pipe ends it with 141, as it does other commands.
 
 The time grows with the formulas' degree, the number of variables and the length of the numbers. It hardly depends on the number of passes. One formula of degree 500 takes under a second with small numbers, and several seconds with numbers in the millions. Degree 2,000 takes about a minute. A chain of 100 formulas up to degree 200 can take five seconds.
+
+## Printing
+```
+i = 10
+while i > 0:
+    print("T minus", i, end="... ")
+    if i % 2 == 0: print('#', i * i)
+    i -= 1
+print("Liftoff!")
+```
+
+A print is `print(`, any number of arguments with commas between them, and `)`, all on one line.
+- An argument is arithmetic, as in an update, or a text in single or double quotes. `end=` and `sep=` may each come once after those, with a text.
+- Within a text, `#`, commas and brackets are ordinary characters, and a backslash takes the next character with it.
+- A print can stand wherever an update can, even as the only line of the loop or of a branch.
+- Prints can follow the loop, lined up with its `while` or `until`. Those have no effect on the report. Only more of them, comments and blank lines can come after one.
+
+The report doesn't show what would be printed, and its line numbers count the prints. Printing leaves nothing unsolved and isn't a call, so a solved loop stays solved if it gains an `if` that only prints. But inside the loop, a print's arithmetic can end it as an update's can. So `print(10 // i)` and `print(abs(i))` get warnings.
+
+These are refused, with exit code 1 and the line's number:
+- a print before the loop, or anything else after a print that follows the loop
+- an unclosed text or bracket, or a variable with no starting value
+- `f"..."` or another prefix, triple quotes, or two texts with no comma between them
+- a text in arithmetic, in brackets or in a call, as in `"*" * i` or `len("a")`
+- a comparison as an argument, or another option, such as `flush=`
 
 ## Running a loop that has no formula
 `--run` runs the loop pass by pass. A report suggests it wherever it would do so.
@@ -83,13 +108,15 @@ Final values
   rest = 0
 ```
 
-A loop gets its usual report, and is neither run nor refused, if nothing in it is unsolved or unsupported, or if that report says it stops before its first pass.
+A loop gets its usual report, and is neither run nor refused, if nothing in it is unsolved or unsupported, or if that report says it stops before its first pass. Prints, and an `if` that only prints, don't count as unsupported.
 
 It runs whole-number arithmetic, and `if`, `elif` and `else`, as Python does:
 - `//` rounds down, and `%` takes its divisor's sign. Both rank with `*`, from the left. `-2 ** 2` is -4, and `2 ** 3 ** 2` is 512.
 - Comparisons bind tighter than `not`, and then come `and` (`&&`) and `or` (`||`). `0 < i < 5` means `0 < i and i < 5`. A condition is worked out only until its answer is known. Any number but zero is true.
 
 It refuses `/`, `^`, `!`, bit operations, decimals, calls and truth values that are used as numbers, with exit code 1 and the first such line's number.
+
+A print inside the loop shows nothing, but its arithmetic is worked out from the left. So it can be refused, crash or make the run give up, just as an update's can.
 
 The first of these to happen ends the run. The comparison belongs to the pass after it.
 - The loop stops.
@@ -107,8 +134,9 @@ A million passes of a short loop take under a second with small numbers, and a s
 These hold for every loop, once it has been read, and for any number of passes. src/program.stet defines what running a loop means for the formulas, and src/meaning.stet for `--run`. The proofs start after the text is read, and stop before the answers are put into words. They show that an answer is right if there is one. That one is found is only tested, unless the loop never runs.
 
 ### The formulas
-These proofs take it that an unsupported update or an `if`'s condition changes no other variable, and doesn't end the loop. So a loop that would end by dividing by zero, or in a call of `exit()`, can be said never to stop. The warnings beside that verdict are only tested.
+These proofs take it that an unsupported update, a print or an `if`'s condition changes no other variable, and doesn't end the loop. So a loop that would end by dividing by zero, or in a call of `exit()`, can be said never to stop. The warnings beside that verdict are only tested.
 - Each formula gives the value that running the updates in their written order gives. A value that's worked out from an unsupported update never gets a formula.
+- If two loops differ only in their prints, the `if`s around those and their line numbers, and a variable has a formula in both, the formulas give the same value on every pass. That it keeps a formula, written the same way, is only tested.
 - A formula's value at a given pass is exact, and so is rewriting it in powers of n.
 - The stopping pass meets the comparison, and no earlier pass does.
 - The loop is said to stop before its first pass exactly when its starting values meet a supported comparison. Then every variable's final value is its starting value, and the trace has just pass 0.
@@ -133,10 +161,11 @@ These proofs take it that an unsupported update or an `if`'s condition changes n
 
 ## What's only tested
 The scripts in test/ need Python 3.10 or later.
-- Reading the loop, and that no part of a line is ignored. Python's own parser judges 4,000 random loops with a damaged line. Each has to be refused at its first bad line, or else get a report that's right for the damaged loop.
-- Turning the answers into text: the digits, the written formulas, the wording, the trace's layout, and that each answer is printed in its place. Python runs 2,000 random loops, and checks their printed reports.
+- Reading the loop, and that no part of a line is ignored. Python's own parser judges 5,500 random loops with a damaged line, of which 1,500 are drawn with prints. Each has to be refused at its first bad line, or else get a report that's right for the damaged loop.
+- Turning the answers into text: the digits, the written formulas, the wording, the trace's layout, and that each answer is printed in its place. Python runs 2,600 random loops, and checks their printed reports.
 - That just the right lines get warnings. Python's parser says which those are in the same loops, and any division or call that ends one of their first passes has to have been warned of.
 - That an unsolved variable's reason is true, that an update which is said to be replaced afterward is, and that each formula comes after those that it depends on. The same loops check these.
-- For `--run`: how operators rank and branches nest as they're read, which loops are run or refused, which passes the trace has and how they're marked, and the wording. Python checks the whole report for over 3,500 random loops. Only a few of those go past 4,000 passes.
+- For `--run`: how operators rank and branches nest as they're read, which loops are run or refused, which passes the trace has and how they're marked, and the wording. Python checks the whole report for over 4,000 random loops. Only a few of those go past 4,000 passes.
+- That prints which can't fail change nothing in a report but its line numbers, and that those count them. 800 random loops are compared with and without prints.
 - That every loop in the supported forms does get solved, that the command finishes, and its exit codes.
 - That a minus sign or a constant factor doesn't make a loop much slower to solve.

@@ -9,7 +9,8 @@ import ./report
 
 // Turns a loop of additions into exact formulas, and finds the pass on which it stops. Write
 // starting values such as `i = 0`, one to a line, then a line such as `while i < 10:` or
-// `until i == 10:`, and then indented updates such as `i += 3`.
+// `until i == 10:`, and then indented updates such as `i += 3`. A line such as
+// `print("i is", i)` can be among them or after the loop, but what it prints isn't shown.
 //
 // With --run, a loop that the formulas don't cover is run pass by pass. That takes whole numbers,
 // `+`, `-`, `*`, `//`, `%`, `**`, `if`, `elif` and `else`. It refuses `/`, `^`, `!`, bit

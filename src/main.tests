@@ -30,7 +30,7 @@ test "each failure has its message and exit code" with scenarios {
     expect run_command("binary")
       == CommandResult { exit_code: 1, stderr: "loopcalc: line 1: this line isn't UTF-8 text\n" }
     expect run_command("--no-such-option").exit_code == 2
-    expect run_command("--help").stdout.contains("while i < 10:")
+    expect run_command("--help").stdout.contains(each("while i < 10:", "print("))
   })
 }
 
