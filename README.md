@@ -131,21 +131,26 @@ If the run gives up, the usual verdict and its warnings follow. If the formulas 
 A million passes of a short loop take under a second with small numbers, and a second or two with numbers of several hundred digits. The time grows with the loop's length and the number of variables.
 
 ## What's proved
-These hold for every loop, once it has been read, and for any number of passes. src/program.stet defines what running a loop means for the formulas, and src/meaning.stet for `--run`. The proofs start after the text is read, and stop before the answers are put into words. They show that an answer is right if there is one. That one is found is only tested, unless the loop never runs.
+These hold for every loop, and for any number of passes. They start once the loop's text has been read, and end before the answers are put into words. They show that a formula is right, but it's only tested that a loop gets one.
+
+src/program.stet defines what running a loop means for the formulas, and src/meaning.stet for `--run`. Below, a pass "meets the comparison" if it leaves a `while`'s test false, or an `until`'s true.
 
 ### The formulas
 These proofs take it that an unsupported update, a print or an `if`'s condition changes no other variable, and doesn't end the loop. So a loop that would end by dividing by zero, or in a call of `exit()`, can be said never to stop. The warnings beside that verdict are only tested.
+
+The formulas are worked out from a simpler copy of your loop, and the rules below are proved of that copy. The copy is proved to match your loop until the loop crashes, meets a negative exponent or makes a number of more than 1,000 digits. It's only tested that `/`, `^`, bit operations, decimals and calls are recognized as unsupported, and that supported arithmetic isn't.
 - Each formula gives the value that running the updates in their written order gives. A value that's worked out from an unsupported update never gets a formula.
-- If two loops differ only in their prints, the `if`s around those and their line numbers, and a variable has a formula in both, the formulas give the same value on every pass. That it keeps a formula, written the same way, is only tested.
+- Adding prints, or `if`s that only print, never changes the values that a variable's formula gives. That the variable still gets a formula, written the same way, is only tested.
 - A formula's value at a given pass is exact, and so is rewriting it in powers of n.
 - The stopping pass meets the comparison, and no earlier pass does.
 - The loop is said to stop before its first pass exactly when its starting values meet a supported comparison. Then every variable's final value is its starting value, and the trace has just pass 0.
-- If the loop is said never to stop, no pass meets the comparison. The ranges of passes that are given as the reason are right, and so is the left side minus the right. If that's said to stay the same, it does once its listed first values are over. If the sides are said to move apart, then from some pass on they do so on every pass.
+- If the loop is said never to stop, no pass meets the comparison.
+- The reason for that is true. The sides compare as shown in each range of passes, and the formula for the left side minus the right is correct. If the sides are said to stay the same distance apart, or to move further apart, then from some pass on they always do.
 - The passes that are said to skip the loop's equality test are exactly those on which the two sides jump past each other while the loop is running. They're in order, and the values before and after each are the running loop's.
 - With the suggested comparison, the loop would stop on the first skip and no sooner.
 - The trace has passes 0 to 5, the two around each skip, and the last two or else the millionth. It has no others, and none after a known stop. Just the stop and the skips are marked.
-- The values in the trace, and the final values, are the running loop's. Every solved variable has them. No unsolved one does, apart from its final value in a loop that never runs.
-- Every update that uses something unsupported, or whose variable is unsolved, is picked out to be named.
+- The values in the trace, and the final values, are the running loop's. Every solved variable gets them. An unsolved one gets none, except for its final value in a loop that never runs.
+- Every update that uses something unsupported, or whose variable is unsolved, is listed under "Left unsolved".
 
 ### A run
 - It always ends, within 1,000,000 passes.
@@ -153,7 +158,8 @@ These proofs take it that an unsupported update, a print or an `if`'s condition 
 - Its stop or crash is real, and is the first. It gives up only at one of its three limits, and names the right pass and line.
 - If it finds that the loop never stops, then no pass ever meets the comparison or crashes.
 - It lists just the first five skips, with the right values, and counts them all. With the suggested comparison, the loop would stop on the first skip and no sooner.
-- Its values agree with each formula. If the formulas solve the comparison, the run doesn't go past their stop, stops on no other pass, and finds that the loop never stops only if they do.
+- Its values agree with each formula.
+- If the formulas say when the loop stops, or that it never does, the run says the same unless it crashes or gives up. It never goes past their stop.
 
 ## What's checked on every run
 - Reducing a formula's fraction leaves no remainder.
@@ -165,7 +171,7 @@ The scripts in test/ need Python 3.10 or later.
 - Turning the answers into text: the digits, the written formulas, the wording, the trace's layout, and that each answer is printed in its place. Python runs 2,600 random loops, and checks their printed reports.
 - That just the right lines get warnings. Python's parser says which those are in the same loops, and any division or call that ends one of their first passes has to have been warned of.
 - That an unsolved variable's reason is true, that an update which is said to be replaced afterward is, and that each formula comes after those that it depends on. The same loops check these.
-- For `--run`: how operators rank and branches nest as they're read, which loops are run or refused, which passes the trace has and how they're marked, and the wording. Python checks the whole report for over 4,000 random loops. Only a few of those go past 4,000 passes.
+- For `--run`: that its rules are Python's, how operators rank and branches nest as they're read, which loops are run or refused, which passes the trace has and how they're marked, and the wording. Python checks the whole report for over 4,000 random loops. Only a few of those go past 4,000 passes.
 - That prints which can't fail change nothing in a report but its line numbers, and that those count them. 800 random loops are compared with and without prints.
 - That every loop in the supported forms does get solved, that the command finishes, and its exit codes.
 - That a minus sign or a constant factor doesn't make a loop much slower to solve.
