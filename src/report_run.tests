@@ -313,3 +313,26 @@ test "the formulas' verdict keeps its warnings after a run gives up" {
     "Warning: line 4 ends the loop if it divides by zero.",
   ]
 }
+
+test "a solved loop that has a warning is run" {
+  source = """
+    i = 0
+    while i < 12:
+        if 12 % i == 0: print(i)
+        i += 1
+    """
+  expect report_of(source) == """
+    Formulas, after n passes
+      i = n
+
+    When it stops
+      The loop crashes on pass 1, because line 3 divides by zero.
+
+    Trace
+      n  i
+      0  0
+
+    """
+  expect report.explain(parser.parse(source))
+    .ends_with("  i = 12\n\nTo run this loop pass by pass, add --run.\n")
+}
