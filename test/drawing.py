@@ -205,3 +205,8 @@ def whole_printing_loop():
     """It's for --run, which now and then has to refuse a print."""
     arithmetic = tangled_expression if rng.random() < 0.2 else lambda: whole_arithmetic(1)
     return with_prints(rng.choice([whole_loop, whole_loop, any_loop])(), arithmetic)[0]
+
+
+def solved_printing_loop():
+    """Its updates are mostly solved, so that just its prints and their conditions can end it."""
+    return with_prints(rng.choice([any_loop, turning_loop])(), lambda: whole_arithmetic(1))[0]

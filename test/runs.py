@@ -10,7 +10,7 @@ import re
 import subprocess
 from collections import Counter
 
-from drawing import any_loop, tangled_loop, whole_loop, whole_printing_loop
+from drawing import any_loop, solved_printing_loop, tangled_loop, whole_loop, whole_printing_loop
 from loops import in_python, parse
 from reports import OPPOSITES, evaluate
 
@@ -197,16 +197,28 @@ def check(source, may_be_long):
     return [kind for kind in kinds if kind in said] + ["formulas take over"] * (gave_up and is_solved)
 
 
+def check_crash(source):
+    """Whatever the usual report says, --run finds a division by zero that ends the loop early."""
+    run = Run(source)
+    if run.refused or any(n > 200 for n in run.run()) or BY_ZERO not in run.end:
+        return []
+    report = ask(source, "--run").stdout
+    assert f"\n  {run.end}\n" in report
+    return [] if "unsolved" in report else ["a solved loop crashes"]
+
+
 seen = Counter()
 draws = [(whole_loop, 3000), (tangled_loop, 600), (any_loop, 400), (whole_printing_loop, 600)]
+draws += [(solved_printing_loop, 400)]
 for draw, count in draws:
     for _ in range(count):
         source = draw()
         try:
+            seen.update(check_crash(source))
             seen.update(check(source, may_be_long=seen["up after"] < 2))
         except Exception:
             print(source, ask(source, "--run"), sep="\n")
             raise
 
 print(seen)
-assert len(seen) == 13 and all(count >= 10 or kind == "up after" for kind, count in seen.items())
+assert len(seen) == 14 and all(count >= 10 or kind == "up after" for kind, count in seen.items())
