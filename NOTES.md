@@ -17,6 +17,7 @@
 10. A run always ends, and says that my loop never stops only if that's true.
 11. A print never changes a variable's formula.
 12. Every line number that I'm given counts my print lines too.
+13. If `--run` can run my loop and doesn't give up, it reports any division by zero that ends it.
 
 ## Other rules
 - Numbers never round or overflow, so a loop that would stop only by overflowing in C or Java is said never to stop.

@@ -1,6 +1,6 @@
 # What This Loop Computes
 
-`loopcalc` turns a small loop of additions into an exact formula for each variable, and solves for the pass on which it stops. If the loop never stops, it says why. If the loop jumps over the equality test that would have stopped it, it points that out. With `--run`, it runs a loop that has no formula pass by pass.
+`loopcalc` turns a small loop of additions into an exact formula for each variable, and solves for the pass on which it stops. If the loop never stops, it says why. If the loop jumps over the equality test that would have stopped it, it points that out. With `--run`, it runs a loop pass by pass, if it has no formula or might crash.
 
 Build it with `stet release -o out/loopcalc`. Give it a file, or type the loop on standard input.
 
@@ -86,7 +86,7 @@ These are refused, with exit code 1 and the line's number:
 - a text in arithmetic, in brackets or in a call, as in `"*" * i` or `len("a")`
 - a comparison as an argument, or another option, such as `flush=`
 
-## Running a loop that has no formula
+## Running a loop pass by pass
 `--run` runs the loop pass by pass. A report suggests it wherever it would do so.
 
 ```
@@ -108,7 +108,7 @@ Final values
   rest = 0
 ```
 
-A loop gets its usual report, and is neither run nor refused, if nothing in it is unsolved or unsupported, or if that report says it stops before its first pass. Prints, and an `if` that only prints, don't count as unsupported.
+A loop is run, or else refused, if anything in it is unsolved or unsupported. Prints, and an `if` that only prints, don't count as unsupported. A solved loop is run if it has a warning, unless a run would refuse one of its lines. Then it just gets its usual report. So does any other loop, and any whose usual report says that it stops before its first pass.
 
 It runs whole-number arithmetic, and `if`, `elif` and `else`, as Python does:
 - `//` rounds down, and `%` takes its divisor's sign. Both rank with `*`, from the left. `-2 ** 2` is -4, and `2 ** 3 ** 2` is 512.
@@ -172,6 +172,7 @@ The scripts in test/ need Python 3.10 or later.
 - That just the right lines get warnings. Python's parser says which those are in the same loops, and any division or call that ends one of their first passes has to have been warned of.
 - That an unsolved variable's reason is true, that an update which is said to be replaced afterward is, and that each formula comes after those that it depends on. The same loops check these.
 - For `--run`: that its rules are Python's, how operators rank and branches nest as they're read, which loops are run or refused, which passes the trace has and how they're marked, and the wording. Python checks the whole report for over 4,000 random loops. Only a few of those go past 4,000 passes.
+- That a solved loop which divides by zero does get run. Wherever Python finds such a crash in the first 200 passes of those loops, and no line is refused, `--run` has to report it.
 - That prints which can't fail change nothing in a report but its line numbers, and that those count them. 800 random loops are compared with and without prints.
 - That every loop in the supported forms does get solved, that the command finishes, and its exit codes.
 - That a minus sign or a constant factor doesn't make a loop much slower to solve.

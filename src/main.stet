@@ -12,13 +12,13 @@ import ./report
 // `until i == 10:`, and then indented updates such as `i += 3`. A line such as
 // `print("i is", i)` can be among them or after the loop, but what it prints isn't shown.
 //
-// With --run, a loop that the formulas don't cover is run pass by pass. That takes whole numbers,
-// `+`, `-`, `*`, `//`, `%`, `**`, `if`, `elif` and `else`. It refuses `/`, `^`, `!`, bit
-// operations, decimals, calls and truth values used as numbers. It gives up after 1,000,000 passes,
-// on a number of more than 1,000 digits, or on a negative exponent.
+// With --run, a loop that the formulas don't cover, or that has a warning, is run pass by pass.
+// That takes whole numbers, `+`, `-`, `*`, `//`, `%`, `**`, `if`, `elif` and `else`. It refuses
+// `/`, `^`, `!`, bit operations, decimals, calls and truth values used as numbers. It gives up
+// after 1,000,000 passes, on a number of more than 1,000 digits, or on a negative exponent.
 data Options {
   file: cli.File?,  // the loop, which is read from standard input if this is left out
-  run: Bool,        // run the loop pass by pass if anything in it is left unsolved
+  run: Bool,        // run the loop pass by pass if anything in it is unsolved or has a warning
 }
 
 Options is cli.Cli { file as "FILE" }

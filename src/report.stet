@@ -19,7 +19,7 @@ import ./values { Mark, Row }
 
 part report_ending, report_run, report_trace
 
-// Fails with an Unrunnable if the loop is to be run, and can't be.
+// Fails with an Unrunnable if the loop is to be run for what's unsolved in it, and can't be.
 pub fn explain(script: Script, may_run: Bool = false) -> Text {
   program = outline.of(script)
   solution = solver.solve(program)
@@ -27,21 +27,23 @@ pub fn explain(script: Script, may_run: Bool = false) -> Text {
   answer = stopping.answer_for(program, solution.outcomes)
   unsolved = unsolved_lines(program, solution)
   needs_run = answer is :unknown(_) or (answer is :found(_) and not unsolved.is_empty())
+  has_warning = answer is :found(_) and not program.hazards.is_empty()
+  refusal = unrunnable.first_in(script)
+  if may_run and needs_run and refusal is some(unrunnable_line) { fail unrunnable_line }
+  is_worth_running = (needs_run or has_warning) and refusal is none
+
   var sections: List<Text> = [
     section("Formulas, after {n} passes", formula_lines(program, solution, n)),
     section("Left unsolved", unsolved),
   ]
 
-  if may_run and needs_run {
-    if unrunnable.first_in(script) is some(refusal) { fail refusal }
+  if may_run and is_worth_running {
     proof agreement.always_holds(script, program, solution.outcomes, answer)
     sections.append(run_sections(runner.run(script), program, solution, answer, n))
   } else {
     sections.push(section("When it stops", answer_lines(program, answer, n)))
     sections.append(later_sections(program, solution, answer, n))
-    if needs_run and unrunnable.first_in(script) is none {
-      sections.push("To run this loop pass by pass, add --run.\n")
-    }
+    if is_worth_running { sections.push("To run this loop pass by pass, add --run.\n") }
   }
 
   sections.filter(text => not text.is_empty()).join("\n")

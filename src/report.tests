@@ -430,7 +430,11 @@ test "--run is suggested just where it would run the loop" {
     ("while x < 9:; x *= 2", true),
     ("while x ** 2 < 9:; x++", true),
     ("while x < 9:; x %= 2; x = 9", true),
+    ("while x < 9:; x++; print(1 // x)", true),
     ("while x < 9:; x++", false),
+    ("while x < 9:; x++; print(x // 2)", false),
+    ("while x < 9:; x++; print(1 // x); print(0.5)", false),
+    ("while x > 9:; x++; print(1 // x)", false),
     ("while x > 9:; x *= 2", false),
     ("while x < 9:; x /= 2", false),
     ("while x < 9:; if !x: x++", false),

@@ -272,7 +272,7 @@ fn lines_under(title: Str, source: Str) -> List<Text> {
   (found else return []).lines()[1..].map(line => "{line.trim()}")
 }
 
-test "a loop that's all solved, or is known never to start, gets the usual report" {
+test "a solved loop with no warning, or one that's known never to start, gets the usual report" {
   source = each(
     "i = 0\nwhile i < 5_000_000:\n i++",
     "i = 0\nwhile i != 10:\n i += 3",
@@ -335,4 +335,20 @@ test "a solved loop that has a warning is run" {
     """
   expect report.explain(parser.parse(source))
     .ends_with("  i = 12\n\nTo run this loop pass by pass, add --run.\n")
+}
+
+test "a solved loop's run can reach the stop, or give up and leave it to the formulas" {
+  expect lines_under("When", "i = 1;while i < 9:; print(1 // i); i++")
+    == ["The loop stops after 8 passes, the first time that i >= 9."]
+  expect lines_under("When", "i = 1;while i > 0:; print(1 // i); i++")[..2] == [
+    "The run gave up after 1,000,000 passes.",
+    "The loop never stops, because i <= 0 is never true.",
+  ]
+}
+
+test "a solved loop that has a warning and can't be run gets the usual report" {
+  line = each("print(abs(i))", "print(1 // i, 0.5)", "if !(1 % i): print(i)")
+  source = "i = 0\nwhile i < 9:\n {line}\n i++"
+  usual = report.explain(parser.parse(source))
+  expect report_of(source) == usual and usual.contains("Warning") and usual.ends_with("i = 9\n")
 }

@@ -167,7 +167,8 @@ def ask(source, *options):
 def check(source, may_be_long):
     """Returns the kinds of thing that it saw."""
     run, plain = Run(source), ask(source).stdout
-    if "unsolved" not in plain or "stops before its first pass" in plain:
+    has_runnable_warning = "Warning" in plain and not run.refused
+    if not ("unsolved" in plain or has_runnable_warning) or "stops before its first pass" in plain:
         assert HINT not in plain and ask(source, "--run").stdout == plain
         return ["usual"]
     if run.refused:
