@@ -456,3 +456,81 @@ test "a print that could end the loop is warned of" {
     "Warning: line 4 ends the loop if a function it calls fails or exits.",
   ]
 }
+
+test "a negative shift, or zero to a negative power, is warned of" {
+  source = """
+    i = 0
+    x = 1
+    while i != 5:
+        i += 2
+        x = 1 << 3 - i
+        x >>= 1
+        x **= 2 - i
+    """
+  expect report_of(source) == """
+    Formulas, after n passes
+      i = 2*n
+
+    Left unsolved
+      x is unsolved, because line 5 uses a bit operation.
+        line 5: x = 1 << 3 - i
+        line 6: x >>= 1
+        line 7: x **= 2 - i
+
+    When it stops
+      The loop never stops, because i == 5 is never true.
+        for n = 0 to 2:  i < 5
+        for n >= 3:      i > 5
+      The left side minus the right is 2*n - 5.
+      Its highest power wins in the end, and only takes the two sides further apart.
+      Warning: line 5 ends the loop if it shifts by a negative amount.
+      Warning: line 7 ends the loop if it raises zero to a negative power.
+
+    Skipped equality test
+      Pass 3 jumps over i == 5: it goes from 4 < 5 to 6 > 5.
+      To stop after pass 3, write `while i < 5` or `until i >= 5`.
+
+    Trace
+              n          i
+              0          0
+              1          2
+              2          4
+              3          6  <- skips the test
+              4          8
+              5         10
+            ...
+      1,000,000  2,000,000
+
+    """
+}
+
+test "a line's warnings are for dividing, calling, shifting and raising, in that order" {
+  source = """
+    i = 0
+    while i < 2:
+        print(2 ** i, (-2) ** -i, i ** 2, i >> 1, i << 0, i ^ i)
+        print(i ** -1, 1 << i, abs(i), 1 / i, i >> -1)
+        i += 1
+    """
+  expect explain(parser.parse(source), may_run: each(false, true)) == """
+    Formulas, after n passes
+      i = n
+
+    When it stops
+      The loop stops after 2 passes, the first time that i >= 2.
+      Warning: line 4 ends the loop if it divides by zero.
+      Warning: line 4 ends the loop if a function it calls fails or exits.
+      Warning: line 4 ends the loop if it shifts by a negative amount.
+      Warning: line 4 ends the loop if it raises zero to a negative power.
+
+    Trace
+      n  i
+      0  0
+      1  1
+      2  2  <- stops
+
+    Final values
+      i = 2
+
+    """
+}
