@@ -130,6 +130,29 @@ def dividing_loop():
     return source_of([rng.randint(-2, 2) for _ in NAMES], lines, header)
 
 
+def shifting_loop():
+    """It shifts and raises in every place that a loop can, with any operand on either side."""
+    places = [
+        "b ?= {1}",
+        "b = {0} ? {1}",
+        "b = a - {0} ? {1}",
+        "b += ({0} ? {1}) * 2",
+        "b = {0} ? {1} ? {2}\nb = a",
+        "c -= max(1, math.gcd({0}) ? {1})",
+        "if ({0} ? {1} > 0) && a: b++",
+        "if not ({0}) ? {1} || a: b ?= {2}",
+        "if c ? ({1} < a) or ({0} < a) ? b: b++",
+        "if a > 0:\n  b++\nelif {0} ? {1} && a:\n  c ?= 2\nelse:\n  d = 2 ? {2}",
+        "print({0} ? {1}, '0 ? -1')",
+    ]
+    lines = ["a++"]
+    for place in rng.sample(places, rng.randint(1, 3)):
+        form = re.sub(r"\?", lambda _: rng.choice(["<<", ">>", "**", "**"]), place)
+        lines += form.format(divisor(), divisor(), divisor()).splitlines()
+    header = ("while", "a", rng.choice(["<", "!="]), str(rng.randint(0, 9)))
+    return source_of([rng.randint(-2, 2) for _ in NAMES], lines, header)
+
+
 def whole_arithmetic(depth):
     """It has few brackets, so that the operators' ranks decide what it means."""
     if depth == 0 or rng.random() < 0.25:

@@ -1,5 +1,6 @@
 """A loop as Python reads and runs it. This shares nothing with the program's reader or solver."""
 import ast
+import operator
 import random
 import re
 import traceback
@@ -22,6 +23,8 @@ assert {*SOLVED, *FEATURES, *REFUSED} == {
 UNDER_IF = "depends on an `if`"
 DIVISIONS = (ast.Div, ast.FloorDiv, ast.Mod)
 BY_ZERO, IN_A_CALL = "it divides by zero", "a function it calls fails or exits"
+BY_SHIFT, BY_POWER = "it shifts by a negative amount", "it raises zero to a negative power"
+HAZARDS = [BY_ZERO, IN_A_CALL, BY_SHIFT, BY_POWER]
 SPELLINGS = [
     (r"^until\b", "while"),
     (r"^(while\b.*[^:])$", r"\1:"),
@@ -114,30 +117,64 @@ def degree(node, degrees):
     return combine([degree(node.left, degrees), degree(node.right, degrees)])
 
 
-def is_nonzero_number(node):
-    if isinstance(node, ast.UnaryOp) and isinstance(node.op, ast.USub):
-        return is_nonzero_number(node.operand)
-    return isinstance(node, ast.Constant) and type(node.value) in (int, float) and node.value != 0
+def written_number(node):
+    """Its value, or None if it's anything but a number with minus signs and brackets around it."""
+    match node:
+        case ast.UnaryOp(ast.USub(), operand) if written_number(operand) is not None:
+            return -written_number(operand)
+        case ast.Constant(value) if type(value) in (int, float):
+            return value
 
 
 def hazard_of(node):
     match node:
         case ast.Call():
             return IN_A_CALL
-        case ast.BinOp(_, operator, divisor) | ast.AugAssign(_, operator, divisor):
-            if isinstance(operator, DIVISIONS) and not is_nonzero_number(divisor):
+        case ast.BinOp(_, ast.Pow(), ast.UnaryOp(ast.UAdd())):
+            return None  # It stands for `^`.
+        case ast.BinOp(left, sign, right) | ast.AugAssign(left, sign, right):
+            left, right = written_number(left), written_number(right)
+            may_be_negative = right is None or right < 0
+            if isinstance(sign, DIVISIONS) and not right:
                 return BY_ZERO
+            if isinstance(sign, (ast.LShift, ast.RShift)) and may_be_negative:
+                return BY_SHIFT
+            if isinstance(sign, ast.Pow) and not left and may_be_negative:
+                return BY_POWER
+
+
+class Crash(Exception):
+    """It has the hazard that ended the loop."""
+
+
+def tamely(name, left, right):
+    """Shifts or raises as Python does, but by no more than 3, so that the numbers stay small."""
+    try:
+        return getattr(operator, name)(left, max(-3, min(right, 3)))
+    except (ValueError, ZeroDivisionError):
+        raise Crash(BY_POWER if name == "pow" else BY_SHIFT)
 
 
 class Tamer(ast.NodeTransformer):
-    """Keeps the divisions and the calls, and has every other unsupported operator subtract."""
+    """Keeps every operator, but sends calls through `call`, and shifts and powers through `tamely`."""
 
-    def visit(self, node):
-        if isinstance(node, ast.Call):
-            node.func = ast.Name("call", ast.Load())
-        if type(node) in FEATURES and not isinstance(node, DIVISIONS):
-            return ast.USub() if isinstance(node, ast.Invert) else ast.Sub()
+    NAMES = {ast.LShift: "lshift", ast.RShift: "rshift", ast.Pow: "pow"}
+
+    def visit_Call(self, node):
+        node.func = ast.Name("call", ast.Load())
         return self.generic_visit(node)
+
+    def visit_BinOp(self, node):
+        self.generic_visit(node)
+        if type(node.op) not in self.NAMES:
+            return node
+        arguments = [ast.Constant(self.NAMES[type(node.op)]), node.left, node.right]
+        return ast.copy_location(ast.Call(ast.Name("tamely", ast.Load()), arguments, []), node)
+
+    def visit_AugAssign(self, node):
+        value = ast.BinOp(ast.Name(node.target.id, ast.Load()), node.op, node.value)
+        update = ast.Assign([node.target], self.visit(ast.copy_location(value, node)))
+        return ast.copy_location(update, node)
 
 
 class Scrambler(ast.NodeTransformer):
@@ -182,9 +219,9 @@ class Loop:
 
     def hazards(self):
         """(line, hazard) pairs in order, by README.md's rule. There `^` binds as a power does."""
-        nodes = ast.walk(parse(self.python.replace("^", "**")))
+        nodes = ast.walk(parse(self.python.replace("^=", "&=").replace("^", "** +")))
         found = {(node.lineno, hazard_of(node)) for node in nodes if hazard_of(node)}
-        return sorted(found, key=lambda pair: (pair[0], pair[1] == IN_A_CALL))
+        return sorted(found, key=lambda pair: (pair[0], HAZARDS.index(pair[1])))
 
     def crashes(self, passes):
         """The (line, hazard) pairs that do end one of the first passes, if calls sometimes exit."""
@@ -193,17 +230,17 @@ class Loop:
 
         def call(*_):
             if self.rng.random() < 0.2:
-                raise SystemExit
+                raise Crash(IN_A_CALL)
             return self.rng.randint(-1, 1)
 
         for state in self.states[:passes]:
             try:
-                exec(code, {"call": call}, dict(state))
-            except (ZeroDivisionError, SystemExit) as error:
+                exec(code, {"call": call, "tamely": tamely}, dict(state))
+            except (ZeroDivisionError, Crash) as error:
                 line = traceback.extract_tb(error.__traceback__)[1].lineno
-                yield line, IN_A_CALL if isinstance(error, SystemExit) else BY_ZERO
-            except OverflowError:
-                pass  # A decimal got too large, and other errors aren't looked for.
+                yield line, error.args[0] if isinstance(error, Crash) else BY_ZERO
+            except (OverflowError, TypeError):
+                pass  # Neither overflow nor a bit operation on a decimal is looked for.
 
     def causes(self):
         """What goes into each variable in a pass: old values by name, and (line, feature) pairs."""
