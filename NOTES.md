@@ -12,7 +12,7 @@
 5. An update that can't be solved is named, and I'm never shown a guess for anything that depends on it.
 6. A line that can't be understood is refused with its number. It's never ignored.
 7. If my starting values already meet a supported comparison, I'm told so, and the final values are those starting values.
-8. If the formulas tell me when my loop stops, or that it never does, I'm warned of each line that could end it first by dividing by zero or in a call.
+8. If the formulas tell me when my loop stops, or that it never does, I'm warned of each line that could end it first by dividing by zero, in a call, by a negative shift or by raising zero to a negative power.
 9. Every value, stop and crash that a run shows is what running my lines in their written order gives, and agrees with each formula.
 10. A run always ends, and says that my loop never stops only if that's true.
 11. A print never changes a variable's formula.
@@ -20,13 +20,13 @@
 13. If `--run` can run my loop and doesn't give up, it reports any division by zero that ends it.
 
 ## Other rules
-- Numbers never round or overflow, so a loop that would stop only by overflowing in C or Java is said never to stop.
 - A called function is taken to change no variable.
-- Warnings end "When it stops", in line order. A line gets each at most once, and the one about dividing comes first.
-- A divisor with only minus signs and brackets around it, as in `x / (-2)`, still counts as a written number. `~2`, `2 ** 3`, `(1 + 1)` and `True` don't.
+- Warnings end "When it stops", in line order. A line gets each at most once, in the order dividing, calling, shifting, raising.
+- A number with only minus signs and brackets around it, as in `x / (-2)`, still counts as a written number. `~2`, `2 ** 3`, `(1 + 1)` and `True` don't. `-0` and `-(-2)` aren't negative.
+- A shift ranks below `+` and `-`, as in Python. So the amount in `1 << 3 - i` is `3 - i`, and in `x << 3 & i` it's 3.
 - A loop with no updates gets a report.
 - Only the loop's own equality test is checked for skips, and not an `if`'s.
-- `^` is called a power, though it's a bit operation in C and Python. So the divisor in `x / 2 ^ i` is `2 ^ i`, and it gets a warning.
+- `^` is called a power, though it's a bit operation in C and Python. So the divisor in `x / 2 ^ i` is `2 ^ i`, and it gets a warning. So do `x << 2 ^ i` and `x ** 2 ^ i`.
 - `i == !x` is refused, and so is a name with combining marks, which most Hindi words have.
 - A variable needs a starting value even if the loop sets it before reading it, and can have only one.
 - The number of passes is called n. If the loop has its own n it's k, and failing that, passes.
@@ -35,7 +35,7 @@
 - The formulas' trace has passes 0 to 5, the two around each skip, and the last two. With no known last pass, it has pass 1,000,000. It leaves out unsolved variables.
 - A run's trace marks each of its rows that skips the test, whether or not that skip is listed.
 - A run works out a line from the left, and a row of `**` from the right once it has all their operands. `0 ** 0` is 1.
-- A run gives up on `0 ** -1` as on any negative exponent, though Python crashes. The formulas' verdict then follows with no warning for it.
+- A run gives up on `0 ** -1` as on any negative exponent, though Python crashes. The formulas' verdict then follows, with its warning.
 - A number of more than 1,000 digits doesn't end a run if it's only read, copied, compared or printed. Any arithmetic whose result is that long does, even a minus sign.
 - A run tests the comparison after its millionth pass too, so it can crash or give up on pass 1,000,001.
 - `--run` refuses a line even if no pass would reach it. A line that can't be read at all is refused first, wherever it is.

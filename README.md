@@ -55,7 +55,13 @@ If the starting values already meet the comparison, the loop is said to stop bef
 
 An `if`'s condition can use all of that arithmetic, comparisons, `and`, `or`, `not`, `True` and `False`, or C's spellings of them. It can't change a variable, as `i++ > 3` would. A function's arguments can only be arithmetic.
 
-If the loop is said never to stop, or to stop after one pass or more, you're warned of each line inside it that could end it sooner. That's a line that calls a function, or that divides or takes a remainder by anything but a written number other than zero. A condition counts, as do the arguments of a function or a print, and an update that's under an `if` or is replaced afterward. Other errors aren't looked for, such as a negative shift, or zero raised to a negative power.
+If the loop is said never to stop, or to stop after one pass or more, you're warned of each line inside it that could end it sooner. That's a line that:
+- divides or takes a remainder, unless it's by a written number other than zero
+- calls a function
+- shifts with `<<` or `>>`, unless the amount is a written number that isn't negative
+- raises to a power with `**`, unless the base is a written number other than zero, or the exponent is a written number that isn't negative
+
+A condition counts, as do the arguments of a function or a print, and an update that's under an `if` or is replaced afterward. Other errors aren't looked for. In particular, overflow isn't, in whole numbers or in decimals. So a loop that would overflow in C or Java can be said never to stop, and `2.0 ** i` gets no warning.
 
 Prints are accepted, as described below. Any other line, such as `break`, is refused with its number. The exit code is 0 for a report, 1 for a refused loop, 2 for a wrong option or an unreadable file, and 3 if output was lost. A closed pipe ends it with 141, as it does other commands.
 
@@ -168,8 +174,8 @@ The formulas are worked out from a simpler copy of your loop, and the rules belo
 ## What's only tested
 The scripts in test/ need Python 3.10 or later.
 - Reading the loop, and that no part of a line is ignored. Python's own parser judges 5,500 random loops with a damaged line, of which 1,500 are drawn with prints. Each has to be refused at its first bad line, or else get a report that's right for the damaged loop.
-- Turning the answers into text: the digits, the written formulas, the wording, the trace's layout, and that each answer is printed in its place. Python runs 2,600 random loops, and checks their printed reports.
-- That just the right lines get warnings. Python's parser says which those are in the same loops, and any division or call that ends one of their first passes has to have been warned of.
+- Turning the answers into text: the digits, the written formulas, the wording, the trace's layout, and that each answer is printed in its place. Python runs 3,800 random loops, and checks their printed reports.
+- That just the right lines get warnings. Python's parser says which those are in the same loops, and any division, call, shift or power that ends one of their first passes has to have been warned of.
 - That an unsolved variable's reason is true, that an update which is said to be replaced afterward is, and that each formula comes after those that it depends on. The same loops check these.
 - For `--run`: that its rules are Python's, how operators rank and branches nest as they're read, which loops are run or refused, which passes the trace has and how they're marked, and the wording. Python checks the whole report for over 4,000 random loops. Only a few of those go past 4,000 passes.
 - That a solved loop which divides by zero does get run. Wherever Python finds such a crash in the first 200 passes of those loops, and no line is refused, `--run` has to report it.

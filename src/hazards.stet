@@ -6,6 +6,8 @@ import scan { Scanner }
 import ./expressions { read_numeral, read_operator }
 import ./prints
 import ./program { Hazard, Risk }
+import ./script { Operator }
+import ./signs { Sign }
 
 pub fn in_line(code: Str, line: Int) -> List<Hazard> {
   var input = scan.new(code), risks = Set<Risk>()
@@ -28,38 +30,60 @@ fn read_token(edit input: Scanner) -> Risk? {
   if expressions.read_name(edit input) is some(name) {
     if not expressions.is_keyword(name) and input.eat_token("(") { return :failed_call }
   } else if read_operator(edit input, "") is some(operator) {
-    if operator.feature is some(:division | :remainder) and not has_safe_divisor(input) {
-      return :zero_divisor
-    }
-  } else if read_numeral(edit input) is none and not prints.eat_text(edit input) {
-    _ = input.next()
+    return risk_of(operator, sign_after(operator, input))
+  } else if not prints.eat_text(edit input) {
+    start = input.offset()
+
+    // Any power of a written number other than zero is safe, so its `**` is passed over.
+    if read_number(edit input)?.sign is some(:negative | :positive) { _ = input.eat_token("**") }
+    if input.offset() == start { _ = input.next() }
   }
 
   none
 }
 
-// The number has to be the whole divisor. It isn't in `x /= 2 - i`, or in `x / 2 ** i`.
-fn has_safe_divisor(after_operator: Scanner) -> Bool {
-  var input = copy after_operator
-  is_assignment = input.eat("=")
-  if not eat_nonzero_number(edit input) { return false }
-  if is_assignment { return input.skip_to_token() is none }
-  read_operator(edit input, "") is not some(:power | :caret)
+// `right` is the sign of the operator's right side, if that's a written number.
+table risk_of(operator: Operator, right: Sign?) -> Risk? {
+  :division or :floor_division or :remainder | none or some(:zero) => :zero_divisor
+  :shift_left or :shift_right | none or some(:negative)            => :negative_shift
+  :power                      | none or some(:negative)            => :zero_to_negative_power
+  _                           | _                                  => none
 }
 
-// Minus signs and brackets can be around it, as in `-(2)`.
-fn eat_nonzero_number(edit input: Scanner) -> Bool {
-  var depth = 0
+// The number has to be the operator's whole right side. It isn't in `x /= 2 - i`, in `x / 2 ** i`
+// or in `x << 2 - i`.
+fn sign_after(operator: Operator, after_operator: Scanner) -> Sign? {
+  var input = copy after_operator
+  is_assignment = input.eat("=")
+  number = try read_number(edit input)
+  is_whole_side = if is_assignment {
+    input.skip_to_token() is none
+  } else if operator is :shift_left | :shift_right {
+    input.skip_to_token() is not some('+' | '-')
+      and read_operator(edit input, "") is none
+        | some(:shift_left | :shift_right | :bit_and | :bit_or)
+  } else {
+    read_operator(edit input, "") is not some(:power | :caret)
+  }
+
+  if is_whole_side and number.is_closed { number.sign } else { none }
+}
+
+// It's closed if every bracket before it closes straight after it, as in `-(2)` but not `(2 - i)`.
+type Number { sign: Sign, is_closed: Bool }
+
+// Moves past minus signs and opening brackets, whether or not a number follows them.
+fn read_number(edit input: Scanner) -> Number? {
+  var depth = 0, is_negative = false
   loop {
-    _ = input.eat_token("-")
+    if input.eat_token("-") { is_negative = not is_negative }
     if not input.eat_token("(") { break }
     depth += 1
   }
 
-  written = read_numeral(edit input) else return false
-  for _ in 0..depth {
-    if not input.eat_token(")") { return false }
-  }
-
-  written.bytes.any(byte => byte is '1'..='9')
+  written = try read_numeral(edit input)
+  while depth > 0 and input.eat_token(")") { depth -= 1 }
+  is_zero = not written.bytes.any(byte => byte is '1'..='9')
+  sign: Sign = if is_zero { :zero } else if is_negative { :negative } else { :positive }
+  Number { sign, is_closed: depth == 0 }
 }

@@ -34,8 +34,32 @@ test "a division comes before a call, wherever they are in the line" {
     == [:zero_divisor, :failed_call]
 }
 
+test "a shift is safe just if its whole amount is a written number that isn't negative" {
+  place = each("x ?= #", "x = 1 ? #", "x = (i ? #) - i", "x = i ? # & i", "if i ? # < i && x:")
+    .replace("?", each("<<", ">>"))
+  expect risks(place.replace("#", each("2", "0", "-0", "(2)", "-(-2)", "2.0"))).is_empty()
+  amount = each("i", "-1", "(-(1))", "~2", "3 - i", "3 + i", "(3) * i", "3 % 2", "2 ** i", "2 ^ i")
+  expect risks(place.replace("#", amount)) == [:negative_shift]
+}
+
+test "a power is safe if its whole exponent is a written number that isn't negative" {
+  place = each("x **= #", "x = 0 ** #", "x = i ** # * -i", "print(-i**#, i)")
+  expect risks(place.replace("#", each("2", "0", "-0", "-(-2)", ".5"))).is_empty()
+  exponent = each("i", "-1", "-.5", "~2", "(2 - i)", "2 ** i", "2 ^ i")
+  expect risks(place.replace("#", exponent)) == [:zero_to_negative_power]
+  expect risks("x **= 2 * i") == [:zero_to_negative_power]
+}
+
+test "or if its base is a written number other than zero" {
+  place = each("x = # ** i", "x = i - # ** -1", "x = (-# ** i)", "x = ~# ** i", "if not # ** i:")
+  expect risks(place.replace("#", each("2", "0.5", "(2)", "( -(2) )"))).is_empty()
+  base = each("0", "(-0.0)", "x2", "(~2)", "(i - 2)", "(i - (2))", "((2) * i)", "2 ** i")
+  expect risks(place.replace("#", base)) == [:zero_to_negative_power]
+  expect risks(each("x = f(2) ** i", "x = f((2)) ** i")) == [:failed_call, :zero_to_negative_power]
+}
+
 test "other errors aren't looked for" {
-  expect risks(each("x = i ** -1", "x <<= i", "x = 0.5 & i")).is_empty()
+  expect risks(each("x = i ^ -1", "x ^= i", "x = 2.0 ** i", "x = 0.5 & i")).is_empty()
 }
 
 test "a print isn't a call, but what's in it counts" {

@@ -21,9 +21,11 @@ pub data Side { value: Expression, source: Text }
 pub data Hazard { line: Int, risk: Risk }
 
 // A line's risks are listed in this order.
-pub table Risk | description: Str {
-  zero_divisor | "it divides by zero"
-  failed_call  | "a function it calls fails or exits"
+pub table Risk           | description: Str {
+  zero_divisor           | "it divides by zero"
+  failed_call            | "a function it calls fails or exits"
+  negative_shift         | "it shifts by a negative amount"
+  zero_to_negative_power | "it raises zero to a negative power"
 }
 
 pub type Expression =
