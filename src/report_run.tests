@@ -1,5 +1,6 @@
 import ./parser
 import ./report
+import ./unrunnable
 
 fn report_of(source: Str) -> Text { report.explain(parser.parse(source), may_run: true) }
 
@@ -351,4 +352,80 @@ test "a solved loop that has a warning and can't be run gets the usual report" {
   source = "i = 0\nwhile i < 9:\n {line}\n i++"
   usual = report.explain(parser.parse(source))
   expect report_of(source) == usual and usual.contains("Warning") and usual.ends_with("i = 9\n")
+}
+
+test "a run accepts a print of an average" {
+  source = """
+    i = 0
+    x = 1
+    while i < 5:
+        x *= 2
+        i += 1
+        print(x / i, 100 * x / (i + 1), (x / 2))
+    """
+  expect report_of(source) == """
+    Formulas, after n passes
+      i = n
+
+    Left unsolved
+      x is unsolved, because a pass multiplies its old value instead of just adding to it.
+        line 4: x *= 2
+
+    When it stops
+      The loop stops after 5 passes, the first time that i >= 5.
+
+    Trace
+      n  i   x
+      0  0   1
+      1  1   2
+      2  2   4
+      3  3   8
+      4  4  16
+      5  5  32  <- stops
+
+    Final values
+      i = 5
+      x = 32
+
+    """
+  expect report_of(source + "\n    print(x / i * 100)") fails unrunnable.Unrunnable {
+    line: 7,
+    reason: :slash,
+  }
+}
+
+test "a solved loop that prints an average is warned of it, and can be run" {
+  source = """
+    i = 0
+    total = 0
+    while i < 3:
+        total += i
+        print("average", total / i)
+        i += 1
+    """
+  expect report.explain(parser.parse(source)) == """
+    Formulas, after n passes
+      i = n
+      total = (n^2 - n) / 2
+
+    When it stops
+      The loop stops after 3 passes, the first time that i >= 3.
+      Warning: line 5 ends the loop if it divides by zero.
+
+    Trace
+      n  i  total
+      0  0      0
+      1  1      0
+      2  2      1
+      3  3      3  <- stops
+
+    Final values
+      i = 3
+      total = 3
+
+    To run this loop pass by pass, add --run.
+
+    """
+  expect lines_under("When", source)
+    == ["The loop crashes on pass 1, because line 5 divides by zero."]
 }
