@@ -233,3 +233,18 @@ def whole_printing_loop():
 def solved_printing_loop():
     """Its updates are mostly solved, so that just its prints and their conditions can end it."""
     return with_prints(rng.choice([any_loop, turning_loop])(), lambda: whole_arithmetic(1))[0]
+
+
+def quotient():
+    """It has a `/`, which is often its last step, and is sometimes easily taken for that."""
+    forms = ["{} / ({})", "(({}) / ({}))", "({}) / -({}) ** 2", "7 * ({}) // 2 / ({})", "{} / {}"] * 4
+    forms += ["-({} / {})", "({} / {}) * 2", "{} / 2 / {}", "{} / (2 / {})", "({} / {}) ** 2"]
+    return rng.choice(forms).format(whole_arithmetic(rng.randint(0, 1)), whole_arithmetic(0))
+
+
+def averaging_loop():
+    """It's for --run, and has one print of quotients among its updates."""
+    lines = rng.choice([whole_loop, any_loop])().splitlines()
+    places = [at for at, line in enumerate(lines) if re.match(r"  (?!el)\w", line)]
+    lines.insert(rng.choice([*places, len(lines)]), "  " + print_line(quotient))
+    return "\n".join(lines) + "\n"

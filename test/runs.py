@@ -10,7 +10,8 @@ import re
 import subprocess
 from collections import Counter
 
-from drawing import any_loop, solved_printing_loop, tangled_loop, whole_loop, whole_printing_loop
+from drawing import any_loop, averaging_loop, solved_printing_loop, tangled_loop, whole_loop
+from drawing import whole_printing_loop
 from loops import in_python, parse
 from reports import OPPOSITES, evaluate
 
@@ -19,7 +20,7 @@ MILLION, TOO_LONG = 1_000_000, 10**1000
 BY_ZERO, NEGATIVE = "divides by zero", "has a negative exponent"
 LONG = "makes a number of more than 1,000 digits"
 STEPS = {ast.Add: "add", ast.Sub: "sub", ast.Mult: "mul", ast.FloorDiv: "floordiv", ast.Mod: "mod"}
-STEPS |= {ast.Pow: "pow", ast.USub: "neg"}
+STEPS |= {ast.Pow: "pow", ast.USub: "neg", ast.Div: "truediv"}
 ADVICE = {"<": ("<", ">="), ">": (">", "<=")}
 
 
@@ -28,6 +29,8 @@ class Fault(Exception):
 
 
 def step(line, name, *operands):
+    if name == "truediv":
+        operands = 0, min(abs(operands[1]), 1)  # It only matters whether the divisor is zero.
     if name == "pow" and operands[1] < 0:
         raise Fault(line, NEGATIVE)
     if name == "pow" and abs(operands[0]) > 1 and operands[1] > 4000:
@@ -70,8 +73,11 @@ def is_number(node):
     return isinstance(node, ast.Name) or isinstance(node, ast.Constant) and type(node.value) is int
 
 
-def is_refused(node):
+def is_refused(node, printed):
+    """`printed` has each print's arguments, and only one of those can be a quotient."""
     match node:
+        case ast.BinOp(_, ast.Div(), _) | ast.AugAssign(_, ast.Div(), _) if node not in printed:
+            return True
         case ast.BinOp(left, _, right) | ast.AugAssign(left, _, right):
             return type(node.op) not in STEPS or not (is_number(left) and is_number(right))
         case ast.UnaryOp(ast.USub() | ast.Invert(), operand):
@@ -86,7 +92,9 @@ class Run:
         lines = source.splitlines()
         *starts, self.loop = parse("\n".join(map(in_python, lines))).body
         self.starts = {start.targets[0].id: ast.literal_eval(start.value) for start in starts}
-        self.refused = [node.lineno for node in ast.walk(self.loop) if is_refused(node)]
+        nodes = list(ast.walk(self.loop))
+        printed = [each for node in nodes if isinstance(node, ast.Tuple) for each in node.elts]
+        self.refused = [node.lineno for node in nodes if is_refused(node, printed)]
         self.refused += [at + 1 for at, line in enumerate(lines) if re.search("!(?!=)", line)]
         header = re.fullmatch(r"(\w+) (.*) ([=!<>]=|[<>]) (.*):", lines[len(starts)])
         keyword, self.left, symbol, self.right = header.groups()
@@ -210,7 +218,7 @@ def check_crash(source):
 
 seen = Counter()
 draws = [(whole_loop, 3000), (tangled_loop, 600), (any_loop, 400), (whole_printing_loop, 600)]
-draws += [(solved_printing_loop, 400)]
+draws += [(solved_printing_loop, 400), (averaging_loop, 600)]
 for draw, count in draws:
     for _ in range(count):
         source = draw()
