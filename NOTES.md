@@ -1,8 +1,7 @@
 # Notes
 
 ## Open questions
-- Should `--run` accept a print whose arithmetic it would refuse in an update, as in `print(x / 2)` or `print(abs(x))`? It refuses that line, since rules 9 and 10 need it to know whether the line crashes. A print after the loop is never refused for that.
-- Does a print's arithmetic count, though what's printed isn't shown? We say that it does, by rules 8 and 9. So `print(10 // i)` gets a warning and can crash a run, and `print(x ** x)` can make a run give up.
+None.
 
 ## Rules that must always hold
 1. A formula gives the value that I'd get by running the updates in the order I wrote them, after any number of passes.

@@ -122,7 +122,7 @@ It runs whole-number arithmetic, and `if`, `elif` and `else`, as Python does:
 
 It refuses `/`, `^`, `!`, bit operations, decimals, calls and truth values that are used as numbers, with exit code 1 and the first such line's number.
 
-A print inside the loop shows nothing, but its arithmetic is worked out from the left. So it can be refused, crash or make the run give up, just as an update's can.
+A print inside the loop shows nothing, but its arithmetic is worked out from the left. So it can be refused, crash or make the run give up, just as an update's can. The one difference is that an argument's last step can be a `/`, as in `print(100 * x / (i + 1))` or `print((x / 2))`. The run works out the left side and then the right, and crashes if that's zero. It doesn't work out the quotient. Any other `/` is refused, as in `print(x / i * 100)`.
 
 The first of these to happen ends the run. The comparison belongs to the pass after it.
 - The loop stops.
@@ -177,7 +177,7 @@ The scripts in test/ need Python 3.10 or later.
 - Turning the answers into text: the digits, the written formulas, the wording, the trace's layout, and that each answer is printed in its place. Python runs 3,800 random loops, and checks their printed reports.
 - That just the right lines get warnings. Python's parser says which those are in the same loops, and any division, call, shift or power that ends one of their first passes has to have been warned of.
 - That an unsolved variable's reason is true, that an update which is said to be replaced afterward is, and that each formula comes after those that it depends on. The same loops check these.
-- For `--run`: that its rules are Python's, how operators rank and branches nest as they're read, which loops are run or refused, which passes the trace has and how they're marked, and the wording. Python checks the whole report for over 4,000 random loops. Only a few of those go past 4,000 passes.
+- For `--run`: that its rules are Python's, how operators rank and branches nest as they're read, which `/` is a last step, which loops are run or refused, which passes the trace has and how they're marked, and the wording. Python checks the whole report for over 4,000 random loops. Only a few of those go past 4,000 passes.
 - That a solved loop which divides by zero does get run. Wherever Python finds such a crash in the first 200 passes of those loops, and no line is refused, `--run` has to report it.
 - That prints which can't fail change nothing in a report but its line numbers, and that those count them. 800 random loops are compared with and without prints.
 - That every loop in the supported forms does get solved, that the command finishes, and its exit codes.

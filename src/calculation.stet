@@ -2,7 +2,9 @@
 import big { Integer }
 import ./meaning { numbers }
 import ./program { Comparison }
-import ./script { Arithmetic, Base, Condition, Factor, Link, Operator, Prefix, Problem, Term }
+import ./script {
+  Argument, Arithmetic, Base, Condition, Factor, Link, Operator, Prefix, Problem, Term,
+}
 import ./signs { Sign }
 import ./stopping
 
@@ -85,6 +87,20 @@ pub fn compares(left: Integer, comparison: Comparison, right: Integer) -> Bool {
   order = left.compare(right)
   sign: Sign = if order < 0 { :negative } else if order == 0 { :zero } else { :positive }
   stopping.is_met(comparison, sign)
+}
+
+// Nothing is shown, but an argument can still end the run.
+pub fn work_out(argument: Argument, values: [Integer]) {
+  claim if succeeds { meaning.problem_in(argument, numbers(values)) is none }
+  claim if fails problem { meaning.problem_in(argument, numbers(values)) == problem }
+
+  match argument {
+    :plain(arithmetic) => _ = value_of(arithmetic, values)
+    :quotient(dividend, divisor) => {
+      _ = value_of(dividend, values)
+      if value_of(divisor, values).is_zero() { fail Problem.zero_divisor }
+    }
+  }
 }
 
 pub fn value_of(arithmetic: Arithmetic, values: [Integer]) -> Integer {

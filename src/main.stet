@@ -15,7 +15,8 @@ import ./report
 // With --run, a loop that the formulas don't cover, or that has a warning, is run pass by pass.
 // That takes whole numbers, `+`, `-`, `*`, `//`, `%`, `**`, `if`, `elif` and `else`. It refuses
 // `/`, `^`, `!`, bit operations, decimals, calls and truth values used as numbers. It gives up
-// after 1,000,000 passes, on a number of more than 1,000 digits, or on a negative exponent.
+// after 1,000,000 passes, on a number of more than 1,000 digits, or on a negative exponent. A `/`
+// is accepted as the last step of a print's argument, as in `print(total / i)`.
 data Options {
   file: cli.File?,  // the loop, which is read from standard input if this is left out
   run: Bool,        // run the loop pass by pass if anything in it is unsolved or has a warning

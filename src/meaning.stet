@@ -5,8 +5,8 @@
 import big { Integer }
 import ./program { Comparison }
 import ./script {
-  Arithmetic, Base, Condition, Factor, Fault, Line, Link, Operator, Prefix, Problem, Script,
-  Skipping, Term,
+  Argument, Arithmetic, Base, Condition, Factor, Fault, Line, Link, Operator, Prefix, Problem,
+  Script, Skipping, Term,
 }
 
 pub spec fn numbers(values: [Integer]) -> [Int] { values.map(value => value.value()) }
@@ -95,11 +95,24 @@ pub spec fn any_true(parts: [Condition], state: [Int]) -> Bool fails Problem {
   truth(first, state) or any_true(parts[1..], state)
 }
 
+// A quotient's left side is worked out and then its right, but the quotient itself isn't.
+pub spec fn problem_in(argument: Argument, state: [Int]) -> Problem? {
+  match argument {
+    :plain(arithmetic) => _ = value(arithmetic, state) catch problem { return problem }
+    :quotient(dividend, divisor) => {
+      _ = value(dividend, state) catch problem { return problem }
+      right = value(divisor, state) catch problem { return problem }
+      if right == 0 { return :zero_divisor }
+    }
+  }
+
+  none
+}
+
 // A print's arguments are worked out from the left.
-pub spec fn first_problem(arguments: [Arithmetic], state: [Int]) -> Problem? {
+pub spec fn first_problem(arguments: [Argument], state: [Int]) -> Problem? {
   first = arguments.first() else return none
-  _ = value(first, state) catch problem { return problem }
-  first_problem(arguments[1..], state)
+  problem_in(first, state) else first_problem(arguments[1..], state)
 }
 
 // Partway through a pass.

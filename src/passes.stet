@@ -124,8 +124,7 @@ fn run_line(line: Line, edit values: List<Integer>, skipping: Skipping) -> Skipp
       if is_true(condition, values) { :nothing } else { :false_branch(line.depth) }
     }
     :print(arguments) => {
-      // Nothing is shown, but an argument can still divide by zero.
-      for argument in arguments { _ = value_of(argument, values) }
+      for argument in arguments { calculation.work_out(argument, values) }
       :nothing
     }
   }

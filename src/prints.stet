@@ -1,7 +1,7 @@
 // Reads a print. Just its arithmetic is kept, since working that out can end the loop.
 import scan { Scanner }
 import ./expressions { Mistake, Names, expected, read_expression, read_name }
-import ./script { Arithmetic }
+import ./script { Argument, Arithmetic, Factor }
 
 const quotes = ascii_set("\"'")
 const quotes_and_hash = ascii_set("\"'#")
@@ -55,8 +55,8 @@ pub fn eat_text(edit input: Scanner) -> Bool {
 fn is_at_quote(input: Scanner) -> Bool { input.peek_byte() is some(byte) and quotes.has(byte) }
 
 // Returns none if the code doesn't start as a print does.
-pub fn read_print(code: Str, names: Names) -> List<Arithmetic>? {
-  var input = scan.new(code), arguments = List<Arithmetic>(), options = List<Text>()
+pub fn read_print(code: Str, names: Names) -> List<Argument>? {
+  var input = scan.new(code), arguments = List<Argument>(), options = List<Text>()
   if not eat_opening(edit input) { return none }
   while not input.eat_token(")") {
     if read_option(edit input) is some(option) {
@@ -66,7 +66,8 @@ pub fn read_print(code: Str, names: Names) -> List<Arithmetic>? {
     } else if not options.is_empty() and not input.is_at_end() {
       fail Mistake { message: "`end=` and `sep=` have to come after what's printed" }
     } else if not read_text(edit input) {
-      arguments.push(read_expression(edit input, names))
+      arithmetic = read_expression(edit input, names)
+      arguments.push(as_quotient(arithmetic) else :plain(arithmetic))
     }
 
     if not input.eat_token(",") and input.peek() != ')' { fail expected(input, "`,` or `)`") }
@@ -74,6 +75,14 @@ pub fn read_print(code: Str, names: Names) -> List<Arithmetic>? {
 
   if input.skip_to_token() is not none { fail expected(input, "the end of the line") }
   arguments
+}
+
+// Returns none unless the last step is a `/`.
+fn as_quotient(arithmetic: Arithmetic) -> Argument? {
+  if arithmetic is :brackets(inner) { return as_quotient(inner) }
+  :product(first, factors) = arithmetic else return none
+  some(Factor { operator: :division, operand }) = factors.last() else return none
+  :quotient(dividend: :product(first, factors[..factors.size - 1]), divisor: operand)
 }
 
 // Reads `end=` or `sep=`, if one comes next. Without the `=`, those are variables.

@@ -14,7 +14,7 @@ const names: Names = Map.of_pairs([("x", 0), ("end", 1), ("print", 2)])
 test "a print keeps its arithmetic, in order" {
   expect read_print(each("print()", "print ( )"), names) == some([])
   expect read_print(each("print(x, (end))", "print (x,(end), )"), names)
-    == some([:variable(0), :brackets(:variable(1))])
+    == some([:plain(:variable(0)), :plain(:brackets(:variable(1)))])
 }
 
 test "a print can stand wherever an update can" {
@@ -53,7 +53,7 @@ test "texts, end= and sep= are read and left out" {
     `print(x, end, sep = ', ', end='',)`,
     `print(x, end, end="\n", sep="=")`,
   )
-  expect read_print(code, names) == some([:variable(0), :variable(1)])
+  expect read_print(code, names) == some([:plain(:variable(0)), :plain(:variable(1))])
   expect read_print(`print(end="")`, names) == some([])
 }
 
@@ -62,7 +62,7 @@ test "nothing in a text is code or a comment" {
   place = each("?", "if x: ?", "if x: x++\n else :?")
   line = place.replace("?", "print({text}, x, sep={text})" + each("", `  # don't "mind)`))
   script = parser.parse("x = 0\nwhile x < 9:\n " + line)
-  expect script.body.last()?.statement == :print([:variable(0)])
+  expect script.body.last()?.statement == :print([:plain(:variable(0))])
   expect script.hazards.is_empty()
 }
 

@@ -114,3 +114,15 @@ test "a print's first argument that can't be worked out ends the run" {
     == (2, :fault(Fault { line: 3, problem }))
   expect ending("i = 0;x = {"9".repeat(1001)};while i < 9:; print(x); i++") == (9, :stopped)
 }
+
+test "a printed quotient's left side is worked out, then its right, and never the quotient" {
+  (argument, problem) = each(
+    ("1 / (2 - i)", Problem.zero_divisor),
+    ("1 ** (1 - i) / (2 - i)", Problem.negative_exponent),
+    ("1 // (2 - i) / 1 ** (1 - i)", Problem.zero_divisor),
+    ("1 / 10 ** (500 * i)", Problem.too_long),
+  )
+  expect ending("i = 0;while i < 9:; print({argument}); i++")
+    == (2, :fault(Fault { line: 3, problem }))
+  expect ending("i = 0;x = {"9".repeat(1001)};while i < 9:; print(x / 1); i++") == (9, :stopped)
+}

@@ -16,7 +16,10 @@ pub data Line { number: Int, depth: Size, statement: Statement }
 pub type Statement =
   | update(target: Size, value: Arithmetic, source: Text)  // `x += 1` is kept as `x = x + 1`.
   | branch(is_alternative: Bool, condition: Condition)     // `else` is kept as `elif True`.
-  | print(arguments: List<Arithmetic>)                     // Its texts are left out.
+  | print(arguments: List<Argument>)                       // Its texts are left out.
+
+// A `/` that's an argument's last step is kept apart, since nothing needs its result.
+pub type Argument = plain(Arithmetic) | quotient(dividend: Arithmetic, divisor: Arithmetic)
 
 pub type Condition =
   | constant(Bool)

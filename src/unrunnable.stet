@@ -1,5 +1,5 @@
 // Finds what `--run` refuses, which is whatever isn't plain arithmetic on whole numbers.
-import ./script { Arithmetic, Condition, Operator, Script }
+import ./script { Argument, Arithmetic, Condition, Operator, Script }
 
 pub table Reason  | description: Str {
   slash           | "`/`, which only rounds in some languages. To round down, write `//`"
@@ -24,13 +24,20 @@ pub fn first_in(script: Script) -> Unrunnable? {
     found = match line.statement {
       :update(_, value, _) => in_arithmetic(value)
       :branch(_, condition) => in_condition(condition)
-      :print(arguments) => in_any(arguments, argument => in_arithmetic(argument))
+      :print(arguments) => in_any(arguments, argument => in_argument(argument))
     }
 
     if found is some(reason) { return Unrunnable { line: line.number, reason } }
   }
 
   none
+}
+
+fn in_argument(argument: Argument) -> Reason? {
+  match argument {
+    :plain(arithmetic) => in_arithmetic(arithmetic)
+    :quotient(dividend, divisor) => in_arithmetic(dividend) else in_arithmetic(divisor)
+  }
 }
 
 fn in_condition(condition: Condition) -> Reason? {

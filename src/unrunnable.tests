@@ -24,12 +24,32 @@ test "what can't be run is found wherever it is" {
     (2, "until 9 == ?:; x /= 2"),
     (3, "while x < 9:; x = ?"),
     (3, "while x < 9:; print(x, ?)"),
+    (3, "while x < 9:; print((?) / 2)"),
+    (3, "while x < 9:; print(2 / (?))"),
     (3, "while x < 9:; if False and not 0 < x < ?: x /= 2"),
     (3, "while x < 9:; if ? > 0 or x: x++"),
     (4, "while x < 9:; if x: x++; elif ?: x++"),
     (5, "while x < 9:; if x: x++; else:;  x -= ?"),
   )
-  expect found_in(source.replace("?", arithmetic)) == Unrunnable { line, reason }
+  whole = source.replace("?", arithmetic)
+  is_accepted = whole.ends_with("print(x, x / 2)") or whole.ends_with("print(x, 2 ** x / 2)")
+  expect found_in(whole) == if is_accepted { none } else { Unrunnable { line, reason } }
+}
+
+test "a print's argument can have a `/` as its last step, and nothing else that can't be run" {
+  top = "while x < 9:; "
+  accepted = each("x / 2", "100 * x / (x + 1)", "((x / 2))", "-x // 2 / x ** 2")
+  expect found_in(top + "print(x, {accepted})") is none
+  (argument, reason) = each(
+    ("x / 2 * 100", Reason.slash),
+    ("x / 2 / 2", Reason.slash),
+    ("1 + x / 2", Reason.slash),
+    ("-(x / 2)", Reason.slash),
+    ("x << 1 / 2", Reason.bits),
+    ("x / 2.0", Reason.decimal),
+    ("abs(x / 2)", Reason.call),
+  )
+  expect found_in(top + "print(x, {argument})") == Unrunnable { line: 3, reason }
 }
 
 test "the short form of an update counts" {
