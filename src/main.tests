@@ -64,6 +64,15 @@ test "a whole number with a leading zero is refused" with scenarios {
   })
 }
 
+test "a line that's indented with no-break spaces is told so" with scenarios {
+  with_tool(() => {
+    why = "this line has an unusual or invisible space, U+00A0"
+    advice = "Replace it with an ordinary space, or delete it"
+    expect run_command("", input: "i = 0\nwhile i < 3:\n\u{a0}\u{a0}\u{a0}\u{a0}i += 1\n")
+      == CommandResult { exit_code: 1, stderr: "loopcalc: line 3: {why}. {advice}\n" }
+  })
+}
+
 test "a refusal's line number counts the prints" with scenarios {
   with_tool(() => {
     why = "the loop has ended, so only a print that lines up with it can come here"
