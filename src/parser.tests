@@ -225,3 +225,61 @@ test "a stray character is refused wherever it is, with its line" {
     }
   }
 }
+
+// Each `~` is a place outside the line's texts and its comment, and each `?` is one inside them.
+const spaced_lines: List<Text> = [
+  "~i~ =~ -~1~0~ #?",
+  "~#?",
+  "~wh~ile~ i~ <~ 99:~",
+  "~ ~i~ +~= f(~1)~ # it's?",
+  "~ ~if~ i:~ print~(~\"?#\\\"?\"~,~ i,~ end=~'?\"?'~)~ #?",
+  "~print(~'?'~)~",
+]
+
+test "an unusual space is named wherever it gets a line refused" {
+  code = each(
+    "000B",
+    "0085",
+    "00A0",
+    "1680",
+    "180E",
+    "2000",
+    "2003",
+    "2007",
+    "200A",
+    "200B",
+    "200C",
+    "200D",
+    "2028",
+    "2029",
+    "202F",
+    "205F",
+    "2060",
+    "3000",
+    "FEFF",
+  )
+  space = "{Char.of(u32(code.parse_digits(16) else panic("it's hex"))) else panic("it's a Char")}"
+  lines = spaced_lines.map(line => line.replace("?", space))
+  expect refusal(lines.join("\n").replace("~", "")) == "accepted"
+
+  for index, line in lines {
+    for at, byte in line.bytes {
+      if byte != '~' { continue }
+      var damaged = copy lines
+      damaged[index].insert(at, space)
+      found = refusal("\n" + damaged.join("\n").replace("~", ""))
+      expect found.starts_with("{index + 2}: ") and found.contains("U+{code}. Replace it")
+    }
+  }
+}
+
+test "just the first unusual space is named, and never one in a text or a comment" {
+  top = "i = 0\nwhile i < 9:\n"
+  found = refusal(top + " print('\u{a0}', y,\u{3000}i,\u{2003}i)")
+  expect found.contains("U+3000") and not found.contains("U+2003")
+
+  line = each(" y++ #?", " print('?', y)", " print('a?)", " print(f'?')", " i = '?'", "i++ # ?")
+  expect refusal(top + line.replace("?", "\u{a0}")).replace("\u{a0}", "_")
+    == refusal(top + line.replace("?", "_"))
+  expect refusal(top + " y\t+=\u{c}1").starts_with("3: `y` has no starting value")
+}
