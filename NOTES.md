@@ -42,6 +42,7 @@ None.
 - In a condition, `true` and `false` are truth values, unless the loop has a variable of that name.
 - A line ends at a line feed, a carriage return or the two together.
 - Every line has to be UTF-8, even in a comment. One byte-order mark can come first.
+- An unusual space is any of Unicode's white space but a space, a tab or a form feed, or one of the zero-width U+180E, U+200B to U+200D, U+2060 and U+FEFF. Its message takes the place of any other for that line, unless the line isn't UTF-8. One between quotes, or after a quote that isn't closed, isn't named, even outside a print. A line that has only spaces is blank, unless one is U+180E.
 - Any line after the loop but a print is refused, so that an update which wasn't indented is noticed.
 - A print that lines up with the `while` follows the loop, even if nothing is indented above it. It can't come straight after an `if` that has no lines yet.
 - A print can have spaces before its bracket, and a comma after its last argument, as a call can.

@@ -63,7 +63,7 @@ If the loop is said never to stop, or to stop after one pass or more, you're war
 
 A condition counts, as do the arguments of a function or a print, and an update that's under an `if` or is replaced afterward. Other errors aren't looked for. In particular, overflow isn't, in whole numbers or in decimals. So a loop that would overflow in C or Java can be said never to stop, and `2.0 ** i` gets no warning.
 
-Prints are accepted, as described below. Any other line, such as `break`, is refused with its number. The exit code is 0 for a report, 1 for a refused loop, 2 for a wrong option or an unreadable file, and 3 if output was lost. A closed pipe ends it with 141, as it does other commands.
+Prints are accepted, as described below. Any other line, such as `break`, is refused with its number. If a refused line has an unusual or invisible space outside its texts and comment, as pasted text often does, the message names the first, as in `U+00A0`, and says to replace it. The exit code is 0 for a report, 1 for a refused loop, 2 for a wrong option or an unreadable file, and 3 if output was lost. A closed pipe ends it with 141, as it does other commands.
 
 The time grows with the formulas' degree, the number of variables and the length of the numbers. It hardly depends on the number of passes. One formula of degree 500 takes under a second with small numbers, and several seconds with numbers in the millions. Degree 2,000 takes about a minute. A chain of 100 formulas up to degree 200 can take five seconds.
 
@@ -174,6 +174,7 @@ The formulas are worked out from a simpler copy of your loop, and the rules belo
 ## What's only tested
 The scripts in test/ need Python 3.10 or later.
 - Reading the loop, and that no part of a line is ignored. Python's own parser judges 5,500 random loops with a damaged line, of which 1,500 are drawn with prints. Each has to be refused at its first bad line, or else get a report that's right for the damaged loop.
+- That a refusal names an unusual space. 19 of them are tried in each part of each kind of line.
 - Turning the answers into text: the digits, the written formulas, the wording, the trace's layout, and that each answer is printed in its place. Python runs 3,800 random loops, and checks their printed reports.
 - That just the right lines get warnings. Python's parser says which those are in the same loops, and any division, call, shift or power that ends one of their first passes has to have been warned of.
 - That an unsolved variable's reason is true, that an update which is said to be replaced afterward is, and that each formula comes after those that it depends on. The same loops check these.

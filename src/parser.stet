@@ -10,6 +10,7 @@ import ./program { Hazard, Variable }
 import ./script {
   Arithmetic, Condition, Factor, Line, Operator, Script, Side, Statement, Stop, Term,
 }
+import ./spaces
 
 // `line` is none if the fault is something that's missing.
 pub data Refusal { line: Int?, message: Text }
@@ -38,6 +39,11 @@ pub fn parse(source: [u8]) -> Script {
     code = prints.without_comment(line)
     if code.is_blank() { continue }
     reader.read_line(code.trim_end(), index + 1) catch e {
+      // An unusual space is enough to get a line refused, and would make other advice baffling.
+      if spaces.first_unusual(code) is some(space) {
+        fail Refusal { line: index + 1, message: spaces.advice_for(space) }
+      }
+
       message = match e {
         Mistake(mistake) => mistake.message
         TooDeep(_) => "the brackets are nested too deeply"

@@ -268,7 +268,11 @@ test "an unusual space is named wherever it gets a line refused" {
       var damaged = copy lines
       damaged[index].insert(at, space)
       found = refusal("\n" + damaged.join("\n").replace("~", ""))
-      expect found.starts_with("{index + 2}: ") and found.contains("U+{code}. Replace it")
+      if line.starts_with("~#") and code != "180E" {
+        expect found == "accepted"  // A line that has only the others counts as blank.
+      } else {
+        expect found.starts_with("{index + 2}: ") and found.contains("U+{code}. Replace it")
+      }
     }
   }
 }
