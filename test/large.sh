@@ -42,6 +42,15 @@ expect_line 'The loop stops after 3 passes, the first time that v100 == 5151.'
 { printf 'i = 0\nx = 0\nuntil x > 1:\n i++\n x = i\n'; yes ' x *= x' | head -8; } > loop
 expect_line 'x = n^256'
 
+# Squarings that go into no formula take no time.
+squarings() { printf 'i = 0\nx = 0\nwhile i < 5:\n i++\n x = i\n'; yes ' x = x * x' | head -"$1"; }
+for count in 13 30; do
+  { squarings $count; echo ' x %= 7'; } > loop
+  (ulimit -t 1; expect_line "x is unsolved, because line $((count + 6)) uses a remainder.")
+  { squarings $count; echo ' x = 7'; } > loop
+  (ulimit -t 1; expect_line "x = 7  (for n >= 1; before that it's 0)")
+done
+
 # 200,000 divisions by a number, and then one that could be by zero.
 { printf 'i = 0\nx = 0\nuntil i > 0:\n i++\n x = '; yes '(2)' | head -200000 | paste -sd /; } > loop
 echo ' x /= i' >> loop
