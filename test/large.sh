@@ -51,6 +51,13 @@ for count in 13 30; do
   (ulimit -t 1; expect_line "x = 7  (for n >= 1; before that it's 0)")
 done
 
+# Nor does a high power in a comparison that's unsolved.
+for ending in '% 7 > 0' '+ x > 1' '> x'; do
+  { printf 'i = 0\nx = 1\nuntil '; yes i | head -10000 | paste -sd '*' | tr -d '\n'; } > loop
+  printf ' %s:\n i++\n x *= 2\n' "$ending" >> loop
+  (ulimit -t 1; expect_line 'The loop may or may not stop.')
+done
+
 # 200,000 divisions by a number, and then one that could be by zero.
 { printf 'i = 0\nx = 0\nuntil i > 0:\n i++\n x = '; yes '(2)' | head -200000 | paste -sd /; } > loop
 echo ' x /= i' >> loop
