@@ -113,9 +113,10 @@ fn solve_variable(program: Program, outcomes: [Outcome], variable: Size) -> Outc
   proved require are_right(outcomes, program)
   claim if result is :solved(formula) { matches_running(formula, program, variable) }
 
+  is_needed = symbolic.updates_needed_for(variable, program)
   var forms = known_forms(outcomes)
   forms[variable] = :linear(Linear.x())
-  effect = match symbolic.run_pass(program, forms)[variable] {
+  effect = match symbolic.run_pass(program, forms, is_needed)[variable] {
     :linear(linear) => linear
     :blocked(obstacle) => return :unsolved(obstacle)
   }

@@ -112,8 +112,34 @@ pub fn form_of(expression: Expression, forms: [Form], line: Int) -> Form {
   }
 }
 
-// Takes the variables' forms from the start of a pass to its end.
-pub fn run_pass(program: Program, start: [Form]) -> List<Form> {
+// For each update, whether its result goes into this variable's value at the end of the pass.
+pub fn updates_needed_for(variable: Size, program: Program) -> List<Bool> {
+  var is_needed = List.filled(program.updates.size, false), wanted = Set<Size>.of([variable])
+  for index, update in reverse program.updates {
+    if not wanted.has(update.target) { continue }
+    is_needed[index] = true
+    _ = wanted.swap_remove(update.target)
+    add_variables(edit wanted, update.value)
+  }
+
+  is_needed
+}
+
+fn add_variables(edit found: Set<Size>, expression: Expression) {
+  match expression {
+    :number(_) | :unsupported(_) => {}
+    :variable(index) => _ = found.add(index)
+    :negation(inner) => add_variables(edit found, inner)
+    :sum(left, right) | :product(left, right) => {
+      add_variables(edit found, left)
+      add_variables(edit found, right)
+    }
+  }
+}
+
+// Takes the variables' forms from the start of a pass to its end. An update that isn't needed could
+// have any degree, so it isn't worked out, and leaves its variable with no form.
+pub fn run_pass(program: Program, start: [Form], is_needed: [Bool]) -> List<Form> {
   claim result.size == start.size
   claim every now: Snapshot {
     if describe(start, now) {
@@ -127,7 +153,11 @@ pub fn run_pass(program: Program, start: [Form]) -> List<Form> {
       if describe(start, now) { describe(forms, now.after_updates(program, done)) }
     }
 
-    forms[update.target] = form_of(update.value, forms, update.line)
+    forms[update.target] = if is_needed[done] {
+      form_of(update.value, forms, update.line)
+    } else {
+      :blocked(:needs(update.target))
+    }
   }
 
   forms

@@ -2,8 +2,13 @@ import ./helpers { program_of, whole }
 
 // What one pass does to x, when i is the pass number and u is unsolved.
 fn effect(updates: Str) -> Form {
-  program = program_of("x = 0\ni = 0\nu = 0\nuntil x > 0:\n " + updates.replace(";", "\n"))
-  run_pass(program, [:linear(Linear.x()), :linear(Linear.of(count())), :blocked(:needs(2))])[0]
+  program = loop_with(updates)
+  start: List<Form> = [:linear(Linear.x()), :linear(Linear.of(count())), :blocked(:needs(2))]
+  run_pass(program, start, updates_needed_for(0, program))[0]
+}
+
+fn loop_with(updates: Str) -> Program {
+  program_of("x = 0\ni = 0\nu = 0\nuntil x > 0:\n " + updates.replace(";", "\n"))
 }
 
 fn fixed(n: Int) -> Sequence { Sequence.constant(whole(n)) }
@@ -26,4 +31,10 @@ test "an obstacle is passed on" {
   expect effect("x *= x") == :blocked(:multiplied)
   expect effect("x += -u") == :blocked(:needs(2))
   expect effect("u = i / 2; x += u") == :blocked(:unsupported(5, :division))
+}
+
+test "an update is needed just if its result goes into the variable's" {
+  program = loop_with("x *= x; i++; u = i; u++; x = -(2 * i); x += 1; i++")
+  expect updates_needed_for(0, program) == [false, true, false, false, true, true, false]
+  expect updates_needed_for(2, program) == [false, true, true, true, false, false, false]
 }
