@@ -534,3 +534,37 @@ test "a line's warnings are for dividing, calling, shifting and raising, in that
 
     """
 }
+
+test "squarings that end in a remainder are listed, and aren't worked out" {
+  source = "i = 0\nx = 0\nwhile i < 5:\n i++\n x = i\n" + " x = x * x\n".repeat(13) + " x %= 7\n"
+  squarings = List.filled_by(13, i => "line {6 + i}: x = x * x").join("\n    ")
+  expect report_of(source) == """
+    Formulas, after n passes
+      i = n
+
+    Left unsolved
+      x is unsolved, because line 19 uses a remainder.
+        line 5: x = i
+        {squarings}
+        line 19: x %= 7
+
+    When it stops
+      The loop stops after 5 passes, the first time that i >= 5.
+
+    Trace
+      n  i
+      0  0
+      1  1
+      2  2
+      3  3
+      4  4
+      5  5  <- stops
+
+    Final values
+      i = 5
+      x is unsolved
+
+    To run this loop pass by pass, add --run.
+
+    """
+}

@@ -4,6 +4,7 @@ import graph { Graph }
 import ./polynomial { Pass }
 import ./program { Expression, Program }
 import ./sequence { Sequence }
+import ./sketches { Sketch }
 import ./symbolic { Form, Linear, Obstacle, Snapshot, describe }
 
 part proofs/solver
@@ -38,6 +39,8 @@ pub fn solve(program: Program) -> Solution {
   // Until a variable is solved, it's an obstacle to anything that reads it.
   var outcomes =
     List.filled_by(program.variables.size, variable => Outcome.unsolved(:needs(variable)))
+  var sketched =
+    List.filled_by(outcomes.size, variable => sketches.of(variable, outcomes[variable]))
   var order = List<Int>()
   groups = dependency_groups(program)
   for done, group in groups {
@@ -50,8 +53,10 @@ pub fn solve(program: Program) -> Solution {
       outcomes[variable] = if group.size > 1 {
         :unsolved(:cycle(group))
       } else {
-        solve_variable(program, outcomes, variable)
+        solve_variable(program, outcomes, sketched, variable)
       }
+
+      sketched[variable] = sketches.of(variable, outcomes[variable])
     }
 
     order.extend(group)
@@ -109,11 +114,20 @@ fn known_forms(outcomes: [Outcome]) -> List<Form> {
   })
 }
 
-fn solve_variable(program: Program, outcomes: [Outcome], variable: Size) -> Outcome {
+fn solve_variable(
+  program: Program,
+  outcomes: [Outcome],
+  sketched: [Sketch],
+  variable: Size,
+) -> Outcome {
   proved require are_right(outcomes, program)
   claim if result is :solved(formula) { matches_running(formula, program, variable) }
 
   is_needed = symbolic.updates_needed_for(variable, program)
+  if sketches.obstacle_to_variable(variable, program, sketched, is_needed) is some(obstacle) {
+    return :unsolved(obstacle)
+  }
+
   var forms = known_forms(outcomes)
   forms[variable] = :linear(Linear.x())
   effect = match symbolic.run_pass(program, forms, is_needed)[variable] {

@@ -51,3 +51,43 @@ test "a cycle can go through the old value of a variable that's divided" {
 test "an unsolved variable doesn't hold back the others" {
   expect solved("a *= 2; b += c").outcomes[1] is :solved(_)
 }
+
+// What the formulas themselves run into, when every update is worked out.
+fn plain_obstacle(program: Program, outcomes: [Outcome], variable: Size) -> Obstacle? {
+  var forms = known_forms(outcomes)
+  forms[variable] = :linear(Linear.x())
+  match symbolic.run_pass(program, forms, List.filled(program.updates.size, true))[variable] {
+    :blocked(obstacle) => obstacle
+    :linear(effect) if effect.factor.is_zero() or effect.factor == Linear.x().factor => none
+    :linear(_) => :multiplied
+  }
+}
+
+test "a sketch only finds the obstacle that the formulas would" (sample: Sample) {
+  program = program_of(sample.source("until a > 0:"))
+  outcomes = solve(program).outcomes
+  sketched = List.filled_by(outcomes.size, variable => sketches.of(variable, outcomes[variable]))
+  for variable in 0..outcomes.size {
+    is_needed = symbolic.updates_needed_for(variable, program)
+    if sketches.obstacle_to_variable(variable, program, sketched, is_needed) is some(obstacle) {
+      expect plain_obstacle(program, outcomes, variable) == obstacle
+    }
+  }
+}
+
+test "a factor that cancels out is no obstacle" {
+  factor = each("0", "(c - c)", "(b * b - b * b)", "(1_000_000_007 - 1_000_000_007)")
+  updates = "b++; a += a * {factor} * a"
+  expect solved(updates).outcomes[0] is :solved(_)
+  expect solved(updates + "; a %= 7").outcomes[0] == :unsolved(:unsupported(7, :remainder))
+}
+
+test "a factor that only looks like zero to a sketch is an obstacle all the same" {
+  updates = each(
+    "a += a * 1_000_000_007",
+    "a += a * (1_000_000_006 + 1) * a; a %= 7",
+    "a += a * (b - 1_000_005) * a; a %= 7; b++",
+    "a += a * b * a; a %= 7; b = 0",
+  )
+  expect solved(updates).outcomes[0] == :unsolved(:multiplied)
+}

@@ -4,6 +4,7 @@ import ./polynomial { Pass }
 import ./program { Comparison, Expression, Program }
 import ./sequence { Sequence }
 import ./signs { Sign, Stretch, are_signs_of, is_in, sign_of }
+import ./sketches
 import ./solver { Outcome, are_right }
 import ./symbolic { Obstacle }
 
@@ -144,6 +145,7 @@ fn find_ending(program: Program, outcomes: [Outcome]) -> Ending {
   proved require are_right(outcomes, program)
   claim if succeeds { result.is_right(program) }
 
+  if sketches.obstacle_to_comparison(program.stop, outcomes) is some(obstacle) { fail obstacle }
   left = solver.formula_of(program.stop.left.value, program, outcomes)
   right = solver.formula_of(program.stop.right.value, program, outcomes)
   gap = left.plus(right.negated())
