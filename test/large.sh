@@ -106,3 +106,20 @@ grep -qF 'line 100005: x *= 2' out
 # A million passes that print.
 printf 'i = 0\nx = 0\nwhile i < 1_000_000:\n print("i:", i, i * i)\n if i %% 2: x++\n i++\n' > loop
 (ulimit -t 5; expect_line 'x = 500,000' --run)
+
+# A solved loop whose average crashes on its millionth pass.
+printf 'i = 0\nwhile i < 1_000_000:\n i++\n print(100 * i / (1_000_000 - i))\n' > loop
+(ulimit -t 5; expect_line 'The loop crashes on pass 1,000,000, because line 4 divides by zero.' --run)
+
+# 200,000 quotients in a print, and one in brackets that are as deep as they can be.
+{ cat doubling; printf ' print(%s)\n' "$(repeated 200000 'x / i, ')"; } | expect_pass 2
+{ cat doubling; echo " print($(repeated 999 '(')x / i$(repeated 999 ')'))"; } | expect_pass 2
+
+# 200,000 safe shifts and as many safe powers, and then one of each that isn't.
+{
+  printf 'i = 0\nx = 0\nuntil i > 0:\n i++\n'
+  echo " x = i$(repeated 200000 ' << (2)')$(repeated 200000 ' & (2) ** i')"
+  echo ' x = i ** -1 << i'
+} > loop
+expect_line 'Warning: line 6 ends the loop if it shifts by a negative amount.'
+[ "$(grep -c Warning out)" = 2 ]
