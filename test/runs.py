@@ -9,6 +9,7 @@ import os
 import re
 import subprocess
 from collections import Counter
+from functools import lru_cache
 
 from drawing import any_loop, averaging_loop, solved_printing_loop, tangled_loop, whole_loop
 from drawing import whole_printing_loop
@@ -167,6 +168,7 @@ def sections_in(report):
     return [[" ".join(line.split()) for line in text.splitlines()] for text in texts]
 
 
+@lru_cache(maxsize=2)  # Both checks ask about the same loop.
 def ask(source, *options):
     command = [os.environ["PROGRAM"], *options]
     return subprocess.run(command, input=source, capture_output=True, text=True)
