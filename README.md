@@ -65,7 +65,7 @@ A condition counts, as do the arguments of a function or a print, and an update 
 
 Prints are accepted, as described below. Any other line, such as `break`, is refused with its number. If a refused line has an unusual or invisible space outside its texts and comment, as pasted text often does, the message names the first, as in `U+00A0`, and says to replace it. The exit code is 0 for a report, 1 for a refused loop, 2 for a wrong option or an unreadable file, and 3 if output was lost. A closed pipe ends it with 141, as it does other commands.
 
-The time grows with the formulas' degree, the number of variables and the length of the numbers. It hardly depends on the number of passes. One formula of degree 500 takes under a second with small numbers, and several seconds with numbers in the millions. Degree 2,000 takes about a minute. A chain of 100 formulas up to degree 200 can take five seconds. A power takes next to no time if it's replaced before the end of the pass, or only goes into something that's unsolved. But one that cancels out, as in `x = x - x`, is still worked out.
+The time grows with the formulas' degree, the number of variables and the length of the numbers. It hardly depends on the number of passes. One formula of degree 500 takes under a second with small numbers, and several seconds with numbers in the millions. Degree 2,000 takes about a minute. A chain of 100 formulas up to degree 200 can take five seconds. A power takes next to no time if it's replaced before the end of the pass, or only goes into something that's unsolved. But it can still be worked out where terms cancel, as in `x = x - x` or `x *= 0`.
 
 ## Printing
 ```
@@ -114,7 +114,7 @@ Final values
   rest = 0
 ```
 
-A loop is run, or else refused, if anything in it is unsolved or unsupported. Prints, and an `if` that only prints, don't count as unsupported. A solved loop is run if it has a warning, unless a run would refuse one of its lines. Then it just gets its usual report. So does any other loop, and any whose usual report says that it stops before its first pass.
+A loop is run, or else refused, if anything in it is unsolved or unsupported. Prints, and an `if` that only prints, don't count as unsupported. A solved loop is never refused. It's run if it has a warning and a run would accept all its lines, and otherwise it gets its usual report. So does any loop whose usual report says that it stops before its first pass.
 
 It runs whole-number arithmetic, and `if`, `elif` and `else`, as Python does:
 - `//` rounds down, and `%` takes its divisor's sign. Both rank with `*`, from the left. `-2 ** 2` is -4, and `2 ** 3 ** 2` is 512.
@@ -182,5 +182,5 @@ The scripts in test/ need Python 3.10 or later.
 - That a solved loop which divides by zero does get run. Wherever Python finds such a crash in the first 200 passes of those loops, and no line is refused, `--run` has to report it.
 - That prints which can't fail change nothing in a report but its line numbers, and that those count them. 800 random loops are compared with and without prints.
 - That every loop in the supported forms does get solved, that the command finishes, and its exit codes.
-- That a power which is replaced, or only goes into something unsolved, costs no time and changes no answer. 300 random loops with 30 squarings each have to be reported within a second.
+- That a power which is replaced, or only goes into something unsolved, is passed over without changing the report. 300 random loops have 30 such squarings, and each has to get its report within a second.
 - That a minus sign or a constant factor doesn't make a loop much slower to solve.
