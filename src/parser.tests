@@ -1,10 +1,5 @@
-import ./helpers { program_of, whole }
+import ./helpers { program_of, refusal, verbatim_refusal, whole }
 import ./program { Comparison, Expression, Program, Update }
-
-fn refusal(text: Str) -> Text {
-  _ = parse(text) catch e { return "{e.line else 0}: {e.message}" }
-  "accepted"
-}
 
 fn update(code: Str) -> Expression {
   program_of("x = 0\ny = 0\nuntil x > y:\n  {code}").updates[0].value
@@ -87,7 +82,8 @@ test "mistakes in the updates" {
   expect refusal(top + "x += 1") == "4: this line is outside the loop. Indent it, or leave it out"
   expect refusal(top + each(" x++", "   x++", "\tx++"))
     == "4: this line doesn't line up with the first update"
-  expect refusal(top + "  x /= 2; x += 1") == "4: expected the end of the line before `; x += 1`"
+  expect verbatim_refusal(top + "  x /= 2; x += 1")
+    == "4: expected the end of the line before `; x += 1`"
   expect refusal(top + "  y = x").starts_with("4: `y` has no starting value")
   expect refusal(top + "  x = " + "(".repeat(5000)) == "4: the brackets are nested too deeply"
 }
@@ -221,7 +217,7 @@ test "a stray character is refused wherever it is, with its line" {
     for at in 0..=line.size {
       var damaged = copy lines
       damaged[index].insert(at, stray)
-      expect refusal(damaged.join("\n")).starts_with("{index + 1}: ")
+      expect verbatim_refusal(damaged.join("\n")).starts_with("{index + 1}: ")
     }
   }
 }

@@ -1,13 +1,4 @@
-import ./parser
-
-// The loop begins on line 2, and has `;` in place of its line breaks.
-fn refusal(source: Str) -> Text {
-  _ = parser.parse("x = 0\n" + source.replace(";", "\n")) catch e {
-    return "{e.line else 0}: {e.message}"
-  }
-
-  "accepted"
-}
+import ./helpers { refusal, script_of }
 
 const names: Names = Map.of_pairs([("x", 0), ("end", 1), ("print", 2)])
 
@@ -18,22 +9,22 @@ test "a print keeps its arithmetic, in order" {
 }
 
 test "a print can stand wherever an update can" {
-  body = parser.parse("x = 0\nwhile x < 9:\n print()\n if x: print()\n else:\n  print()").body
+  body = script_of("x = 0\nwhile x < 9:\n print()\n if x: print()\n else:\n  print()").body
   expect body.filter(line => line.statement == :print([])).map(line => (line.number, line.depth))
     == [(3, 0), (4, 1), (6, 1)]
-  expect refusal("while x < 9:; if x: x++; print(); else: x++")
+  expect refusal("x = 0;while x < 9:; if x: x++; print(); else: x++")
     == "5: this line has no `if` to go with it"
-  expect refusal("while x < 9:; x++;  print()").starts_with("4: this line doesn't line up")
-  expect refusal("while x < 9: print()").starts_with("2: expected `:` after one comparison")
+  expect refusal("x = 0;while x < 9:; x++;  print()").starts_with("4: this line doesn't line up")
+  expect refusal("x = 0;while x < 9: print()").starts_with("2: expected `:` after one comparison")
 }
 
 test "print is still a name like any other" {
   expect read_print(each("print += 1", "print = (x)", "printf(x)", "x = print(x)"), names) is none
-  expect refusal("print = 1;while print < 9:; print++; print(print)") == "accepted"
+  expect refusal("x = 0;print = 1;while print < 9:; print++; print(print)") == "accepted"
 }
 
 test "mistakes in a print's arithmetic" {
-  top = "while x < 9:; "
+  top = "x = 0;while x < 9:; "
   expect refusal(top + each("print(x", "print((x)"))
     == "3: expected `,` or `)` at the end of the line"
   expect refusal(top + "print(x,; x)")
@@ -61,7 +52,7 @@ test "nothing in a text is code or a comment" {
   text = each(`"#"`, `'#, )'`, `"(1 / y: f("`, `"it's"`, `'it\'s #'`, `"\\"`, `"\\\"#"`, `"\é → #"`)
   place = each("?", "if x: ?", "if x: x++\n else :?")
   line = place.replace("?", "print({text}, x, sep={text})" + each("", `  # don't "mind)`))
-  script = parser.parse("x = 0\nwhile x < 9:\n " + line)
+  script = script_of("x = 0\nwhile x < 9:\n " + line)
   expect script.body.last()?.statement == :print([:plain(:variable(0))])
   expect script.hazards.is_empty()
 }
@@ -95,7 +86,7 @@ test "mistakes in a print's texts" {
     (`print(sep="", "a")`, "`end=` and `sep=` have to come after what's printed"),
     (`print(x, flush=True)`, "a print can have `end=` and `sep=`, but not `flush=`"),
   )
-  expect refusal("while x < 9:; {code}; x++") == "3: {message}"
+  expect refusal("x = 0;while x < 9:; {code}; x++") == "3: {message}"
 }
 
 test "prints after the loop leave no trace" {
@@ -106,21 +97,24 @@ test "prints after the loop leave no trace" {
   )
   indent = if source.ends_with("\t") { "\t" } else { "" }
   after = "print(\"#\", 1 / x, f(x))\n\n  # done\n{indent}print()  # x++\n"
-  expect parser.parse(source + after) == parser.parse(source)
+  expect script_of(source + after) == script_of(source)
 }
 
 test "only more prints can come after one that follows the loop" {
   line = each(" x++", "x++", " print(x)", "y = 0", "while x < 3:", "if x: print(x)", "else:")
-  expect refusal("while x < 9:; x++;print(x);;# note;" + line)
+  expect refusal("x = 0;while x < 9:; x++;print(x);;# note;" + line)
     == "7: the loop has ended, so only a print that lines up with it can come here"
 }
 
 test "mistakes in a print outside the loop" {
-  expect refusal(each("print(x)", ` print("#")`) + ";while x < 9:; x++")
+  expect refusal("x = 0;" + each("print(x)", ` print("#")`) + ";while x < 9:; x++")
     == "2: a print can't come before the loop"
-  expect refusal("while x < 9:; x++;print(y)").starts_with("4: `y` has no starting value")
-  expect refusal(`while x < 9:; x++;print();print("a)`) == "5: a text has no closing quote"
-  expect refusal("while x < 9:; if x:;print(x)") == "4: this line has to be indented under line 3"
-  expect refusal(" while x < 9:;  x++;print(x)").starts_with("4: this line is outside the loop")
-  expect refusal("while x < 9:; x++;if x: print(x)").starts_with("4: this line is outside the loop")
+  expect refusal("x = 0;while x < 9:; x++;print(y)").starts_with("4: `y` has no starting value")
+  expect refusal(`x = 0;while x < 9:; x++;print();print("a)`) == "5: a text has no closing quote"
+  expect refusal("x = 0;while x < 9:; if x:;print(x)")
+    == "4: this line has to be indented under line 3"
+  expect refusal("x = 0; while x < 9:;  x++;print(x)")
+    .starts_with("4: this line is outside the loop")
+  expect refusal("x = 0;while x < 9:; x++;if x: print(x)")
+    .starts_with("4: this line is outside the loop")
 }

@@ -1,13 +1,4 @@
-import ./parser
-
-fn report_of(source: Str) -> Text { explain(parser.parse(source)) }
-
-// The lines under one title, for a loop that has `;` in place of its line breaks.
-fn section_of(title: Str, source: Str) -> List<Text> {
-  report = report_of(source.replace(";", "\n"))
-  found = report.split_text("\n\n").first_where(text => text.starts_with(title)) else return []
-  found.lines()[1..].map(line => "{line.trim_prefix("  ")}")
-}
+import ./helpers { report_of, section_of }
 
 test "the order of the updates changes the formula" {
   top = "total = 0;i = 0;while i < 9:;"
@@ -439,14 +430,14 @@ test "--run is suggested just where it would run the loop" {
     ("while x < 9:; x /= 2", false),
     ("while x < 9:; if !x: x++", false),
   )
-  report = report_of("x = 1\n" + source.replace(";", "\n"))
+  report = report_of("x = 1;" + source)
   expect report.ends_with("\n\nTo run this loop pass by pass, add --run.\n") == is_suggested
 }
 
 test "a solved loop stays solved if it gains an if that only prints" {
   plain = "i = 0\nwhile i < 9:\n i += 2\n"
   printing = plain + " if i % 3 == 0: print(i / 2, i ** 2)\n else:\n  print(0.5)\n"
-  expect explain(parser.parse(printing), may_run: each(false, true)) == report_of(plain)
+  expect report_of(printing, may_run: each(false, true)) == report_of(plain)
 }
 
 test "a print that could end the loop is warned of" {
@@ -512,7 +503,7 @@ test "a line's warnings are for dividing, calling, shifting and raising, in that
         print(i ** -1, 1 << i, abs(i), 1 / i, i >> -1)
         i += 1
     """
-  expect explain(parser.parse(source), may_run: each(false, true)) == """
+  expect report_of(source, may_run: each(false, true)) == """
     Formulas, after n passes
       i = n
 

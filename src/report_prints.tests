@@ -1,6 +1,5 @@
 // Whole reports for loops that print.
-import ./parser
-import ./report
+import ./helpers { report_of }
 
 test "prints in and after a loop aren't shown" {
   source = """
@@ -11,7 +10,7 @@ test "prints in and after a loop aren't shown" {
     print("Liftoff!")
     print()
     """
-  expect report.explain(parser.parse(source)) == """
+  expect report_of(source) == """
     Formulas, after n passes
       i = -n + 10
 
@@ -42,7 +41,7 @@ test "a print can be the loop's only line" {
     while i < 5:
         print(i)
     """
-  expect report.explain(parser.parse(source)) == """
+  expect report_of(source) == """
     Formulas, after n passes
       i = 0
 
@@ -79,7 +78,7 @@ test "a loop whose branches only print is solved, and so isn't run" {
         total += i
         i += 1
     """
-  expect report.explain(parser.parse(source), may_run: true) == """
+  expect report_of(source, may_run: true) == """
     Formulas, after n passes
       i = n + 1
       total = (n^2 + n) / 2
@@ -113,7 +112,7 @@ test "a text can hold what looks like code or a comment" {
         print("#", i, "(so far, \\"odd\\" :)", 'it\\'s', "\\\\")  # don't "mind
         i += 2
     """
-  expect report.explain(parser.parse(source)) == """
+  expect report_of(source) == """
     Formulas, after n passes
       i = 2*n
 
@@ -153,7 +152,7 @@ test "an unsolved update's line number counts the prints" {
         steps += 1
     print(steps)
     """
-  expect report.explain(parser.parse(source)) == """
+  expect report_of(source) == """
     Formulas, after n passes
       steps = n
 
@@ -195,7 +194,7 @@ test "a run goes through prints" {
         steps += 1
     print("steps:", steps)
     """
-  expect report.explain(parser.parse(source), may_run: true) == """
+  expect report_of(source, may_run: true) == """
     Formulas, after k passes
       steps = k
 

@@ -1,8 +1,5 @@
-import ./parser
-import ./report
+import ./helpers { report_of, section_of }
 import ./unrunnable
-
-fn report_of(source: Str) -> Text { report.explain(parser.parse(source), may_run: true) }
 
 test "a run lists five skips, counts the rest, and marks each one in its trace" {
   source = """
@@ -16,7 +13,7 @@ test "a run lists five skips, counts the rest, and marks each one in its trace" 
             b -= a
         steps += 1
     """
-  expect report_of(source) == """
+  expect report_of(source, may_run: true) == """
     Formulas, after n passes
       steps = n
 
@@ -66,7 +63,7 @@ test "a run that stands still never stops" {
             total += i
             i += 1
     """
-  expect report_of(source) == """
+  expect report_of(source, may_run: true) == """
     Left unsolved
       i is unsolved, because line 6 depends on an `if`.
         line 6: i += 1
@@ -93,7 +90,7 @@ test "a run's crash takes the place of the formulas' verdict" {
         i += 3
         x = 1 // (6 - i)
     """
-  expect report_of(source) == """
+  expect report_of(source, may_run: true) == """
     Formulas, after n passes
       i = 3*n
 
@@ -118,7 +115,7 @@ test "a run that gives up is followed by the usual verdict" {
     while x != 100:
         x *= 2
     """
-  expect report_of(source) == """
+  expect report_of(source, may_run: true) == """
     Left unsolved
       x is unsolved, because a pass multiplies its old value instead of just adding to it.
         line 3: x *= 2
@@ -154,7 +151,7 @@ test "a run that gives up leaves the rest to the formulas, if they solve the com
         i += 1
         f *= i
     """
-  expect report_of(source) == """
+  expect report_of(source, may_run: true) == """
     Formulas, after n passes
       i = n
 
@@ -196,7 +193,7 @@ test "a run follows Python's arithmetic and conditions" {
             x -= -n ** 2 + 2 ** 3 ** 2
         n += 1
     """
-  expect report_of(source) == """
+  expect report_of(source, may_run: true) == """
     Formulas, after k passes
       n = k - 3
 
@@ -235,7 +232,7 @@ test "a loop of exactly a million passes stops" {
             total += i
         i += 1
     """
-  expect report_of(source) == """
+  expect report_of(source, may_run: true) == """
     Formulas, after n passes
       i = n
 
@@ -265,14 +262,6 @@ test "a loop of exactly a million passes stops" {
     """
 }
 
-// The lines under one title, for a loop that has `;` in place of its line breaks.
-fn lines_under(title: Str, source: Str) -> List<Text> {
-  found = report_of(source.replace(";", "\n"))
-    .split_text("\n\n")
-    .first_where(text => text.starts_with(title))
-  (found else return []).lines()[1..].map(line => "{line.trim()}")
-}
-
 test "a solved loop with no warning, or one that's known never to start, gets the usual report" {
   source = each(
     "i = 0\nwhile i < 5_000_000:\n i++",
@@ -280,39 +269,45 @@ test "a solved loop with no warning, or one that's known never to start, gets th
     "x = 100\nwhile x < 9:\n x *= 2",
     "x = 100\nwhile x < 9:\n x /= 2",
   )
-  expect report_of(source) == report.explain(parser.parse(source))
+  expect report_of(source, may_run: true) == report_of(source)
 }
 
 test "a loop is run if just its comparison, or an update that's replaced, is unsupported" {
-  expect lines_under("When", "x = 100;while x // 2 < 9:; x++")
+  expect section_of("When", "x = 100;while x // 2 < 9:; x++", may_run: true)
     == ["The loop stops before its first pass, because x // 2 >= 9 already."]
-  expect lines_under("Trace", "x = 100;while x // 2 < 9:; x++") == ["n    x", "0  100  <- stops"]
-  expect lines_under("When", "x = 1;while x < 9:; x %= 0; x = 9")
+  expect section_of("Trace", "x = 100;while x // 2 < 9:; x++", may_run: true)
+    == ["n    x", "0  100  <- stops"]
+  expect section_of("When", "x = 1;while x < 9:; x %= 0; x = 9", may_run: true)
     == ["The loop crashes on pass 1, because line 3 divides by zero."]
 }
 
 test "a run that goes round in a circle gives up, and traces its last two passes" {
   source = "x = 1;while x != 0:; x = -x"
-  expect lines_under("When", source) == [
+  expect section_of("When", source, may_run: true) == [
     "The run gave up after 1,000,000 passes.",
     "The test x == 0 is unsolved, because it depends on x.",
     "The loop may or may not stop.",
   ]
-  expect lines_under("Skipped", source)[5..] == [
+  expect section_of("Skipped", source, may_run: true)[5..] == [
     "The run made 1,000,000 such jumps in all.",
     "To stop after pass 1, write `while x > 0` or `until x <= 0`.",
   ]
-  expect lines_under("Trace", source)[7..]
-    == ["...", "999,999  -1  <- skips the test", "1,000,000   1  <- skips the test"]
-  expect lines_under("Final", source).is_empty()
+  expect section_of("Trace", source, may_run: true)[7..]
+    == ["      ...", "  999,999  -1  <- skips the test", "1,000,000   1  <- skips the test"]
+  expect section_of("Final", source, may_run: true).is_empty()
 }
 
 test "the formulas' verdict keeps its warnings after a run gives up" {
-  expect lines_under("When", "i = 0;x = 0;while i < 9:; x = 2 ** (1 - i) // (i + 1); i++") == [
-    "The run gave up on pass 3, because line 4 has a negative exponent.",
-    "The loop stops after 9 passes, the first time that i >= 9.",
-    "Warning: line 4 ends the loop if it divides by zero.",
-  ]
+  expect section_of(
+    "When",
+    "i = 0;x = 0;while i < 9:; x = 2 ** (1 - i) // (i + 1); i++",
+    may_run: true,
+  )
+    == [
+      "The run gave up on pass 3, because line 4 has a negative exponent.",
+      "The loop stops after 9 passes, the first time that i >= 9.",
+      "Warning: line 4 ends the loop if it divides by zero.",
+    ]
 }
 
 test "a solved loop that has a warning is run" {
@@ -322,7 +317,7 @@ test "a solved loop that has a warning is run" {
         if 12 % i == 0: print(i)
         i += 1
     """
-  expect report_of(source) == """
+  expect report_of(source, may_run: true) == """
     Formulas, after n passes
       i = n
 
@@ -334,14 +329,13 @@ test "a solved loop that has a warning is run" {
       0  0
 
     """
-  expect report.explain(parser.parse(source))
-    .ends_with("  i = 12\n\nTo run this loop pass by pass, add --run.\n")
+  expect report_of(source).ends_with("  i = 12\n\nTo run this loop pass by pass, add --run.\n")
 }
 
 test "a solved loop's run can reach the stop, or give up and leave it to the formulas" {
-  expect lines_under("When", "i = 1;while i < 9:; print(1 // i); i++")
+  expect section_of("When", "i = 1;while i < 9:; print(1 // i); i++", may_run: true)
     == ["The loop stops after 8 passes, the first time that i >= 9."]
-  expect lines_under("When", "i = 1;while i > 0:; print(1 // i); i++")[..2] == [
+  expect section_of("When", "i = 1;while i > 0:; print(1 // i); i++", may_run: true)[..2] == [
     "The run gave up after 1,000,000 passes.",
     "The loop never stops, because i <= 0 is never true.",
   ]
@@ -350,8 +344,10 @@ test "a solved loop's run can reach the stop, or give up and leave it to the for
 test "a solved loop that has a warning and can't be run gets the usual report" {
   line = each("print(abs(i))", "print(1 // i, 0.5)", "if !(1 % i): print(i)")
   source = "i = 0\nwhile i < 9:\n {line}\n i++"
-  usual = report.explain(parser.parse(source))
-  expect report_of(source) == usual and usual.contains("Warning") and usual.ends_with("i = 9\n")
+  usual = report_of(source)
+  expect report_of(source, may_run: true) == usual
+    and usual.contains("Warning")
+    and usual.ends_with("i = 9\n")
 }
 
 test "a run accepts a print of an average" {
@@ -363,7 +359,7 @@ test "a run accepts a print of an average" {
         i += 1
         print(x / i, 100 * x / (i + 1), (x / 2))
     """
-  expect report_of(source) == """
+  expect report_of(source, may_run: true) == """
     Formulas, after n passes
       i = n
 
@@ -388,7 +384,7 @@ test "a run accepts a print of an average" {
       x = 32
 
     """
-  expect report_of(source + "\n    print(x / i * 100)") fails unrunnable.Unrunnable {
+  expect report_of(source + "\n    print(x / i * 100)", may_run: true) fails unrunnable.Unrunnable {
     line: 7,
     reason: :slash,
   }
@@ -403,7 +399,7 @@ test "a solved loop that prints an average is warned of it, and can be run" {
         print("average", total / i)
         i += 1
     """
-  expect report.explain(parser.parse(source)) == """
+  expect report_of(source) == """
     Formulas, after n passes
       i = n
       total = (n^2 - n) / 2
@@ -426,6 +422,6 @@ test "a solved loop that prints an average is warned of it, and can be run" {
     To run this loop pass by pass, add --run.
 
     """
-  expect lines_under("When", source)
+  expect section_of("When", source, may_run: true)
     == ["The loop crashes on pass 1, because line 5 divides by zero."]
 }

@@ -1,10 +1,8 @@
-import ./helpers { whole }
-import ./parser
+import ./helpers { script_of, whole }
 import ./script { Problem }
 import ./skips
 
-// The loop has `;` in place of its line breaks.
-fn run_of(source: Str) -> Run { run(parser.parse(source.replace(";", "\n"))) }
+fn run_of(source: Str) -> Run { run(script_of(source)) }
 
 fn ending(source: Str) -> (Int, End) {
   found = run_of(source)

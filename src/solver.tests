@@ -2,7 +2,7 @@ import ./helpers { program_of, whole }
 import ./model { Sample }
 
 fn solved(updates: Str) -> Solution {
-  solve(program_of("a = 1\nb = 2\nc = 3\nuntil a > 0:\n " + updates.replace(";", "\n")))
+  solve(program_of("a = 1;b = 2;c = 3;until a > 0:; " + updates))
 }
 
 fn expect_formulas_match(sample: Sample, outcomes: [Outcome]) {

@@ -7,9 +7,7 @@ fn effect(updates: Str) -> Form {
   run_pass(program, start, updates_needed_for(0, program))[0]
 }
 
-fn loop_with(updates: Str) -> Program {
-  program_of("x = 0\ni = 0\nu = 0\nuntil x > 0:\n " + updates.replace(";", "\n"))
-}
+fn loop_with(updates: Str) -> Program { program_of("x = 0;i = 0;u = 0;until x > 0:; " + updates) }
 
 fn fixed(n: Int) -> Sequence { Sequence.constant(whole(n)) }
 fn count() -> Sequence { fixed(1).added_to(whole(0)) }

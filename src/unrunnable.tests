@@ -1,9 +1,7 @@
-import ./parser
+import ./helpers { script_of }
 
-// The loop begins on line 2, and has `;` in place of its line breaks.
-fn found_in(source: Str) -> Unrunnable? {
-  first_in(parser.parse("x = 1\n" + source.replace(";", "\n")))
-}
+// The loop begins on line 2.
+fn found_in(source: Str) -> Unrunnable? { first_in(script_of("x = 1;" + source)) }
 
 test "what can't be run is found wherever it is" {
   (code, reason) = each(
