@@ -1,5 +1,6 @@
-// Whole reports for loops that print.
-import ./helpers { report_of }
+// Reports for loops that print: from the formulas, and then from a run.
+import ./helpers { report_of, section_of }
+import ./unrunnable
 
 test "prints in and after a loop aren't shown" {
   source = """
@@ -61,46 +62,6 @@ test "a print can be the loop's only line" {
               5  0
             ...
       1,000,000  0
-
-    """
-}
-
-test "a loop whose branches only print is solved, and so isn't run" {
-  source = """
-    i = 1
-    total = 0
-    while i <= 100:
-        if i % 3 == 0:
-            print("Fizz")
-        elif i % 5 == 0: print('Buzz')
-        else:
-            print(i, i * i, sep=", ", end="")
-        total += i
-        i += 1
-    """
-  expect report_of(source, may_run: true) == """
-    Formulas, after n passes
-      i = n + 1
-      total = (n^2 + n) / 2
-
-    When it stops
-      The loop stops after 100 passes, the first time that i > 100.
-
-    Trace
-        n    i  total
-        0    1      0
-        1    2      1
-        2    3      3
-        3    4      6
-        4    5     10
-        5    6     15
-      ...
-       99  100  4,950
-      100  101  5,050  <- stops
-
-    Final values
-      i = 101
-      total = 5,050
 
     """
 }
@@ -180,6 +141,52 @@ test "an unsolved update's line number counts the prints" {
     """
 }
 
+test "a loop whose branches only print is solved, and so isn't run" {
+  source = """
+    i = 1
+    total = 0
+    while i <= 100:
+        if i % 3 == 0:
+            print("Fizz")
+        elif i % 5 == 0: print('Buzz')
+        else:
+            print(i, i * i, sep=", ", end="")
+        total += i
+        i += 1
+    """
+  expect report_of(source, may_run: true) == """
+    Formulas, after n passes
+      i = n + 1
+      total = (n^2 + n) / 2
+
+    When it stops
+      The loop stops after 100 passes, the first time that i > 100.
+
+    Trace
+        n    i  total
+        0    1      0
+        1    2      1
+        2    3      3
+        3    4      6
+        4    5     10
+        5    6     15
+      ...
+       99  100  4,950
+      100  101  5,050  <- stops
+
+    Final values
+      i = 101
+      total = 5,050
+
+    """
+}
+
+test "a solved loop stays solved if it gains an if that only prints" {
+  plain = "i = 0\nwhile i < 9:\n i += 2\n"
+  printing = plain + " if i % 3 == 0: print(i / 2, i ** 2)\n else:\n  print(0.5)\n"
+  expect report_of(printing, may_run: each(false, true)) == report_of(plain)
+}
+
 test "a run goes through prints" {
   source = """
     n = 6
@@ -223,4 +230,80 @@ test "a run goes through prints" {
       steps = 8
 
     """
+}
+
+test "a run accepts a print of an average" {
+  source = """
+    i = 0
+    x = 1
+    while i < 5:
+        x *= 2
+        i += 1
+        print(x / i, 100 * x / (i + 1), (x / 2))
+    """
+  expect report_of(source, may_run: true) == """
+    Formulas, after n passes
+      i = n
+
+    Left unsolved
+      x is unsolved, because a pass multiplies its old value instead of just adding to it.
+        line 4: x *= 2
+
+    When it stops
+      The loop stops after 5 passes, the first time that i >= 5.
+
+    Trace
+      n  i   x
+      0  0   1
+      1  1   2
+      2  2   4
+      3  3   8
+      4  4  16
+      5  5  32  <- stops
+
+    Final values
+      i = 5
+      x = 32
+
+    """
+  expect report_of(source + "\n    print(x / i * 100)", may_run: true) fails unrunnable.Unrunnable {
+    line: 7,
+    reason: :slash,
+  }
+}
+
+test "a solved loop that prints an average is warned of it, and can be run" {
+  source = """
+    i = 0
+    total = 0
+    while i < 3:
+        total += i
+        print("average", total / i)
+        i += 1
+    """
+  expect report_of(source) == """
+    Formulas, after n passes
+      i = n
+      total = (n^2 - n) / 2
+
+    When it stops
+      The loop stops after 3 passes, the first time that i >= 3.
+      Warning: line 5 ends the loop if it divides by zero.
+
+    Trace
+      n  i  total
+      0  0      0
+      1  1      0
+      2  2      1
+      3  3      3  <- stops
+
+    Final values
+      i = 3
+      total = 3
+
+    To run this loop pass by pass, add --run.
+
+    """
+  expect section_of("When", source, may_run: true)
+    == ["The loop crashes on pass 1, because line 5 divides by zero."]
 }

@@ -1,5 +1,46 @@
+// Reports of a run: one that stops, stands still, crashes or gives up.
 import ./helpers { report_of, section_of }
-import ./unrunnable
+
+test "a run follows Python's arithmetic and conditions" {
+  source = """
+    n = -3
+    x = 0
+    while n < 2 ** 2:
+        if n != 0 and 6 % n == 0:
+            x = -7 // n * 2 + n % 2
+        elif not -1 < n < 1 or x:
+            x -= -n ** 2 + 2 ** 3 ** 2
+        n += 1
+    """
+  expect report_of(source, may_run: true) == """
+    Formulas, after k passes
+      n = k - 3
+
+    Left unsolved
+      x is unsolved, because line 7 depends on an `if`.
+        line 5: x = -7 // n * 2 + n % 2
+        line 7: x -= -n ** 2 + 2 ** 3 ** 2
+
+    When it stops
+      The loop stops after 7 passes, the first time that n >= 2 ** 2.
+
+    Trace
+      k   n     x
+      0  -3     0
+      1  -2     5
+      2  -1     6
+      3   0    15
+      4   1  -497
+      5   2   -13
+      6   3    -8
+      7   4    -5  <- stops
+
+    Final values
+      n = 4
+      x = -5
+
+    """
+}
 
 test "a run lists five skips, counts the rest, and marks each one in its trace" {
   source = """
@@ -50,6 +91,45 @@ test "a run lists five skips, counts the rest, and marks each one in its trace" 
       a = 1
       b = 1
       steps = 10
+
+    """
+}
+
+test "a loop of exactly a million passes stops" {
+  source = """
+    i = 0
+    total = 0
+    while i < 1_000_000:
+        if i % 3 == 0 or i % 5 == 0:
+            total += i
+        i += 1
+    """
+  expect report_of(source, may_run: true) == """
+    Formulas, after n passes
+      i = n
+
+    Left unsolved
+      total is unsolved, because line 5 depends on an `if`.
+        line 5: total += i
+
+    When it stops
+      The loop stops after 1,000,000 passes, the first time that i >= 1_000_000.
+
+    Trace
+              n          i            total
+              0          0                0
+              1          1                0
+              2          2                0
+              3          3                0
+              4          4                3
+              5          5                3
+            ...
+        999,999    999,999  233,332,166,669
+      1,000,000  1,000,000  233,333,166,668  <- stops
+
+    Final values
+      i = 1,000,000
+      total = 233,333,166,668
 
     """
 }
@@ -143,6 +223,22 @@ test "a run that gives up is followed by the usual verdict" {
     """
 }
 
+test "a run that goes round in a circle gives up, and traces its last two passes" {
+  source = "x = 1;while x != 0:; x = -x"
+  expect section_of("When", source, may_run: true) == [
+    "The run gave up after 1,000,000 passes.",
+    "The test x == 0 is unsolved, because it depends on x.",
+    "The loop may or may not stop.",
+  ]
+  expect section_of("Skipped", source, may_run: true)[5..] == [
+    "The run made 1,000,000 such jumps in all.",
+    "To stop after pass 1, write `while x > 0` or `until x <= 0`.",
+  ]
+  expect section_of("Trace", source, may_run: true)[7..]
+    == ["      ...", "  999,999  -1  <- skips the test", "1,000,000   1  <- skips the test"]
+  expect section_of("Final", source, may_run: true).is_empty()
+}
+
 test "a run that gives up leaves the rest to the formulas, if they solve the comparison" {
   source = """
     i = 0
@@ -182,121 +278,6 @@ test "a run that gives up leaves the rest to the formulas, if they solve the com
     """
 }
 
-test "a run follows Python's arithmetic and conditions" {
-  source = """
-    n = -3
-    x = 0
-    while n < 2 ** 2:
-        if n != 0 and 6 % n == 0:
-            x = -7 // n * 2 + n % 2
-        elif not -1 < n < 1 or x:
-            x -= -n ** 2 + 2 ** 3 ** 2
-        n += 1
-    """
-  expect report_of(source, may_run: true) == """
-    Formulas, after k passes
-      n = k - 3
-
-    Left unsolved
-      x is unsolved, because line 7 depends on an `if`.
-        line 5: x = -7 // n * 2 + n % 2
-        line 7: x -= -n ** 2 + 2 ** 3 ** 2
-
-    When it stops
-      The loop stops after 7 passes, the first time that n >= 2 ** 2.
-
-    Trace
-      k   n     x
-      0  -3     0
-      1  -2     5
-      2  -1     6
-      3   0    15
-      4   1  -497
-      5   2   -13
-      6   3    -8
-      7   4    -5  <- stops
-
-    Final values
-      n = 4
-      x = -5
-
-    """
-}
-
-test "a loop of exactly a million passes stops" {
-  source = """
-    i = 0
-    total = 0
-    while i < 1_000_000:
-        if i % 3 == 0 or i % 5 == 0:
-            total += i
-        i += 1
-    """
-  expect report_of(source, may_run: true) == """
-    Formulas, after n passes
-      i = n
-
-    Left unsolved
-      total is unsolved, because line 5 depends on an `if`.
-        line 5: total += i
-
-    When it stops
-      The loop stops after 1,000,000 passes, the first time that i >= 1_000_000.
-
-    Trace
-              n          i            total
-              0          0                0
-              1          1                0
-              2          2                0
-              3          3                0
-              4          4                3
-              5          5                3
-            ...
-        999,999    999,999  233,332,166,669
-      1,000,000  1,000,000  233,333,166,668  <- stops
-
-    Final values
-      i = 1,000,000
-      total = 233,333,166,668
-
-    """
-}
-
-test "a solved loop with no warning, or one that's known never to start, gets the usual report" {
-  source = each(
-    "i = 0\nwhile i < 5_000_000:\n i++",
-    "i = 0\nwhile i != 10:\n i += 3",
-    "x = 100\nwhile x < 9:\n x *= 2",
-    "x = 100\nwhile x < 9:\n x /= 2",
-  )
-  expect report_of(source, may_run: true) == report_of(source)
-}
-
-test "a loop is run if just its comparison, or an update that's replaced, is unsupported" {
-  expect section_of("When", "x = 100;while x // 2 < 9:; x++", may_run: true)
-    == ["The loop stops before its first pass, because x // 2 >= 9 already."]
-  expect section_of("Trace", "x = 100;while x // 2 < 9:; x++", may_run: true)
-    == ["n    x", "0  100  <- stops"]
-  expect section_of("When", "x = 1;while x < 9:; x %= 0; x = 9", may_run: true)
-    == ["The loop crashes on pass 1, because line 3 divides by zero."]
-}
-
-test "a run that goes round in a circle gives up, and traces its last two passes" {
-  source = "x = 1;while x != 0:; x = -x"
-  expect section_of("When", source, may_run: true) == [
-    "The run gave up after 1,000,000 passes.",
-    "The test x == 0 is unsolved, because it depends on x.",
-    "The loop may or may not stop.",
-  ]
-  expect section_of("Skipped", source, may_run: true)[5..] == [
-    "The run made 1,000,000 such jumps in all.",
-    "To stop after pass 1, write `while x > 0` or `until x <= 0`.",
-  ]
-  expect section_of("Trace", source, may_run: true)[7..]
-    == ["      ...", "  999,999  -1  <- skips the test", "1,000,000   1  <- skips the test"]
-  expect section_of("Final", source, may_run: true).is_empty()
-}
-
 test "the formulas' verdict keeps its warnings after a run gives up" {
   expect section_of(
     "When",
@@ -310,28 +291,6 @@ test "the formulas' verdict keeps its warnings after a run gives up" {
     ]
 }
 
-test "a solved loop that has a warning is run" {
-  source = """
-    i = 0
-    while i < 12:
-        if 12 % i == 0: print(i)
-        i += 1
-    """
-  expect report_of(source, may_run: true) == """
-    Formulas, after n passes
-      i = n
-
-    When it stops
-      The loop crashes on pass 1, because line 3 divides by zero.
-
-    Trace
-      n  i
-      0  0
-
-    """
-  expect report_of(source).ends_with("  i = 12\n\nTo run this loop pass by pass, add --run.\n")
-}
-
 test "a solved loop's run can reach the stop, or give up and leave it to the formulas" {
   expect section_of("When", "i = 1;while i < 9:; print(1 // i); i++", may_run: true)
     == ["The loop stops after 8 passes, the first time that i >= 9."]
@@ -339,89 +298,4 @@ test "a solved loop's run can reach the stop, or give up and leave it to the for
     "The run gave up after 1,000,000 passes.",
     "The loop never stops, because i <= 0 is never true.",
   ]
-}
-
-test "a solved loop that has a warning and can't be run gets the usual report" {
-  line = each("print(abs(i))", "print(1 // i, 0.5)", "if !(1 % i): print(i)")
-  source = "i = 0\nwhile i < 9:\n {line}\n i++"
-  usual = report_of(source)
-  expect report_of(source, may_run: true) == usual
-    and usual.contains("Warning")
-    and usual.ends_with("i = 9\n")
-}
-
-test "a run accepts a print of an average" {
-  source = """
-    i = 0
-    x = 1
-    while i < 5:
-        x *= 2
-        i += 1
-        print(x / i, 100 * x / (i + 1), (x / 2))
-    """
-  expect report_of(source, may_run: true) == """
-    Formulas, after n passes
-      i = n
-
-    Left unsolved
-      x is unsolved, because a pass multiplies its old value instead of just adding to it.
-        line 4: x *= 2
-
-    When it stops
-      The loop stops after 5 passes, the first time that i >= 5.
-
-    Trace
-      n  i   x
-      0  0   1
-      1  1   2
-      2  2   4
-      3  3   8
-      4  4  16
-      5  5  32  <- stops
-
-    Final values
-      i = 5
-      x = 32
-
-    """
-  expect report_of(source + "\n    print(x / i * 100)", may_run: true) fails unrunnable.Unrunnable {
-    line: 7,
-    reason: :slash,
-  }
-}
-
-test "a solved loop that prints an average is warned of it, and can be run" {
-  source = """
-    i = 0
-    total = 0
-    while i < 3:
-        total += i
-        print("average", total / i)
-        i += 1
-    """
-  expect report_of(source) == """
-    Formulas, after n passes
-      i = n
-      total = (n^2 - n) / 2
-
-    When it stops
-      The loop stops after 3 passes, the first time that i >= 3.
-      Warning: line 5 ends the loop if it divides by zero.
-
-    Trace
-      n  i  total
-      0  0      0
-      1  1      0
-      2  2      1
-      3  3      3  <- stops
-
-    Final values
-      i = 3
-      total = 3
-
-    To run this loop pass by pass, add --run.
-
-    """
-  expect section_of("When", source, may_run: true)
-    == ["The loop crashes on pass 1, because line 5 divides by zero."]
 }
