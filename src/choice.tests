@@ -1,5 +1,6 @@
 // Which loops are run, and which get the hint to run them.
 import ./helpers { report_of, section_of }
+import ./unrunnable { Unrunnable }
 
 test "--run is suggested just where it would run the loop" {
   (source, is_suggested) = each(
@@ -26,6 +27,17 @@ test "a loop is run if just its comparison, or an update that's replaced, is uns
     == ["n    x", "0  100  <- stops"]
   expect section_of("When", "x = 1;while x < 9:; x %= 0; x = 9", may_run: true)
     == ["The loop crashes on pass 1, because line 3 divides by zero."]
+}
+
+test "an unsolved loop is refused at its first such line, even if no pass would work that out" {
+  source = """
+    x = 1
+    while x < 9:
+        x *= 2
+        if False and (x > 1) + 1 == 2: x += 1
+        x = abs(x)
+    """
+  expect report_of(source, may_run: true) fails Unrunnable { line: 4, reason: :truth_as_number }
 }
 
 test "a solved loop that has a warning is run" {

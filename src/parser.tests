@@ -277,6 +277,7 @@ test "just the first unusual space is named, and never one in a text or a commen
   top = "i = 0\nwhile i < 9:\n"
   found = refusal(top + " print('\u{a0}', y,\u{3000}i,\u{2003}i)")
   expect found.contains("U+3000") and not found.contains("U+2003")
+  expect refusal(top + " print(\"#\u{a0}:\",\u{3000}i,\u{2003}i)") == found
 
   line = each(" y++ #?", " print('?', y)", " print('a?)", " print(f'?')", " i = '?'", "i++ # ?")
   expect refusal(top + line.replace("?", "\u{a0}")).replace("\u{a0}", "_")

@@ -52,6 +52,61 @@ test "an unsupported update is named even if its result is thrown away" {
     == ["Line 3 uses division, but x is replaced afterward.", "  line 3: x /= 2"]
 }
 
+test "a square that cancels out is solved, beside a variable that isn't" {
+  source = """
+    i = 0
+    x = 5
+    y = 1
+    while i < 3:
+        i += 1
+        x += x * (i - i) * x + i
+        y *= i
+    """
+  expect report_of(source) == """
+    Formulas, after n passes
+      i = n
+      x = (n^2 + n + 10) / 2
+
+    Left unsolved
+      y is unsolved, because a pass multiplies its old value instead of just adding to it.
+        line 7: y *= i
+
+    When it stops
+      The loop stops after 3 passes, the first time that i >= 3.
+
+    Trace
+      n  i   x
+      0  0   5
+      1  1   6
+      2  2   8
+      3  3  11  <- stops
+
+    Final values
+      i = 3
+      x = 11
+      y is unsolved
+
+    To run this loop pass by pass, add --run.
+
+    """
+}
+
+test "a line that multiplies and has an operator that's unsupported gets one of those reasons" {
+  multiplied = "a pass multiplies its old value instead of just adding to it"
+  (code, reason) = each(
+    ("x * x << 1", multiplied),
+    ("2 * x * x << 1", "line 3 uses a bit operation"),
+    ("2 * x * x << 1 * 1 * 1", multiplied),
+    ("2 * x * x << 1 + 1 * 1", "line 3 uses a bit operation"),
+    ("1 - 2 * x * x & 1 | 1", multiplied),
+    ("2 * x * x + 1 << 1", multiplied),
+    ("2 * x * x % 7", "line 3 uses a remainder"),
+    ("2 * x * x ^ 1 ^ 1", multiplied),
+  )
+  expect section_of("Left", "x = 1;while x < 9:; x = {code}")[0]
+    == "x is unsolved, because {reason}."
+}
+
 test "squarings that end in a remainder are listed, and aren't worked out" {
   source = "i = 0\nx = 0\nwhile i < 5:\n i++\n x = i\n" + " x = x * x\n".repeat(13) + " x %= 7\n"
   squarings = List.filled_by(13, i => "line {6 + i}: x = x * x").join("\n    ")

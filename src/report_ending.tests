@@ -105,6 +105,47 @@ test "a skipped equality test is pointed out, with a way to mend it" {
     == "To stop after pass 3, write `while i > 0` or `until i <= 0`."
 }
 
+test "an equality test that's skipped and then met is pointed out too" {
+  source = """
+    # A ball is thrown upward.
+    height = 0
+    speed = 8
+    last = 99
+    until height == 10:
+        last = height
+        height += speed
+        speed -= 3
+    """
+  expect report_of(source) == """
+    Formulas, after n passes
+      speed = -3*n + 8
+      height = (-3*n^2 + 19*n) / 2
+      last = (-3*n^2 + 25*n - 22) / 2  (for n >= 1; before that it's 99)
+
+    When it stops
+      The loop stops after 5 passes, the first time that height == 10.
+
+    Skipped equality test
+      Pass 2 jumps over height == 10: it goes from 8 < 10 to 13 > 10.
+      To stop after pass 2, write `while height < 10` or `until height >= 10`.
+
+    Trace
+      n  height  speed  last
+      0       0      8    99
+      1       8      5     0
+      2      13      2     8  <- skips the test
+      3      15     -1    13
+      4      14     -4    15
+      5      10     -7    14  <- stops
+
+    Final values
+      height = 10
+      speed = -7
+      last = 14
+
+    """
+}
+
 test "there's no guess about an unsolved comparison" {
   source = "x = 1;while x < 9:; x *= 2"
   expect section_of("When", source)

@@ -162,6 +162,32 @@ test "a run that stands still never stops" {
     """
 }
 
+test "`//` is a division, and never starts a comment" {
+  source = """
+    i = 0
+    step = 3
+    while i < 10:
+        i += 2 // step
+    """
+  expect report_of(source, may_run: true) == """
+    Formulas, after n passes
+      step = 3
+
+    Left unsolved
+      i is unsolved, because line 4 uses division.
+        line 4: i += 2 // step
+
+    When it stops
+      The loop never stops, because pass 1 leaves every variable as it was.
+
+    Trace
+      n  i  step
+      0  0     3
+      1  0     3
+
+    """
+}
+
 test "a run's crash takes the place of the formulas' verdict" {
   source = """
     i = 0
@@ -224,19 +250,43 @@ test "a run that gives up is followed by the usual verdict" {
 }
 
 test "a run that goes round in a circle gives up, and traces its last two passes" {
-  source = "x = 1;while x != 0:; x = -x"
-  expect section_of("When", source, may_run: true) == [
-    "The run gave up after 1,000,000 passes.",
-    "The test x == 0 is unsolved, because it depends on x.",
-    "The loop may or may not stop.",
-  ]
-  expect section_of("Skipped", source, may_run: true)[5..] == [
-    "The run made 1,000,000 such jumps in all.",
-    "To stop after pass 1, write `while x > 0` or `until x <= 0`.",
-  ]
-  expect section_of("Trace", source, may_run: true)[7..]
-    == ["      ...", "  999,999  -1  <- skips the test", "1,000,000   1  <- skips the test"]
-  expect section_of("Final", source, may_run: true).is_empty()
+  source = """
+    x = 1
+    while x != 0:
+        x = -x
+    """
+  expect report_of(source, may_run: true) == """
+    Left unsolved
+      x is unsolved, because a pass multiplies its old value instead of just adding to it.
+        line 3: x = -x
+
+    When it stops
+      The run gave up after 1,000,000 passes.
+      The test x == 0 is unsolved, because it depends on x.
+      The loop may or may not stop.
+
+    Skipped equality test
+      Pass 1 jumps over x == 0: it goes from 1 > 0 to -1 < 0.
+      Pass 2 jumps over x == 0: it goes from -1 < 0 to 1 > 0.
+      Pass 3 jumps over x == 0: it goes from 1 > 0 to -1 < 0.
+      Pass 4 jumps over x == 0: it goes from -1 < 0 to 1 > 0.
+      Pass 5 jumps over x == 0: it goes from 1 > 0 to -1 < 0.
+      The run made 1,000,000 such jumps in all.
+      To stop after pass 1, write `while x > 0` or `until x <= 0`.
+
+    Trace
+              n   x
+              0   1
+              1  -1  <- skips the test
+              2   1  <- skips the test
+              3  -1  <- skips the test
+              4   1  <- skips the test
+              5  -1  <- skips the test
+            ...
+        999,999  -1  <- skips the test
+      1,000,000   1  <- skips the test
+
+    """
 }
 
 test "a run that gives up leaves the rest to the formulas, if they solve the comparison" {
@@ -279,16 +329,43 @@ test "a run that gives up leaves the rest to the formulas, if they solve the com
 }
 
 test "the formulas' verdict keeps its warnings after a run gives up" {
-  expect section_of(
-    "When",
-    "i = 0;x = 0;while i < 9:; x = 2 ** (1 - i) // (i + 1); i++",
-    may_run: true,
-  )
-    == [
-      "The run gave up on pass 3, because line 4 has a negative exponent.",
-      "The loop stops after 9 passes, the first time that i >= 9.",
-      "Warning: line 4 ends the loop if it divides by zero.",
-    ]
+  source = "i = 0;x = 0;while i < 9:; x = 2 ** (1 - i) // (i + 1); i++"
+  expect section_of("When", source, may_run: true) == [
+    "The run gave up on pass 3, because line 4 has a negative exponent.",
+    "The loop stops after 9 passes, the first time that i >= 9.",
+    "Warning: line 4 ends the loop if it divides by zero.",
+  ]
+}
+
+test "a run gives up on zero to a negative power, which is then warned of" {
+  source = """
+    i = 0
+    while i < 5:
+        print(i ** -1)
+        i += 1
+    """
+  expect report_of(source, may_run: true) == """
+    Formulas, after n passes
+      i = n
+
+    When it stops
+      The run gave up on pass 1, because line 3 has a negative exponent.
+      The loop stops after 5 passes, the first time that i >= 5.
+      Warning: line 3 ends the loop if it raises zero to a negative power.
+
+    Trace
+      n  i
+      0  0
+      1  1
+      2  2
+      3  3
+      4  4
+      5  5  <- stops
+
+    Final values
+      i = 5
+
+    """
 }
 
 test "a solved loop's run can reach the stop, or give up and leave it to the formulas" {

@@ -179,6 +179,45 @@ test "dividing by a written number other than zero gets no warning" {
     """
 }
 
+test "the operators' ranks decide whether an operand is a written number" {
+  source = """
+    i = 0
+    while i < 2:
+        print(1 << 3 & i, i >> -(-2), i / (-2), i / .5, (-2) ** i, i ^ -1)
+        print(i / 2 ^ i)
+        print(i << 2 ^ i, i ** 2 ^ i)
+        print(i << 1 + 1, i % 0.0)
+        print(max(1, abs(2) ** i))
+        if !(1 // i) && i: print("1 << i")
+        i += 1
+    """
+  expect report_of(source) == """
+    Formulas, after n passes
+      i = n
+
+    When it stops
+      The loop stops after 2 passes, the first time that i >= 2.
+      Warning: line 4 ends the loop if it divides by zero.
+      Warning: line 5 ends the loop if it shifts by a negative amount.
+      Warning: line 5 ends the loop if it raises zero to a negative power.
+      Warning: line 6 ends the loop if it divides by zero.
+      Warning: line 6 ends the loop if it shifts by a negative amount.
+      Warning: line 7 ends the loop if a function it calls fails or exits.
+      Warning: line 7 ends the loop if it raises zero to a negative power.
+      Warning: line 8 ends the loop if it divides by zero.
+
+    Trace
+      n  i
+      0  0
+      1  1
+      2  2  <- stops
+
+    Final values
+      i = 2
+
+    """
+}
+
 test "a comment gets no warning" {
   expect section_of("When", "i = 0;while i < 1:; i++  # f(1 / i); # exit()")
     == ["The loop stops after 1 pass, the first time that i >= 1."]

@@ -43,6 +43,11 @@ test "a print's argument can have a `/` as its last step, and nothing else that 
     ("x / 2 / 2", Reason.slash),
     ("1 + x / 2", Reason.slash),
     ("-(x / 2)", Reason.slash),
+    ("x / 2 ^ x", Reason.slash),
+    ("x / 2 ** x ^ x", Reason.slash),
+    ("x / 2 << 1", Reason.slash),
+    ("x / (2 ^ x)", Reason.caret),
+    ("x ^ 2 / 2", Reason.caret),
     ("x << 1 / 2", Reason.bits),
     ("x / 2.0", Reason.decimal),
     ("abs(x / 2)", Reason.call),
