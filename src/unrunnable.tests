@@ -3,9 +3,9 @@ import ./helpers { script_of }
 // The loop begins on line 2.
 fn found_in(source: Str) -> Unrunnable? { first_in(script_of("x = 1;" + source)) }
 
-test "what can't be run is found wherever it is" {
-  (code, reason) = each(
-    ("x / 2", Reason.slash),
+// Some code that can't be run, and why. A `/` is left out, since a print can have one.
+fn never_runnable() -> (Text, Reason) {
+  each(
     ("x ^ 2", Reason.caret),
     ("x << 1", Reason.bits),
     ("x >> 1", Reason.bits),
@@ -16,12 +16,17 @@ test "what can't be run is found wherever it is" {
     ("2.0", Reason.decimal),
     ("abs(x)", Reason.call),
   )
-  arithmetic = each("?", "1 - -(?) * 2", "x % (?) + 1", "(?) ** 2", "2 ** ?").replace("?", code)
+}
+
+fn arithmetic_with(code: Str) -> Text {
+  each("?", "1 - -(?) * 2", "x % (?) + 1", "(?) ** 2", "2 ** ?").replace("?", code)
+}
+
+fn expect_found_in_every_statement(code: Str, reason: Reason) {
   (line, source) = each(
     (2, "while ? < 9:"),
     (2, "until 9 == ?:; x /= 2"),
     (3, "while x < 9:; x = ?"),
-    (3, "while x < 9:; print(x, ?)"),
     (3, "while x < 9:; print((?) / 2)"),
     (3, "while x < 9:; print(2 / (?))"),
     (3, "while x < 9:; if False and not 0 < x < ?: x /= 2"),
@@ -29,20 +34,32 @@ test "what can't be run is found wherever it is" {
     (4, "while x < 9:; if x: x++; elif ?: x++"),
     (5, "while x < 9:; if x: x++; else:;  x -= ?"),
   )
-  whole = source.replace("?", arithmetic)
-  is_accepted = whole.ends_with("print(x, x / 2)") or whole.ends_with("print(x, 2 ** x / 2)")
-  expect found_in(whole) == if is_accepted { none } else { Unrunnable { line, reason } }
+  expect found_in(source.replace("?", arithmetic_with(code))) == Unrunnable { line, reason }
+}
+
+test "what can't be run is found wherever it is" {
+  (code, reason) = never_runnable()
+  expect_found_in_every_statement(code, reason)
+  expect found_in("while x < 9:; print(x, {arithmetic_with(code)})")
+    == Unrunnable { line: 3, reason }
+}
+
+test "a `/` is found too, outside a print or on either side of a printed quotient" {
+  expect_found_in_every_statement("x / 2", :slash)
 }
 
 test "a print's argument can have a `/` as its last step, and nothing else that can't be run" {
   top = "while x < 9:; "
-  accepted = each("x / 2", "100 * x / (x + 1)", "((x / 2))", "-x // 2 / x ** 2")
+  accepted = each("x / 2", "100 * x / (x + 1)", "((x / 2))", "-x // 2 / x ** 2", "2 ** x / 2")
   expect found_in(top + "print(x, {accepted})") is none
   (argument, reason) = each(
     ("x / 2 * 100", Reason.slash),
     ("x / 2 / 2", Reason.slash),
     ("1 + x / 2", Reason.slash),
     ("-(x / 2)", Reason.slash),
+    ("1 - -(x / 2) * 2", Reason.slash),
+    ("x % (x / 2) + 1", Reason.slash),
+    ("(x / 2) ** 2", Reason.slash),
     ("x / 2 ^ x", Reason.slash),
     ("x / 2 ** x ^ x", Reason.slash),
     ("x / 2 << 1", Reason.slash),
