@@ -3,7 +3,7 @@ import big { Integer }
 import ./meaning { numbers }
 import ./program { Comparison }
 import ./script {
-  Argument, Arithmetic, Base, Condition, Factor, Link, Operator, Prefix, Problem, Term,
+  Argument, Arithmetic, Base, Condition, Operation, Link, Operator, Prefix, Problem, Term,
 }
 import ./signs { Sign }
 import ./stopping
@@ -115,7 +115,7 @@ pub fn value_of(arithmetic: Arithmetic, values: [Integer]) -> Integer {
     :sum(first, terms) => sum_of(value_of(first, values), terms, values)
     :product(first, factors) => product_of(value_of(first, values), factors, values)
     :powers(bases, exponent) => powers_of(bases, exponent, values)
-    :decimal | :call | :truth(_) => panic("a run refuses this before it starts")
+    :bitwise(_, _) | :decimal | :call | :truth(_) => panic("a run refuses this before it starts")
   }
 }
 
@@ -156,7 +156,7 @@ fn sum_of(take first: Integer, terms: [Term], values: [Integer]) -> Integer {
   total
 }
 
-fn product_of(take first: Integer, factors: [Factor], values: [Integer]) -> Integer {
+fn product_of(take first: Integer, factors: [Operation], values: [Integer]) -> Integer {
   claim if succeeds {
     result.value() == meaning.product(first.value(), factors, numbers(values))
   }
@@ -210,7 +210,7 @@ fn powers_of(bases: [Base], exponent: Arithmetic, values: [Integer]) -> Integer 
   for i, base in reverse bases {
     invariant power.value() == meaning.powers(bases[i..], exponent, numbers(values))
 
-    power = with_prefix(base.prefix, raised(operands[i], power))
+    power = with_prefix(base.prefix, apply(base.operator, operands[i], power))
   }
 
   power

@@ -2,7 +2,7 @@
 //
 // Nothing in one can change a variable, as `i++ > 3` would.
 import scan { Scanner }
-import ./expressions { Names, expected, read_sum }
+import ./expressions { Names, expected, read_arithmetic }
 import ./program { Comparison }
 import ./script { Arithmetic, Condition, Link }
 
@@ -51,10 +51,10 @@ fn read_negation(edit input: Scanner, names: Names) -> Condition {
 }
 
 fn read_comparisons(edit input: Scanner, names: Names) -> Condition {
-  first = read_sum(edit input, names, :condition)
+  first = read_arithmetic(edit input, names, :condition)
   var links = List<Link>()
   while read_comparison(edit input) is some(comparison) {
-    links.push(Link { comparison, operand: read_sum(edit input, names, :condition) })
+    links.push(Link { comparison, operand: read_arithmetic(edit input, names, :condition) })
   }
 
   if not links.is_empty() { return :comparisons(first, links) }

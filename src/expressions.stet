@@ -3,7 +3,7 @@ import big { Integer }
 import scan { Scanner }
 import unicode
 import ./conditions
-import ./script { Arithmetic, Base, Factor, Operator, Prefix, Term }
+import ./script { Arithmetic, Base, Operation, Operator, Prefix, Rank, Term }
 
 // What's wrong with a line, in words for the student.
 pub data Mistake { message: Text }
@@ -55,13 +55,25 @@ pub fn look_up(name: Str, names: Names) -> Size {
 pub fn read_expression(edit input: Scanner, names: Names) -> Arithmetic {
   max_depth 1000  // Deeper brackets could overflow the stack.
 
-  read_sum(edit input, names, :arithmetic)
+  read_arithmetic(edit input, names, :arithmetic)
 }
 
 // Only a condition can have a truth value in it.
 pub type Place = arithmetic | condition
 
-pub fn read_sum(edit input: Scanner, names: Names, place: Place) -> Arithmetic {
+// This reads the operators of the lowest rank, and each function below it reads the next rank up.
+pub fn read_arithmetic(edit input: Scanner, names: Names, place: Place) -> Arithmetic {
+  first = read_sum(edit input, names, place)
+  var operations = List<Operation>()
+  while place is :arithmetic or not conditions.is_at_connective(input) {
+    operator = eat_operator(edit input, :bitwise) else break
+    operations.push(Operation { operator, operand: read_sum(edit input, names, place) })
+  }
+
+  if operations.is_empty() { first } else { :bitwise(first, operations) }
+}
+
+fn read_sum(edit input: Scanner, names: Names, place: Place) -> Arithmetic {
   first = read_term(edit input, names, place)
   var terms = List<Term>()
   loop {
@@ -80,16 +92,22 @@ fn eat_subtraction(edit input: Scanner) -> Bool {
   not is_decrement and input.eat_token("-")
 }
 
-// `^` and the bit operations are never worked out, so it doesn't matter that they rank with `*`.
 fn read_term(edit input: Scanner, names: Names, place: Place) -> Arithmetic {
   first = read_factor(edit input, names, place)
-  var factors = List<Factor>()
-  while place is :arithmetic or not conditions.is_at_connective(input) {
-    operator = read_operator(edit input, "") else break
-    factors.push(Factor { operator, operand: read_factor(edit input, names, place) })
+  var factors = List<Operation>()
+  while eat_operator(edit input, :product) is some(operator) {
+    factors.push(Operation { operator, operand: read_factor(edit input, names, place) })
   }
 
   if factors.is_empty() { first } else { :product(first, factors) }
+}
+
+fn eat_operator(edit input: Scanner, rank: Rank) -> Operator? {
+  for operator in Operator.all {
+    if operator.rank == rank and input.eat_token(operator.symbol) { return operator }
+  }
+
+  none
 }
 
 pub fn read_operator(edit input: Scanner, suffix: Str) -> Operator? {
@@ -109,12 +127,12 @@ fn read_factor(edit input: Scanner, names: Names, place: Place) -> Arithmetic {
   loop {
     prefix = read_prefix(edit input)
     operand = read_operand(edit input, names, place)
-    if not input.eat_token("**") {
+    operator = eat_operator(edit input, :power) else {
       last: Arithmetic = if prefix is some(sign) { :prefixed(sign, operand) } else { operand }
       return if bases.is_empty() { last } else { :powers(bases, last) }
     }
 
-    bases.push(Base { prefix, operand })
+    bases.push(Base { prefix, operand, operator })
   }
 }
 

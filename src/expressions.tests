@@ -14,14 +14,29 @@ fn read(text: Str) -> Expression { outline.expression_of(written(text)) }
 test "a row of operators keeps its order, and `**` comes before a minus sign and before `*`" {
   (x, two) = (Arithmetic.variable(0), Arithmetic.number(whole(2)))
   expect written("x // 2 * x") == :product(x, [
-    Factor { operator: :floor_division, operand: two },
-    Factor { operator: :times, operand: x },
+    Operation { operator: :floor_division, operand: two },
+    Operation { operator: :times, operand: x },
   ])
 
-  bases: List<Base> = [Base { prefix: :minus, operand: x }, Base { prefix: none, operand: two }]
+  bases: List<Base> = [
+    Base { prefix: :minus, operand: x, operator: :power },
+    Base { prefix: none, operand: two, operator: :power },
+  ]
   expect written("-x ** 2 ** -x % (2)") == :product(:powers(bases, :prefixed(:minus, x)), [
-    Factor { operator: :remainder, operand: :brackets(two) },
+    Operation { operator: :remainder, operand: :brackets(two) },
   ])
+}
+
+test "a bit operation ranks below `+` and `-`, and `^` ranks with `**`" {
+  expect written("x + 1 << 2 - x & 3") == :bitwise(written("x + 1"), [
+    Operation { operator: :shift_left, operand: written("2 - x") },
+    Operation { operator: :bit_and, operand: written("3") },
+  ])
+
+  expect written("x / 2 ^ x")
+    == :product(written("x"), [Operation { operator: :division, operand: written("2 ^ x") }])
+
+  expect written("x ** 2 ^ x") is :powers([_, Base { operator: :caret, .. }], :variable(0))
 }
 
 test "times comes before plus, unless there are brackets" {

@@ -5,7 +5,7 @@
 import big { Integer }
 import ./program { Comparison }
 import ./script {
-  Argument, Arithmetic, Base, Condition, Factor, Fault, Line, Link, Operator, Prefix, Problem,
+  Argument, Arithmetic, Base, Condition, Operation, Fault, Line, Link, Operator, Prefix, Problem,
   Script, Skipping, Term,
 }
 
@@ -46,7 +46,7 @@ pub spec fn value(arithmetic: Arithmetic, state: [Int]) -> Int fails Problem {
     :sum(first, terms) => sum(value(first, state), terms, state)
     :product(first, factors) => product(value(first, state), factors, state)
     :powers(bases, exponent) => powers(bases, exponent, state)
-    :decimal | :call | :truth(_) => 0
+    :bitwise(_, _) | :decimal | :call | :truth(_) => 0
   }
 }
 
@@ -56,7 +56,7 @@ pub spec fn sum(left: Int, terms: [Term], state: [Int]) -> Int fails Problem {
   sum(step(if term.is_subtracted { left - right } else { left + right }), terms[1..], state)
 }
 
-pub spec fn product(left: Int, factors: [Factor], state: [Int]) -> Int fails Problem {
+pub spec fn product(left: Int, factors: [Operation], state: [Int]) -> Int fails Problem {
   factor = factors.first() else return left
   product(applied(factor.operator, left, value(factor.operand, state)), factors[1..], state)
 }
@@ -64,7 +64,7 @@ pub spec fn product(left: Int, factors: [Factor], state: [Int]) -> Int fails Pro
 pub spec fn powers(bases: [Base], exponent: Arithmetic, state: [Int]) -> Int fails Problem {
   base = bases.first() else return value(exponent, state)
   left = value(base.operand, state)
-  prefixed(base.prefix, power(left, powers(bases[1..], exponent, state)))
+  prefixed(base.prefix, applied(base.operator, left, powers(bases[1..], exponent, state)))
 }
 
 pub spec fn truth(condition: Condition, state: [Int]) -> Bool fails Problem {

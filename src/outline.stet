@@ -2,7 +2,7 @@
 import ./meaning { Progress }
 import ./polynomial { Pass }
 import ./program { Expression, Program, Side, Stop, Update, Value }
-import ./script { Arithmetic, Factor, Line, Prefix, Script, Term }
+import ./script { Arithmetic, Operation, Line, Prefix, Script, Term }
 
 part proofs/outline
 
@@ -82,9 +82,9 @@ pub fn expression_of(arithmetic: Arithmetic) -> Expression {
     :variable(index) => :variable(index)
     :brackets(inner) => expression_of(inner)
     :prefixed(prefix, inner) => with_prefix(prefix, expression_of(inner))
+    :bitwise(first, operations) => bitwise_of(first, operations)
     :sum(first, terms) => sum_of(first, terms)
-    :product(first, factors) => product_of(first, factors)
-    :powers(_, _) => product_of(arithmetic, [])
+    :product(_, _) | :powers(_, _) => joined(factors_in(arithmetic), :product)
     :decimal => :unsupported(:fraction)
     :call => :unsupported(:call)
     :truth(_) => :unsupported(:branch)  // Only an `if` can have one.
@@ -120,8 +120,8 @@ fn sum_of(first: Arithmetic, terms: [Term]) -> Expression {
 }
 
 // One unsupported operator leaves the whole product unsolved, so it's just one more factor.
-fn product_of(first: Arithmetic, factors: [Factor]) -> Expression {
-  claim stands_for(result, :product(first, factors))
+fn factors_of_product(first: Arithmetic, factors: [Operation]) -> List<Expression> {
+  claim are_factors_of(result, :product(first, factors))
 
   var operands = factors_in(first)
   for done, factor in factors {
@@ -147,16 +147,13 @@ fn product_of(first: Arithmetic, factors: [Factor]) -> Expression {
     }
   }
 
-  joined(operands, :product)
+  operands
 }
 
 fn factors_in(arithmetic: Arithmetic) -> List<Expression> {
-  claim every now: Views {
-    if agree(now.known, now.real) and meaning.value(arithmetic, now.real) returns number {
-      allows(total(result, :product, now.known), number)
-    }
-  }
+  claim are_factors_of(result, arithmetic)
 
+  if arithmetic is :product(first, factors) { return factors_of_product(first, factors) }
   :powers(bases, exponent) = arithmetic else return [expression_of(arithmetic)]
   var operands = List<Expression>()
   for done, base in bases {
@@ -170,6 +167,34 @@ fn factors_in(arithmetic: Arithmetic) -> List<Expression> {
   operands
 }
 
+// Each bit operator is marked by one more factor between the two terms beside it, just as a `%` is.
+// The value is unknown however its parts are grouped or signed. But the solver names the first
+// obstacle that it meets, so for `2 * x * x << 1` this grouping decides which reason is shown.
+fn bitwise_of(first: Arithmetic, operations: [Operation]) -> Expression {
+  require operations.size > 0
+  claim is_unknown(result)
+
+  var terms: List<List<Expression>> = [[]]
+  add_terms(edit terms, first)
+  for done, operation in operations {
+    invariant if done > 0 { has_mark(terms) }
+
+    terms[terms.size - 1].push(:unsupported(:bits))
+    add_terms(edit terms, operation.operand)
+  }
+
+  joined(terms.map(factors => joined(factors, :product)), :sum)
+}
+
+// Each term is a list of factors. The first of the new ones carries on the last of the old.
+fn add_terms(edit terms: List<List<Expression>>, arithmetic: Arithmetic) {
+  claim if has_mark(old terms) { has_mark(terms) }
+
+  :sum(first, others) = arithmetic else return terms[terms.size - 1].append(factors_in(arithmetic))
+  terms[terms.size - 1].append(factors_in(first))
+  for term in others { terms.push(factors_in(term.operand)) }
+}
+
 type Join = sum | product
 
 // Joins by halves, so that a long line doesn't make a deep tree.
@@ -179,6 +204,10 @@ fn joined(operands: [Expression], join: Join) -> Expression {
     result.evaluate(now.known) == total(operands, join, now.known)
   } by {
     total_splits(operands, operands.size / 2, join, now.known)
+  }
+
+  claim every operand in operands {
+    if is_unknown(operand) { is_unknown(result) }
   }
 
   if operands.size == 1 { return operands[0] }

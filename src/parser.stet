@@ -8,7 +8,7 @@ import ./hazards
 import ./prints
 import ./program { Hazard, Variable }
 import ./script {
-  Arithmetic, Condition, Factor, Line, Operator, Script, Side, Statement, Stop, Term,
+  Arithmetic, Base, Condition, Operation, Line, Operator, Script, Side, Statement, Stop, Term,
 }
 import ./spaces
 
@@ -248,13 +248,20 @@ fn read_update(code: Str, names: Names) -> Statement {
       :sum(current, [Term { is_subtracted, operand: read_expression(edit input, names) }])
     :step(amount) =>
       :sum(current, [Term { is_subtracted: false, operand: :number(big.Integer.from_int(amount)) }])
-    :apply(operator) => :product(current, [
-      Factor { operator, operand: :brackets(read_expression(edit input, names)) },
-    ])
+    :apply(operator) => applied(current, operator, :brackets(read_expression(edit input, names)))
   }
 
   if input.skip_to_token() is not none { fail expected(input, "the end of the line") }
   :update(target, value, single_spaced(code))
+}
+
+// Makes a row that has just this operator.
+fn applied(take left: Arithmetic, operator: Operator, take right: Arithmetic) -> Arithmetic {
+  match operator.rank {
+    :bitwise => :bitwise(left, [Operation { operator, operand: right }])
+    :product => :product(left, [Operation { operator, operand: right }])
+    :power => :powers([Base { prefix: none, operand: left, operator }], right)
+  }
 }
 
 type Action = assign | add(is_subtracted: Bool) | step(Int) | apply(Operator)

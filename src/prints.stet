@@ -1,7 +1,7 @@
 // Reads a print. Just its arithmetic is kept, since working that out can end the loop.
 import scan { Scanner }
 import ./expressions { Mistake, Names, expected, read_expression, read_name }
-import ./script { Argument, Arithmetic, Factor }
+import ./script { Argument, Arithmetic, Operation }
 
 const quotes = ascii_set("\"'")
 const quotes_and_hash = ascii_set("\"'#")
@@ -81,7 +81,10 @@ pub fn read_print(code: Str, names: Names) -> List<Argument>? {
 fn as_quotient(arithmetic: Arithmetic) -> Argument? {
   if arithmetic is :brackets(inner) { return as_quotient(inner) }
   :product(first, factors) = arithmetic else return none
-  some(Factor { operator: :division, operand }) = factors.last() else return none
+  some(Operation { operator: :division, operand }) = factors.last() else return none
+
+  // Python would work out the `^` of `x / 2 ^ i` after the `/`.
+  if operand is :powers(bases, _) and bases.any(base => base.operator is :caret) { return none }
   :quotient(dividend: :product(first, factors[..factors.size - 1]), divisor: operand)
 }
 

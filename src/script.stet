@@ -33,39 +33,46 @@ pub type Condition =
 // It compares the operand before it with its own.
 pub data Link { comparison: Comparison, operand: Arithmetic }
 
+// The four kinds of row are listed from the lowest rank to the highest.
 pub type Arithmetic =
   | number(Integer)
   | variable(Size)
   | brackets(Arithmetic)
   | prefixed(Prefix, Arithmetic)
+  | bitwise(first: Arithmetic, operations: List<Operation>)
   | sum(first: Arithmetic, terms: List<Term>)
-  | product(first: Arithmetic, factors: List<Factor>)
+  | product(first: Arithmetic, factors: List<Operation>)
   | powers(bases: List<Base>, exponent: Arithmetic)
   | decimal
   | call
   | truth(Condition)  // A truth value that's used as a number.
 
 pub data Term { is_subtracted: Bool, operand: Arithmetic }
-pub data Factor { operator: Operator, operand: Arithmetic }
 
-// What comes before a `**`. The prefix is for the whole power, so `-2 ** 2` is -4.
-pub data Base { prefix: Prefix?, operand: Arithmetic }
+// It's applied to all that comes before it in its row.
+pub data Operation { operator: Operator, operand: Arithmetic }
+
+// It's raised to all that comes after it. The prefix is for the whole power, so `-2 ** 2` is -4.
+pub data Base { prefix: Prefix?, operand: Arithmetic, operator: Operator }
 
 // `complement` is any run of `-` and `~` that has a `~` in it.
 pub type Prefix = minus | complement
 
+// The kind of row that an operator goes in. `+` and `-` rank between the first two.
+pub type Rank = bitwise | product | power
+
 // A symbol comes before any that it starts with. `feature` is what the solver can't follow.
-pub table Operator | symbol: Str | feature: Feature? {
-  floor_division   | "//"        | :division
-  division         | "/"         | :division
-  remainder        | "%"         | :remainder
-  power            | "**"        | :power
-  times            | "*"         | none
-  caret            | "^"         | :power
-  shift_left       | "<<"        | :bits
-  shift_right      | ">>"        | :bits
-  bit_and          | "&"         | :bits
-  bit_or           | "|"         | :bits
+pub table Operator | symbol: Str | rank: Rank | feature: Feature? {
+  power            | "**"        | :power     | :power
+  caret            | "^"         | :power     | :power
+  floor_division   | "//"        | :product   | :division
+  division         | "/"         | :product   | :division
+  remainder        | "%"         | :product   | :remainder
+  times            | "*"         | :product   | none
+  shift_left       | "<<"        | :bitwise   | :bits
+  shift_right      | ">>"        | :bitwise   | :bits
+  bit_and          | "&"         | :bitwise   | :bits
+  bit_or           | "|"         | :bitwise   | :bits
 }
 
 // Why a line can't be finished. Only the first is a crash, and the others are limits of the run.

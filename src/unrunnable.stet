@@ -59,14 +59,14 @@ fn in_arithmetic(arithmetic: Arithmetic) -> Reason? {
     :prefixed(:complement, _) => :bits
     :sum(first, terms) =>
       in_arithmetic(first) else in_any(terms, term => in_arithmetic(term.operand))
-    :product(first, factors) => in_arithmetic(first) else in_any(
-      factors,
-      factor => in_operator(factor.operator) else in_arithmetic(factor.operand),
+    :bitwise(first, operations) | :product(first, operations) => in_arithmetic(first) else in_any(
+      operations,
+      operation => in_operator(operation.operator) else in_arithmetic(operation.operand),
     )
     :powers(bases, exponent) => in_any(bases, base => if base.prefix == :complement {
       :bits
     } else {
-      in_arithmetic(base.operand)
+      in_arithmetic(base.operand) else in_operator(base.operator)
     }) else in_arithmetic(exponent)
     :decimal => :decimal
     :call => :call

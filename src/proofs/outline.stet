@@ -12,6 +12,22 @@ spec fn stands_for(expression: Expression, arithmetic: Arithmetic) -> Bool {
   }
 }
 
+spec fn are_factors_of(factors: [Expression], arithmetic: Arithmetic) -> Bool {
+  every now: Views {
+    if agree(now.known, now.real) and meaning.value(arithmetic, now.real) returns number {
+      allows(total(factors, :product, now.known), number)
+    }
+  }
+}
+
+spec fn is_unknown(expression: Expression) -> Bool {
+  every now: Views { expression.evaluate(now.known) is :unknown }
+}
+
+spec fn has_mark(terms: [List<Expression>]) -> Bool {
+  any factors in terms { factors.has(:unsupported(:bits)) }
+}
+
 spec fn combined(left: Value, right: Value, join: Join) -> Value {
   :known(x) = left else return :unknown
   :known(y) = right else return :unknown
