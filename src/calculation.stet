@@ -24,7 +24,7 @@ pub fn is_true(condition: Condition, values: [Integer]) -> Bool {
     :negation(inner) => not is_true(inner, values)
     :all_of(parts) => are_all_true(parts, values)
     :any_of(parts) => is_any_true(parts, values)
-    :exclamation => panic("a run refuses this before it starts")
+    :exclamation(_) => panic("a run refuses this before it starts")
   }
 }
 
@@ -115,7 +115,8 @@ pub fn value_of(arithmetic: Arithmetic, values: [Integer]) -> Integer {
     :sum(first, terms) => sum_of(value_of(first, values), terms, values)
     :product(first, factors) => product_of(value_of(first, values), factors, values)
     :powers(bases, exponent) => powers_of(bases, exponent, values)
-    :bitwise(_, _) | :decimal | :call | :truth(_) => panic("a run refuses this before it starts")
+    :bitwise(_, _) | :decimal(_) | :call(_) | :truth(_) =>
+      panic("a run refuses this before it starts")
   }
 }
 

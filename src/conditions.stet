@@ -40,7 +40,7 @@ fn read_negation(edit input: Scanner, names: Names) -> Condition {
   }
 
   inner = read_comparisons(edit input, names)
-  if has_exclamation { return :exclamation }
+  if has_exclamation { return :exclamation(inner) }
   if count == 0 {
     inner
   } else if count % 2 == 1 {

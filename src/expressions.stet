@@ -39,11 +39,9 @@ pub fn read_one_of(edit input: Scanner, words: [Text]) -> Text? {
   word
 }
 
-pub fn is_keyword(name: Text) -> Bool { keywords.has(name) }
-
 // Otherwise a stray keyword, as in `x = if (i)`, would pass for a function or a variable.
 pub fn refuse_keyword(name: Text) {
-  if is_keyword(name) { fail Mistake { message: "`{name}` can't be used here" } }
+  if keywords.has(name) { fail Mistake { message: "`{name}` can't be used here" } }
 }
 
 pub fn look_up(name: Str, names: Names) -> Size {
@@ -110,18 +108,6 @@ fn eat_operator(edit input: Scanner, rank: Rank) -> Operator? {
   none
 }
 
-pub fn read_operator(edit input: Scanner, suffix: Str) -> Operator? {
-  for operator in Operator.all {
-    var ahead = input
-    if ahead.eat_token(operator.symbol) and ahead.eat(suffix) {
-      input = ahead
-      return operator
-    }
-  }
-
-  none
-}
-
 fn read_factor(edit input: Scanner, names: Names, place: Place) -> Arithmetic {
   var bases = List<Base>()
   loop {
@@ -162,15 +148,7 @@ fn read_operand(edit input: Scanner, names: Names, place: Place) -> Arithmetic {
   if read_number(edit input) is some(number) { return number }
 
   name = read_dotted_name(edit input)
-  if input.eat_token("(") {
-    while not input.eat_token(")") {
-      _ = read_expression(edit input, names)
-      if not input.eat_token(",") and input.peek() != ')' { fail expected(input, "`)`") }
-    }
-
-    return :call
-  }
-
+  if input.eat_token("(") { return :call(read_arguments(edit input, names)) }
   if name.has('.') {
     fail Mistake { message: "`{name}` can't be a variable, because it has a dot in it" }
   }
@@ -178,9 +156,23 @@ fn read_operand(edit input: Scanner, names: Names, place: Place) -> Arithmetic {
   :variable(look_up(name, names))
 }
 
+// Reads from after a call's opening bracket.
+fn read_arguments(edit input: Scanner, names: Names) -> List<Arithmetic> {
+  var arguments = List<Arithmetic>()
+  while not input.eat_token(")") {
+    arguments.push(read_expression(edit input, names))
+    if not input.eat_token(",") and input.peek() != ')' { fail expected(input, "`)`") }
+  }
+
+  arguments
+}
+
 pub fn read_number(edit input: Scanner) -> Arithmetic? {
   written = try read_numeral(edit input)
-  if written.has('.') { return :decimal }
+  if written.has('.') {
+    return :decimal(is_zero: not written.bytes.any(byte => byte is '1'..='9'))
+  }
+
   number = try Integer.parse_decimal(written.replace("_", ""), written.size)
   if written.starts_with("0") and not number.is_zero() {
     fail Mistake {
@@ -192,7 +184,7 @@ pub fn read_number(edit input: Scanner) -> Arithmetic? {
 }
 
 // A number as it's written. A decimal point needs a digit on just one side, as in `.5` or `5.`.
-pub fn read_numeral(edit input: Scanner) -> Text? {
+fn read_numeral(edit input: Scanner) -> Text? {
   _ = input.skip_to_token()
   if input.rest.bytes is not ['0'..='9', ..] | ['.', '0'..='9', ..] { return none }
   start = input.offset()

@@ -1,4 +1,12 @@
-fn risks(code: Str) -> List<Risk> { in_line(code, 1).map(hazard => hazard.risk) }
+import ./helpers { script_of }
+
+// The line comes after an `if`, so that it can be an `else`, and is given a line under it if it
+// needs one.
+fn risks(code: Str) -> List<Risk> {
+  under = if code.ends_with(":") { ";  x++" } else { "" }
+  script = script_of("x = 0;x2 = 0;i = 0;while i < 9:; if x: x++; {code}{under}")
+  of(script).map(hazard => hazard.risk)
+}
 
 fn divided_by(divisor: Str) -> Text {
   place = each("x ?= #", "x = i ? #", "x=(i?#)**2", "if i ? # == 1:", "else: x += 1 ? # * i")
@@ -77,4 +85,18 @@ test "a print's texts bring no risk, and hide none" {
   expect risks(`print("1 / i", 'f(x)', "\": g(", end="%")`).is_empty()
   expect risks(`print("\\", 1 / i, "'", f(x), "'")`) == [:zero_divisor, :failed_call]
   expect risks(`print(":", print(x))`) == [:failed_call]
+}
+
+test "a risk is found in every part of a line" {
+  place = each(
+    "if !(?):",
+    "if not ! ? > 0:",
+    "if x or 0 < x < ?:",
+    "if -(x and ?) ** 2:",
+    "x = ~(?) & 1",
+    "x = 1 | 2 - ?",
+    "x = 2 ** (?)",
+    "print((?) / 2)",
+  )
+  expect risks(place.replace("?", "1 // i")) == [:zero_divisor]
 }

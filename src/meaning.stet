@@ -46,7 +46,7 @@ pub spec fn value(arithmetic: Arithmetic, state: [Int]) -> Int fails Problem {
     :sum(first, terms) => sum(value(first, state), terms, state)
     :product(first, factors) => product(value(first, state), factors, state)
     :powers(bases, exponent) => powers(bases, exponent, state)
-    :bitwise(_, _) | :decimal | :call | :truth(_) => 0
+    :bitwise(_, _) | :decimal(_) | :call(_) | :truth(_) => 0
   }
 }
 
@@ -75,7 +75,7 @@ pub spec fn truth(condition: Condition, state: [Int]) -> Bool fails Problem {
     :negation(inner) => not truth(inner, state)
     :all_of(parts) => all_true(parts, state)
     :any_of(parts) => any_true(parts, state)
-    :exclamation => false
+    :exclamation(_) => false
   }
 }
 

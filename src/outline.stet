@@ -1,4 +1,5 @@
 // Turns what's written into what the solver follows: sums, products, and marks for all the rest.
+import ./hazards
 import ./meaning { Progress }
 import ./polynomial { Pass }
 import ./program { Expression, Program, Side, Stop, Update, Value }
@@ -47,7 +48,7 @@ pub fn of(written: Script) -> Program {
     variables: written.variables,
     updates: updates_in(written.body),
     stop,
-    hazards: written.hazards,
+    hazards: hazards.of(written),
   }
 }
 
@@ -85,8 +86,8 @@ pub fn expression_of(arithmetic: Arithmetic) -> Expression {
     :bitwise(first, operations) => bitwise_of(first, operations)
     :sum(first, terms) => sum_of(first, terms)
     :product(_, _) | :powers(_, _) => joined(factors_in(arithmetic), :product)
-    :decimal => :unsupported(:fraction)
-    :call => :unsupported(:call)
+    :decimal(_) => :unsupported(:fraction)
+    :call(_) => :unsupported(:call)
     :truth(_) => :unsupported(:branch)  // Only an `if` can have one.
   }
 }

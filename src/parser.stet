@@ -4,9 +4,8 @@ import big
 import scan { Scanner }
 import ./conditions
 import ./expressions { Mistake, Names, expected, read_expression, read_name, read_one_of }
-import ./hazards
 import ./prints
-import ./program { Hazard, Variable }
+import ./program { Variable }
 import ./script {
   Arithmetic, Base, Condition, Operation, Line, Operator, Script, Side, Statement, Stop, Term,
 }
@@ -22,7 +21,6 @@ type Reader {
   names: Names = Map(),
   stop: Stop? = none,
   body: List<Line> = [],
-  hazards: List<Hazard> = [],
   loop_indent: Text = "",
   blocks: List<Block> = [],  // The loop's body, and then the branches that the last line is in.
   opener: Int? = none,       // The line that the next one has to be indented under, if any.
@@ -62,7 +60,7 @@ pub fn parse(source: [u8]) -> Script {
     message: "there's no loop. Add a line such as `while i < 10:` and indent the updates below it",
   }
 
-  Script { variables: reader.variables, stop, body: reader.body, hazards: reader.hazards }
+  Script { variables: reader.variables, stop, body: reader.body }
 }
 
 // A carriage return ends a line even by itself. Otherwise a comment would swallow the next line.
@@ -83,7 +81,6 @@ fn Reader.read_line(edit self, code: Str, line: Int) {
     }
   } else if @stop is not none {
     @read_body_line(input.rest, indent, line)
-    @hazards.append(hazards.in_line(input.rest, line))
   } else if read_one_of(edit input, line_keywords) is some(keyword) {
     if keyword is not "while" | "until" {
       fail Mistake { message: "`{keyword}` is outside the loop" }
@@ -273,7 +270,15 @@ fn read_action(edit input: Scanner) -> Action? {
   if input.eat_token("-=") { return :add(is_subtracted: true) }
   if input.eat_token("++") { return :step(1) }
   if input.eat_token("--") { return :step(-1) }
-  :apply(try expressions.read_operator(edit input, "="))
+  for operator in Operator.all {
+    var ahead = input
+    if ahead.eat_token(operator.symbol) and ahead.eat("=") {
+      input = ahead
+      return :apply(operator)
+    }
+  }
+
+  none
 }
 
 fn single_spaced(text: Str) -> Text { text.words().list().join(" ") }

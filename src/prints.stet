@@ -7,7 +7,7 @@ const quotes = ascii_set("\"'")
 const quotes_and_hash = ascii_set("\"'#")
 
 // Moves past `print(`, if that comes next. It's only a print where an update could start.
-pub fn eat_opening(edit input: Scanner) -> Bool {
+fn eat_opening(edit input: Scanner) -> Bool {
   var ahead = input
   if not ahead.eat_token("print") or not ahead.eat_token("(") { return false }
   input = ahead

@@ -1,3 +1,4 @@
+import ./hazards
 import ./helpers { refusal, script_of }
 
 const names: Names = Map.of_pairs([("x", 0), ("end", 1), ("print", 2)])
@@ -54,7 +55,7 @@ test "nothing in a text is code or a comment" {
   line = place.replace("?", "print({text}, x, sep={text})" + each("", `  # don't "mind)`))
   script = script_of("x = 0\nwhile x < 9:\n " + line)
   expect script.body.last()?.statement == :print([:plain(:variable(0))])
-  expect script.hazards.is_empty()
+  expect hazards.of(script).is_empty()
 }
 
 test "a line without a print still ends at its first #" {

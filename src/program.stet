@@ -1,5 +1,6 @@
 // A student's loop, and what it means to run it.
 import big { Integer }
+import ./hazards { Hazard }
 
 pub data Program {
   variables: List<Variable>,
@@ -16,17 +17,6 @@ pub data Update { target: Size, value: Expression, line: Int, source: Text }
 // The loop stops when this is true. It's tested before each pass.
 pub data Stop { left: Side, comparison: Comparison, right: Side, line: Int }
 pub data Side { value: Expression, source: Text }
-
-// A line that could end the loop before its comparison does.
-pub data Hazard { line: Int, risk: Risk }
-
-// A line's risks are listed in this order.
-pub table Risk           | description: Str {
-  zero_divisor           | "it divides by zero"
-  failed_call            | "a function it calls fails or exits"
-  negative_shift         | "it shifts by a negative amount"
-  zero_to_negative_power | "it raises zero to a negative power"
-}
 
 pub type Expression =
   | number(Integer)

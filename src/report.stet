@@ -2,11 +2,12 @@
 import big { Integer }
 import unicode
 import ./agreement
+import ./hazards { Hazard }
 import ./notices
 import ./outline
 import ./outlook
 import ./powers { Powers }
-import ./program { Hazard, Program, Update }
+import ./program { Program, Update }
 import ./runner { Run }
 import ./script { Script }
 import ./sequence { Sequence }

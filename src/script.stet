@@ -2,9 +2,9 @@
 //
 // A row of operators is kept as a list, so that a long line doesn't make a deep tree.
 import big { Integer }
-import ./program { Comparison, Feature, Hazard, Variable }
+import ./program { Comparison, Feature, Variable }
 
-pub data Script { variables: List<Variable>, stop: Stop, body: List<Line>, hazards: List<Hazard> }
+pub data Script { variables: List<Variable>, stop: Stop, body: List<Line> }
 
 // The loop stops when this is true. It's tested before each pass.
 pub data Stop { left: Side, comparison: Comparison, right: Side, line: Int }
@@ -28,7 +28,7 @@ pub type Condition =
   | negation(Condition)
   | all_of(List<Condition>)
   | any_of(List<Condition>)
-  | exclamation  // A `!`, and all that it may apply to.
+  | exclamation(Condition)  // A row of `!` and `not` that has a `!` in it, and what follows it.
 
 // It compares the operand before it with its own.
 pub data Link { comparison: Comparison, operand: Arithmetic }
@@ -43,8 +43,8 @@ pub type Arithmetic =
   | sum(first: Arithmetic, terms: List<Term>)
   | product(first: Arithmetic, factors: List<Operation>)
   | powers(bases: List<Base>, exponent: Arithmetic)
-  | decimal
-  | call
+  | decimal(is_zero: Bool)
+  | call(arguments: List<Arithmetic>)
   | truth(Condition)  // A truth value that's used as a number.
 
 pub data Term { is_subtracted: Bool, operand: Arithmetic }

@@ -48,7 +48,7 @@ fn in_condition(condition: Condition) -> Reason? {
       in_arithmetic(first) else in_any(links, link => in_arithmetic(link.operand))
     :negation(inner) => in_condition(inner)
     :all_of(parts) | :any_of(parts) => in_any(parts, each_part => in_condition(each_part))
-    :exclamation => :exclamation
+    :exclamation(_) => :exclamation
   }
 }
 
@@ -68,8 +68,8 @@ fn in_arithmetic(arithmetic: Arithmetic) -> Reason? {
     } else {
       in_arithmetic(base.operand) else in_operator(base.operator)
     }) else in_arithmetic(exponent)
-    :decimal => :decimal
-    :call => :call
+    :decimal(_) => :decimal
+    :call(_) => :call
     :truth(_) => :truth_as_number
   }
 }
