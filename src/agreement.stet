@@ -1,7 +1,7 @@
 // A run and the formulas share a report, so they must never contradict each other.
 import ./outline
+import ./pass { Pass }
 import ./passes { State }
-import ./polynomial { Pass }
 import ./program { Program }
 import ./runner { Run }
 import ./script { Script }

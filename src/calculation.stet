@@ -1,12 +1,10 @@
 // Works out a line's arithmetic or its condition. These fail with the first Problem that they meet.
 import big { Integer }
+import ./comparisons { compares }
 import ./meaning { numbers }
-import ./program { Comparison }
 import ./script {
   Argument, Arithmetic, Base, Condition, Operation, Link, Operator, Prefix, Problem, Term,
 }
-import ./signs { Sign }
-import ./stopping
 
 part proofs/calculation
 
@@ -79,14 +77,6 @@ fn all_compare(take first: Integer, links: [Link], values: [Integer]) -> Bool {
   }
 
   true
-}
-
-pub fn compares(left: Integer, comparison: Comparison, right: Integer) -> Bool {
-  claim result == comparison.holds(left.value(), right.value())
-
-  order = left.compare(right)
-  sign: Sign = if order < 0 { :negative } else if order == 0 { :zero } else { :positive }
-  stopping.is_met(comparison, sign)
 }
 
 // Nothing is shown, but an argument can still end the run.

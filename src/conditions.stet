@@ -2,8 +2,8 @@
 //
 // Nothing in one can change a variable, as `i++ > 3` would.
 import scan { Scanner }
+import ./comparisons { Comparison }
 import ./expressions { Names, expected, read_arithmetic }
-import ./program { Comparison }
 import ./script { Arithmetic, Condition, Link }
 
 pub fn read_condition(edit input: Scanner, names: Names) -> Condition {

@@ -1,6 +1,6 @@
 // Finds the lines that could end the loop early, which the report warns of.
+import ./comparisons { Sign }
 import ./script { Argument, Arithmetic, Base, Condition, Operator, Script, Statement }
-import ./signs { Sign }
 
 // A line that could end the loop before its comparison does.
 pub data Hazard { line: Int, risk: Risk }

@@ -1,12 +1,12 @@
 // The little that's kept of a long run: its skips, and the passes that its trace shows.
+import ./comparisons { Comparison, Jump, Remedy }
 import ./meaning { goes_on, meets, skips_on }
 import ./passes { State, is_before, is_skip }
 import ./script { Script }
-import ./skips { Jump, Remedy }
+import ./trace { first_passes }
 
 part proofs/journal
 
-const first_passes = 5
 const listed_skips = 5
 
 pub data Journal {

@@ -3,7 +3,7 @@
 // A run refuses some things before it starts. They're given any value here, and the code panics on
 // them.
 import big { Integer }
-import ./program { Comparison }
+import ./comparisons { Comparison }
 import ./script {
   Argument, Arithmetic, Base, Condition, Operation, Fault, Line, Link, Operator, Prefix, Problem,
   Script, Skipping, Term,

@@ -1,7 +1,7 @@
 // Turns what's written into what the solver follows: sums, products, and marks for all the rest.
 import ./hazards
 import ./meaning { Progress }
-import ./polynomial { Pass }
+import ./pass { Pass }
 import ./program { Expression, Program, Side, Stop, Update, Value }
 import ./script { Arithmetic, Operation, Line, Prefix, Script, Term }
 

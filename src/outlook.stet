@@ -1,5 +1,6 @@
 // What the gap between the comparison's two sides does in the long run.
-import ./polynomial { Pass, Polynomial }
+import ./pass { Pass }
+import ./polynomial { Polynomial }
 import ./sequence { Sequence }
 
 part proofs/outlook

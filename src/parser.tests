@@ -1,5 +1,6 @@
+import ./comparisons { Comparison }
 import ./helpers { program_of, refusal, verbatim_refusal, whole }
-import ./program { Comparison, Expression, Program, Update }
+import ./program { Expression, Program, Update }
 
 fn update(code: Str) -> Expression {
   program_of("x = 0\ny = 0\nuntil x > y:\n  {code}").updates[0].value

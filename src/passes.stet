@@ -1,9 +1,9 @@
 // Takes a loop from one pass to the next, by running its lines in their written order.
 import big { Integer }
 import ./calculation { is_true, value_of }
+import ./comparisons { Jump, Sides }
 import ./meaning { Progress, numbers }
 import ./script { Fault, Line, Problem, Script, Skipping }
-import ./skips { Jump, Sides }
 
 // The loop after a whole number of passes. It has a `skip` if the last one jumped over the test.
 pub data State { passes: Int, values: List<Integer>, tested: Tested, skip: Jump? }
@@ -133,10 +133,5 @@ fn run_line(line: Line, edit values: List<Integer>, skipping: Skipping) -> Skipp
 fn compare_sides(script: Script, values: [Integer]) -> Tested {
   left = value_of(script.stop.left.value, values) catch problem { return :problem(problem) }
   right = value_of(script.stop.right.value, values) catch problem { return :problem(problem) }
-  order = left.compare(right)
-  :sides(Sides {
-    left,
-    comparison: if order < 0 { :less } else if order == 0 { :equal } else { :greater },
-    right,
-  })
+  :sides(Sides.of(left, right))
 }

@@ -4,11 +4,9 @@
 // grows, and so on. So n^2, which goes 0, 1, 4, 9, is [0, 1, 2]. In this form there are no
 // fractions, and a running total just has one more number at the front.
 import big { Integer }
+import ./pass { Pass }
 
 part proofs/polynomial
-
-// A number of passes, with no upper limit, so that a claim can be about all of them.
-pub spec data Pass { number: Int } where number >= 0
 
 pub data Polynomial { differences: List<Integer> }
 

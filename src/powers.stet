@@ -1,6 +1,7 @@
 // Writes a polynomial as it's written at school, such as (n^2 + n) / 2.
 import big { Integer }
-import ./polynomial { Pass, Polynomial, choose, newton_sum }
+import ./pass { Pass }
+import ./polynomial { Polynomial, choose, newton_sum }
 
 part proofs/powers
 

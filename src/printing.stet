@@ -1,6 +1,6 @@
 // A print never changes a variable's formula.
 import ./outline { update_lines }
-import ./polynomial { Pass }
+import ./pass { Pass }
 import ./program { Program, Value }
 import ./script { Script }
 import ./solver

@@ -1,5 +1,6 @@
 // A student's loop, and what it means to run it.
 import big { Integer }
+import ./comparisons { Comparison }
 import ./hazards { Hazard }
 
 pub data Program {
@@ -35,42 +36,6 @@ pub table Feature | description: Str {
   fraction        | "uses a number with a decimal point"
   call            | "calls a function"
   branch          | "depends on an `if`"
-}
-
-// A symbol comes before any that it starts with, since the parser tries them in order.
-pub table Comparison | symbol: Str {
-  equal              | "=="
-  unequal            | "!="
-  at_most            | "<="
-  at_least           | ">="
-  less               | "<"
-  greater            | ">"
-}
-
-pub spec fn Comparison.holds(self, left: Int, right: Int) -> Bool {
-  match self {
-    :equal => left == right
-    :unequal => left != right
-    :at_most => left <= right
-    :at_least => left >= right
-    :less => left < right
-    :greater => left > right
-  }
-}
-
-pub fn Comparison.opposite(self) -> Comparison {
-  claim every left: Int {
-    every right: Int { result.holds(left, right) == not @holds(left, right) }
-  }
-
-  match self {
-    :equal => :unequal
-    :unequal => :equal
-    :at_most => :greater
-    :at_least => :less
-    :less => :at_least
-    :greater => :at_most
-  }
 }
 
 // The rest of this file is the plain way to run a loop, which the claims compare the solver with.

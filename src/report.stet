@@ -2,6 +2,7 @@
 import big { Integer }
 import unicode
 import ./agreement
+import ./comparisons { Jump, Remedy, Sides }
 import ./hazards { Hazard }
 import ./notices
 import ./outline
@@ -11,12 +12,13 @@ import ./program { Program, Update }
 import ./runner { Run }
 import ./script { Script }
 import ./sequence { Sequence }
-import ./skips { Jump, Remedy, Sides }
+import ./skips
 import ./solver { Solution }
 import ./stopping { Answer, Ending }
 import ./symbolic { Obstacle }
+import ./trace { Mark, Row }
 import ./unrunnable
-import ./values { Mark, Row }
+import ./values
 
 part report_ending, report_run, report_trace
 

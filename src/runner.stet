@@ -1,11 +1,11 @@
 // Runs a loop pass by pass, until it ends or the run has to give up.
-import ./calculation
+import ./comparisons
 import ./journal { Journal }
 import ./meaning { goes_on, stands_still }
+import ./pass { Pass }
 import ./passes { State }
-import ./polynomial { Pass }
 import ./script { Fault, Script }
-import ./values { Mark }
+import ./trace { Mark }
 
 part proofs/runner
 
@@ -101,7 +101,7 @@ fn end_at(state: State, before: State?, script: Script) -> End? {
   proof if before is some(earlier) { equal_by_value(earlier.values, state.values) }
   match state.tested {
     :problem(problem) => :fault(Fault { line: script.stop.line, problem })
-    :sides(sides) if calculation.compares(sides.left, script.stop.comparison, sides.right) =>
+    :sides(sides) if comparisons.compares(sides.left, script.stop.comparison, sides.right) =>
       :stopped
     :sides(_) if before is some(earlier) and earlier.values == state.values => :unchanged
     :sides(_) => if state.passes == max_passes { :out_of_passes } else { none }

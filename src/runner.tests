@@ -1,6 +1,5 @@
 import ./helpers { script_of, whole }
 import ./script { Problem }
-import ./skips
 
 fn run_of(source: Str) -> Run { run(script_of(source)) }
 
@@ -87,7 +86,7 @@ test "the first five skips are listed and traced, and all are counted" {
   expect journal.skip_count == 7
   expect journal.traced[6..].map(state => state.passes)
     == [9, 10, 19, 20, 29, 30, 39, 40, 49, 50, 74, 75]
-  expect journal.remedy() == skips.Remedy { pass: whole(10), stop: :at_most }
+  expect journal.remedy() == comparisons.Remedy { pass: whole(10), stop: :at_most }
 }
 
 test "only an equality test is skipped, and only between sides that were worked out" {

@@ -2,7 +2,8 @@
 //
 // A row of operators is kept as a list, so that a long line doesn't make a deep tree.
 import big { Integer }
-import ./program { Comparison, Feature, Variable }
+import ./comparisons { Comparison }
+import ./program { Feature, Variable }
 
 pub data Script { variables: List<Variable>, stop: Stop, body: List<Line> }
 

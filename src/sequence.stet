@@ -3,7 +3,8 @@
 // Those are needed when an update replaces a variable. After `last = i`, last follows i's formula,
 // but before the first pass it has whatever value it started with.
 import big { Integer }
-import ./polynomial { Pass, Polynomial }
+import ./pass { Pass }
+import ./polynomial { Polynomial }
 
 pub data Sequence { early: List<Integer>, later: Polynomial }
 

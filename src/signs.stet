@@ -3,24 +3,14 @@
 // While its slope keeps one sign, a sequence only rises, only falls or stays level, so a binary
 // search finds its changes there. The slope's own signs are found in the same way.
 import big { Integer }
-import ./polynomial { Pass }
+import ./comparisons { Sign, sign_of }
+import ./pass { Pass }
 import ./sequence { Sequence }
 
 part proofs/signs
 
-// `symbol` is how a number with that sign compares with 0.
-pub table Sign | symbol: Str {
-  negative     | "<"
-  zero         | "=="
-  positive     | ">"
-}
-
 // Passes in a row that have one sign. A stretch lasts until the next one, and the last never ends.
 pub data Stretch { first: Integer, sign: Sign }
-
-pub spec fn sign_of(value: Int) -> Sign {
-  if value < 0 { :negative } else if value == 0 { :zero } else { :positive }
-}
 
 pub spec fn is_in(n: Int, stretches: [Stretch], index: Int) -> Bool {
   0 <= index < stretches.size
@@ -102,12 +92,6 @@ fn sign_at(values: Sequence, n: Integer) -> Sign {
   claim result == sign_of(values.at(n.value()))
 
   Sign.of(values.value_at(n))
-}
-
-pub fn Sign.of(value: Integer) -> Sign {
-  claim result == sign_of(value.value())
-
-  if value.is_zero() { :zero } else if value.negative { :negative } else { :positive }
 }
 
 // Adds the changes of sign from `low` to `high`, between which the values go one way.

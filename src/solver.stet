@@ -1,7 +1,7 @@
 // Finds each variable's formula, starting with those that the others depend on.
 import big
 import graph { Graph }
-import ./polynomial { Pass }
+import ./pass { Pass }
 import ./program { Expression, Program }
 import ./sequence { Sequence }
 import ./sketches { Sketch }

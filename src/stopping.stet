@@ -1,9 +1,10 @@
 // Finds the first pass that meets the stopping comparison, or shows that there's none.
 import big { Integer }
-import ./polynomial { Pass }
-import ./program { Comparison, Expression, Program }
+import ./comparisons { Comparison, Sign, is_met, sign_of }
+import ./pass { Pass }
+import ./program { Expression, Program }
 import ./sequence { Sequence }
-import ./signs { Sign, Stretch, are_signs_of, is_in, sign_of }
+import ./signs { Stretch, are_signs_of, is_in }
 import ./sketches
 import ./solver { Outcome, are_right }
 import ./symbolic { Obstacle }
@@ -154,13 +155,6 @@ fn find_ending(program: Program, outcomes: [Outcome]) -> Ending {
   skips = if program.stop.comparison is :equal { find_skips(gap, stretches, stop) } else { [] }
 
   Ending { left, right, gap, stretches, stop, skips }
-}
-
-pub table is_met(comparison: Comparison, gap: Sign) -> Bool {
-  :equal or :at_most or :at_least   | :zero     => true
-  :unequal or :at_most or :less     | :negative => true
-  :unequal or :at_least or :greater | :positive => true
-  _                                 | _         => false
 }
 
 fn first_stop(comparison: Comparison, gap: Sequence, stretches: [Stretch]) -> Integer? {

@@ -1,6 +1,6 @@
 // Runs one pass with formulas in place of numbers, to see what it does to one variable.
 import big { Integer }
-import ./polynomial { Pass }
+import ./pass { Pass }
 import ./program { Expression, Feature, Program, Value }
 import ./sequence { Sequence }
 

@@ -1,21 +1,13 @@
 // The values that the report shows: a short trace, and those that the loop ends with.
 import big { Integer }
-import ./polynomial { Pass }
+import ./pass { Pass }
 import ./program { Program }
 import ./solver { Outcome, are_right }
 import ./stopping { Answer, is_increasing }
-
-const first_passes = 5
+import ./trace { Mark, Row, Values, first_passes }
 
 // This is shown when there's no last pass to show.
 const distant_pass = 1_000_000
-
-// These go with the program's variables, and one whose value isn't known has none.
-pub type Values = List<Integer?>
-
-pub type Mark = stop | skip
-
-pub data Row { pass: Integer, values: Values, mark: Mark? }
 
 // Just the solved variables have values, and those are what running the loop for n passes gives.
 pub spec fn are_values_after(
