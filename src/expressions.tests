@@ -60,7 +60,7 @@ test "what can't be solved is still read" {
   expect read("max(x, 2 )") == :unsupported(:call)
   expect read("random()") == :unsupported(:call)
   operator = each(Operator.all)
-  feature = operator.feature else return
+  feature = outline.feature_of(operator) else return
   expect read("x {operator.symbol} x")
     == :product(:variable(0), :product(:unsupported(feature), :variable(0)))
 }

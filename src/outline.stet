@@ -2,8 +2,8 @@
 import ./hazards
 import ./meaning { Progress }
 import ./pass { Pass }
-import ./program { Expression, Program, Side, Stop, Update, Value }
-import ./script { Arithmetic, Operation, Line, Prefix, Script, Term }
+import ./program { Expression, Feature, Program, Update, Value }
+import ./script { Arithmetic, Line, Operation, Operator, Prefix, Script, Side, Stop, Term }
 
 part proofs/outline
 
@@ -134,7 +134,7 @@ fn factors_of_product(first: Arithmetic, factors: [Operation]) -> List<Expressio
       }
     }
 
-    if factor.operator.feature is some(feature) { operands.push(:unsupported(feature)) }
+    if feature_of(factor.operator) is some(feature) { operands.push(:unsupported(feature)) }
     spec at = operands.size
     operands.append(factors_in(factor.operand))
     prove every now: Views {
@@ -149,6 +149,15 @@ fn factors_of_product(first: Arithmetic, factors: [Operation]) -> List<Expressio
   }
 
   operands
+}
+
+// What the solver can't follow in an operator.
+pub table feature_of(operator: Operator) -> Feature? {
+  :times                       => none
+  :division or :floor_division => :division
+  :remainder                   => :remainder
+  :power or :caret             => :power
+  :shift_left or :shift_right or :bit_and or :bit_or => :bits
 }
 
 fn factors_in(arithmetic: Arithmetic) -> List<Expression> {

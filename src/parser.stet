@@ -5,9 +5,9 @@ import scan { Scanner }
 import ./conditions
 import ./expressions { Mistake, Names, expected, read_expression, read_name, read_one_of }
 import ./prints
-import ./program { Variable }
 import ./script {
   Arithmetic, Base, Condition, Operation, Line, Operator, Script, Side, Statement, Stop, Term,
+  Variable,
 }
 import ./spaces
 
@@ -19,7 +19,7 @@ const line_keywords: List<Text> = ["while", "until", "if", "elif", "else"]
 type Reader {
   variables: List<Variable> = [],
   names: Names = Map(),
-  stop: Stop? = none,
+  stop: Stop<Arithmetic>? = none,
   body: List<Line> = [],
   loop_indent: Text = "",
   blocks: List<Block> = [],  // The loop's body, and then the branches that the last line is in.
@@ -124,7 +124,7 @@ fn Reader.read_start(edit self, code: Str) {
 }
 
 // A `while` loop stops when its comparison is false, so that's kept as the opposite one.
-fn read_stop(code: Str, names: Names, line: Int, is_while: Bool) -> Stop {
+fn read_stop(code: Str, names: Names, line: Int, is_while: Bool) -> Stop<Arithmetic> {
   var input = scan.new(without_outer_brackets(code.trim_suffix(":").trim()))
   left = read_side(edit input, names)
   comparison = conditions.read_comparison(edit input)
@@ -147,7 +147,7 @@ fn without_outer_brackets(text: Str) -> Str {
   inner
 }
 
-fn read_side(edit input: Scanner, names: Names) -> Side {
+fn read_side(edit input: Scanner, names: Names) -> Side<Arithmetic> {
   start = input.offset()
   value = read_expression(edit input, names)
   Side { value, source: single_spaced(input.text_since(start)) }

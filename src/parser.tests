@@ -12,10 +12,10 @@ test "a whole loop, with comments and a Windows editor's marks" {
   expect found == Program {
     variables: [Variable { name: "x", start: whole(-1000) }],
     updates: [Update { target: 0, value: :sum(x, :number(whole(2))), line: 4, source: "x += 2" }],
-    stop: program.Stop {
-      left: program.Side { value: :sum(x, :number(whole(1))), source: "x + 1" },
+    stop: Stop {
+      left: Side { value: :sum(x, :number(whole(1))), source: "x + 1" },
       comparison: :at_least,
-      right: program.Side { value: :number(whole(5)), source: "5" },
+      right: Side { value: :number(whole(5)), source: "5" },
       line: 3,
     },
     hazards: [],

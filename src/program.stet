@@ -1,23 +1,17 @@
 // A student's loop, and what it means to run it.
 import big { Integer }
-import ./comparisons { Comparison }
 import ./hazards { Hazard }
+import ./script { Stop, Variable }
 
 pub data Program {
   variables: List<Variable>,
   updates: List<Update>,
-  stop: Stop,
+  stop: Stop<Expression>,
   hazards: List<Hazard>,  // These are in line order.
 }
 
-pub data Variable { name: Text, start: Integer }
-
 // `target` is a position in the list of variables. `x += 1` is kept as `x = x + 1`.
 pub data Update { target: Size, value: Expression, line: Int, source: Text }
-
-// The loop stops when this is true. It's tested before each pass.
-pub data Stop { left: Side, comparison: Comparison, right: Side, line: Int }
-pub data Side { value: Expression, source: Text }
 
 pub type Expression =
   | number(Integer)

@@ -3,13 +3,15 @@
 // A row of operators is kept as a list, so that a long line doesn't make a deep tree.
 import big { Integer }
 import ./comparisons { Comparison }
-import ./program { Feature, Variable }
 
-pub data Script { variables: List<Variable>, stop: Stop, body: List<Line> }
+pub data Script { variables: List<Variable>, stop: Stop<Arithmetic>, body: List<Line> }
 
-// The loop stops when this is true. It's tested before each pass.
-pub data Stop { left: Side, comparison: Comparison, right: Side, line: Int }
-pub data Side { value: Arithmetic, source: Text }
+pub data Variable { name: Text, start: Integer }
+
+// The loop stops when this is true. It's tested before each pass. T is the form that its sides
+// are in, which is another in the solver's copy of the loop.
+pub data Stop<T> { left: Side<T>, comparison: Comparison, right: Side<T>, line: Int }
+pub data Side<T> { value: T, source: Text }
 
 // `depth` is how many branches it's inside. `if a: b++` is two of these, with the same number.
 pub data Line { number: Int, depth: Size, statement: Statement }
@@ -62,18 +64,18 @@ pub type Prefix = minus | complement
 // The kind of row that an operator goes in. `+` and `-` rank between the first two.
 pub type Rank = bitwise | product | power
 
-// A symbol comes before any that it starts with. `feature` is what the solver can't follow.
-pub table Operator | symbol: Str | rank: Rank | feature: Feature? {
-  power            | "**"        | :power     | :power
-  caret            | "^"         | :power     | :power
-  floor_division   | "//"        | :product   | :division
-  division         | "/"         | :product   | :division
-  remainder        | "%"         | :product   | :remainder
-  times            | "*"         | :product   | none
-  shift_left       | "<<"        | :bitwise   | :bits
-  shift_right      | ">>"        | :bitwise   | :bits
-  bit_and          | "&"         | :bitwise   | :bits
-  bit_or           | "|"         | :bitwise   | :bits
+// A symbol comes before any that it starts with.
+pub table Operator | symbol: Str | rank: Rank {
+  power            | "**"        | :power
+  caret            | "^"         | :power
+  floor_division   | "//"        | :product
+  division         | "/"         | :product
+  remainder        | "%"         | :product
+  times            | "*"         | :product
+  shift_left       | "<<"        | :bitwise
+  shift_right      | ">>"        | :bitwise
+  bit_and          | "&"         | :bitwise
+  bit_or           | "|"         | :bitwise
 }
 
 // Why a line can't be finished. Only the first is a crash, and the others are limits of the run.

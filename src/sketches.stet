@@ -4,7 +4,8 @@
 // to leave the result unsolved. This follows the same steps as symbolic.stet does, with one small
 // number in place of each formula. It finds the same obstacle, or else none.
 import big { Integer }
-import ./program { Expression, Program, Stop }
+import ./program { Expression, Program }
+import ./script { Stop }
 import ./sequence { Sequence }
 import ./solver { Outcome }
 import ./symbolic { Obstacle }
@@ -49,7 +50,7 @@ pub fn obstacle_to_variable(
   }
 }
 
-pub fn obstacle_to_comparison(stop: Stop, outcomes: [Outcome]) -> Obstacle? {
+pub fn obstacle_to_comparison(stop: Stop<Expression>, outcomes: [Outcome]) -> Obstacle? {
   sketches = List.filled_by(outcomes.size, variable => of(variable, outcomes[variable]))
   left = sketch_of(stop.left.value, sketches, stop.line)
   right = sketch_of(stop.right.value, sketches, stop.line)
