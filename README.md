@@ -139,7 +139,7 @@ A million passes of a short loop take under a second with small numbers, and a s
 ## What's proved
 These hold for every loop, and for any number of passes. They start once the loop's text has been read, and end before the answers are put into words. They show that a formula is right, but it's only tested that a loop gets one.
 
-src/program.stet defines what running a loop means for the formulas, and src/meaning.stet for `--run`. Below, a pass "meets the comparison" if it leaves a `while`'s test false, or an `until`'s true.
+src/outline.stet defines what running a loop means for the formulas, and src/meaning.stet for `--run`. Below, a pass "meets the comparison" if it leaves a `while`'s test false, or an `until`'s true.
 
 ### The formulas
 These proofs take it that an unsupported update, a print or an `if`'s condition changes no other variable, and doesn't end the loop. So a loop that would end by dividing by zero, or in a call of `exit()`, can be said never to stop. The warnings beside that verdict are only tested.

@@ -1,8 +1,8 @@
 // A run and the formulas share a report, so they must never contradict each other.
-import ./outline
+import ./outline { Outline }
+import ./outliner
 import ./pass { Pass }
 import ./passes { State }
-import ./program { Program }
 import ./runner { Run }
 import ./script { Script }
 import ./solver { Outcome }
@@ -31,8 +31,8 @@ pub spec fn holds(run: Run, outcomes: [Outcome], answer: Answer) -> Bool {
     and every state in run.journal.traced { fits_formulas(state, outcomes) }
 }
 
-pub proof fn always_holds(script: Script, program: Program, outcomes: [Outcome], answer: Answer) {
-  require every pass: Pass { outline.agrees_after(pass.number, program, script) }
-  require solver.are_right(outcomes, program), answer.is_right(program)
+pub proof fn always_holds(script: Script, outline: Outline, outcomes: [Outcome], answer: Answer) {
+  require every pass: Pass { outliner.agrees_after(pass.number, outline, script) }
+  require solver.are_right(outcomes, outline), answer.is_right(outline)
   claim if runner.run(script) returns run { holds(run, outcomes, answer) }
 }

@@ -1,6 +1,6 @@
 import ./helpers { whole }
-import ./outline
-import ./program { Expression }
+import ./outline { Expression }
+import ./outliner
 
 fn written(text: Str) -> Arithmetic {
   var input = scan.new(text)
@@ -9,7 +9,7 @@ fn written(text: Str) -> Arithmetic {
   expression
 }
 
-fn read(text: Str) -> Expression { outline.expression_of(written(text)) }
+fn read(text: Str) -> Expression { outliner.expression_of(written(text)) }
 
 test "a row of operators keeps its order, and `**` comes before a minus sign and before `*`" {
   (x, two) = (Arithmetic.variable(0), Arithmetic.number(whole(2)))
@@ -60,7 +60,7 @@ test "what can't be solved is still read" {
   expect read("max(x, 2 )") == :unsupported(:call)
   expect read("random()") == :unsupported(:call)
   operator = each(Operator.all)
-  feature = outline.feature_of(operator) else return
+  feature = outliner.feature_of(operator) else return
   expect read("x {operator.symbol} x")
     == :product(:variable(0), :product(:unsupported(feature), :variable(0)))
 }

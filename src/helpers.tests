@@ -1,8 +1,8 @@
 import big { Integer }
-import ./outline
+import ./outline { Outline }
+import ./outliner
 import ./parser
 import ./polynomial { Polynomial }
-import ./program { Program }
 import ./report
 import ./script { Script }
 
@@ -20,7 +20,7 @@ fn unfolded(source: Str) -> Text { source.replace(";", "\n") }
 
 pub fn script_of(source: Str) -> Script { parser.parse(unfolded(source)) }
 
-pub fn program_of(source: Str) -> Program { outline.of(script_of(source)) }
+pub fn outline_of(source: Str) -> Outline { outliner.outline_of(script_of(source)) }
 
 // The line's number and the message, or else "accepted". The number is 0 if no line is at fault.
 pub fn refusal(source: Str) -> Text { verbatim_refusal(unfolded(source)) }

@@ -1,5 +1,5 @@
 // Picks out the updates that the report has to name, because they couldn't be solved.
-import ./program { Expression, Feature, Program, Update }
+import ./outline { Expression, Feature, Outline, Update }
 import ./solver { Outcome, Solution }
 import ./symbolic { Obstacle }
 
@@ -30,20 +30,20 @@ pub spec fn Notice.names(self, update: Update) -> Bool {
 }
 
 // It agrees with the solver, and has only real updates of the variable that it's about.
-pub spec fn Notice.is_right(self, program: Program, outcomes: [Outcome]) -> Bool {
+pub spec fn Notice.is_right(self, outline: Outline, outcomes: [Outcome]) -> Bool {
   match self {
     :unsolved(variable, obstacle, updates) => outcomes.get(variable) == :unsolved(obstacle)
-      and every update in updates { program.updates.has(update) and update.target == variable }
-    :replaced(update, feature) => program.updates.has(update)
+      and every update in updates { outline.updates.has(update) and update.target == variable }
+    :replaced(update, feature) => outline.updates.has(update)
       and has_feature(update.value, feature)
       and outcomes.get(update.target) is some(:solved(_))
   }
 }
 
-pub fn of(program: Program, solution: Solution) -> List<Notice> {
+pub fn of(outline: Outline, solution: Solution) -> List<Notice> {
   proved require solution.has_all_in_order()
-  claim every notice in result { notice.is_right(program, solution.outcomes) }
-  claim every update in program.updates {
+  claim every notice in result { notice.is_right(outline, solution.outcomes) }
+  claim every update in outline.updates {
     if solution.outcomes.get(update.target) is some(outcome) and needs_notice(update, outcome) {
       any notice in result { notice.names(update) }
     }
@@ -51,7 +51,7 @@ pub fn of(program: Program, solution: Solution) -> List<Notice> {
 
   var notices = List<Notice>()
   for done, variable in solution.order {
-    invariant every update in program.updates {
+    invariant every update in outline.updates {
       if solution.order[..done].has(update.target)
           and solution.outcomes.get(update.target) is some(outcome)
           and needs_notice(update, outcome) {
@@ -59,21 +59,21 @@ pub fn of(program: Program, solution: Solution) -> List<Notice> {
       }
     }
 
-    notices.append(about(variable, program, solution.outcomes))
+    notices.append(about(variable, outline, solution.outcomes))
   }
 
   notices
 }
 
-fn about(variable: Size, program: Program, outcomes: [Outcome]) -> List<Notice> {
-  claim every notice in result { notice.is_right(program, outcomes) }
-  claim every update in program.updates {
+fn about(variable: Size, outline: Outline, outcomes: [Outcome]) -> List<Notice> {
+  claim every notice in result { notice.is_right(outline, outcomes) }
+  claim every update in outline.updates {
     if update.target == variable and needs_notice(update, outcomes[variable]) {
       any notice in result { notice.names(update) }
     }
   }
 
-  updates = program.updates.filter(update => update.target == variable)
+  updates = outline.updates.filter(update => update.target == variable)
   match outcomes[variable] {
     :unsolved(obstacle) => [:unsolved(variable, obstacle, updates)]
     :solved(_) =>

@@ -1,15 +1,15 @@
 import ./comparisons { Comparison }
-import ./helpers { program_of, refusal, verbatim_refusal, whole }
-import ./program { Expression, Program, Update }
+import ./helpers { outline_of, refusal, verbatim_refusal, whole }
+import ./outline { Expression, Outline, Update }
 
 fn update(code: Str) -> Expression {
-  program_of("x = 0\ny = 0\nuntil x > y:\n  {code}").updates[0].value
+  outline_of("x = 0\ny = 0\nuntil x > y:\n  {code}").updates[0].value
 }
 
 test "a whole loop, with comments and a Windows editor's marks" {
-  found = program_of("\u{feff}x = -1_000 # start\r\n\r\nuntil x  +\t1 >= 5:\r\n\tx  += 2 # go\r\n")
+  found = outline_of("\u{feff}x = -1_000 # start\r\n\r\nuntil x  +\t1 >= 5:\r\n\tx  += 2 # go\r\n")
   x = Expression.variable(0)
-  expect found == Program {
+  expect found == Outline {
     variables: [Variable { name: "x", start: whole(-1000) }],
     updates: [Update { target: 0, value: :sum(x, :number(whole(2))), line: 4, source: "x += 2" }],
     stop: Stop {
@@ -144,7 +144,7 @@ test "an update under an if is unsupported, and the others aren't" {
     "  y += 4",
     "x += 1",
   ]
-  updates = program_of("x = 0\ny = 0\nwhile x < 9:\n " + lines.join("\n ")).updates
+  updates = outline_of("x = 0\ny = 0\nwhile x < 9:\n " + lines.join("\n ")).updates
   expect updates.map(found => (found.line, found.value == :unsupported(:branch)))
     == [(6, true), (7, true), (8, true), (10, true), (11, false)]
 }

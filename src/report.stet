@@ -5,10 +5,10 @@ import ./agreement
 import ./comparisons { Jump, Remedy, Sides }
 import ./hazards { Hazard }
 import ./notices
-import ./outline
+import ./outline { Outline, Update }
+import ./outliner
 import ./outlook
 import ./powers { Powers }
-import ./program { Program, Update }
 import ./runner { Run }
 import ./script { Script }
 import ./sequence { Sequence }
@@ -24,28 +24,28 @@ part report_ending, report_run, report_trace
 
 // Fails with an Unrunnable if the loop is to be run for what's unsolved in it, and can't be.
 pub fn explain(script: Script, may_run: Bool = false) -> Text {
-  program = outline.of(script)
-  solution = solver.solve(program)
-  n = name_for_passes(program)
-  answer = stopping.answer_for(program, solution.outcomes)
-  unsolved = unsolved_lines(program, solution)
+  outline = outliner.outline_of(script)
+  solution = solver.solve(outline)
+  n = name_for_passes(outline)
+  answer = stopping.answer_for(outline, solution.outcomes)
+  unsolved = unsolved_lines(outline, solution)
   needs_run = answer is :unknown(_) or (answer is :found(_) and not unsolved.is_empty())
-  has_warning = answer is :found(_) and not program.hazards.is_empty()
+  has_warning = answer is :found(_) and not outline.hazards.is_empty()
   refusal = unrunnable.first_in(script)
   if may_run and needs_run and refusal is some(unrunnable_line) { fail unrunnable_line }
   is_worth_running = (needs_run or has_warning) and refusal is none
 
   var sections: List<Text> = [
-    section("Formulas, after {n} passes", formula_lines(program, solution, n)),
+    section("Formulas, after {n} passes", formula_lines(outline, solution, n)),
     section("Left unsolved", unsolved),
   ]
 
   if may_run and is_worth_running {
-    proof agreement.always_holds(script, program, solution.outcomes, answer)
-    sections.append(run_sections(runner.run(script), program, solution, answer, n))
+    proof agreement.always_holds(script, outline, solution.outcomes, answer)
+    sections.append(run_sections(runner.run(script), outline, solution, answer, n))
   } else {
-    sections.push(section("When it stops", answer_lines(program, answer, n)))
-    sections.append(later_sections(program, solution, answer, n))
+    sections.push(section("When it stops", answer_lines(outline, answer, n)))
+    sections.append(later_sections(outline, solution, answer, n))
     if is_worth_running { sections.push("To run this loop pass by pass, add --run.\n") }
   }
 
@@ -53,13 +53,13 @@ pub fn explain(script: Script, may_run: Bool = false) -> Text {
 }
 
 // These are the sections after "When it stops", as the formulas give them.
-fn later_sections(program: Program, solution: Solution, answer: Answer, n: Str) -> List<Text> {
-  proved require solver.are_right(solution.outcomes, program), answer.is_right(program)
+fn later_sections(outline: Outline, solution: Solution, answer: Answer, n: Str) -> List<Text> {
+  proved require solver.are_right(solution.outcomes, outline), answer.is_right(outline)
 
   [
-    section("Skipped equality test", skip_lines(program, answer)),
-    section(trace_title(answer), trace_lines(program, solution, answer, n)),
-    section("Final values", final_lines(program, solution, answer)),
+    section("Skipped equality test", skip_lines(outline, answer)),
+    section(trace_title(answer), trace_lines(outline, solution, answer, n)),
+    section("Final values", final_lines(outline, solution, answer)),
   ]
 }
 
@@ -72,19 +72,19 @@ fn section(title: Str, lines: [Text]) -> Text {
 fn number(value: Integer) -> Text { value.decimal().with_commas() }
 
 // Students often have an n of their own.
-fn name_for_passes(program: Program) -> Text {
+fn name_for_passes(outline: Outline) -> Text {
   var name = "n"
-  while program.variables.any(variable => variable.name == name) {
+  while outline.variables.any(variable => variable.name == name) {
     name = if name == "n" { "k" } else if name == "k" { "passes" } else { "{name}_" }
   }
 
   name
 }
 
-fn formula_lines(program: Program, solution: Solution, n: Str) -> List<Text> {
+fn formula_lines(outline: Outline, solution: Solution, n: Str) -> List<Text> {
   solution.order.filter_map(variable => {
     :solved(formula) = solution.outcomes[variable] else return none
-    "{program.variables[variable].name} = {written(formula, n)}"
+    "{outline.variables[variable].name} = {written(formula, n)}"
   })
 }
 
@@ -95,19 +95,19 @@ fn written(formula: Sequence, n: Str) -> Text {
   "{later}  (for {n} >= {formula.early.size}; before that it's {early})"
 }
 
-fn unsolved_lines(program: Program, solution: Solution) -> List<Text> {
+fn unsolved_lines(outline: Outline, solution: Solution) -> List<Text> {
   proved require solution.has_all_in_order()
 
   var lines = List<Text>()
-  for notice in notices.of(program, solution) {
+  for notice in notices.of(outline, solution) {
     match notice {
       :unsolved(variable, obstacle, updates) => {
-        name = program.variables[variable].name
-        lines.push("{name} is unsolved, because {reason(obstacle, program)}.")
+        name = outline.variables[variable].name
+        lines.push("{name} is unsolved, because {reason(obstacle, outline)}.")
         lines.append(updates.map(update => quoted(update)))
       }
       :replaced(update, feature) => {
-        name = program.variables[update.target].name
+        name = outline.variables[update.target].name
         lines.push("Line {update.line} {feature.description}, but {name} is replaced afterward.")
         lines.push(quoted(update))
       }
@@ -119,12 +119,12 @@ fn unsolved_lines(program: Program, solution: Solution) -> List<Text> {
 
 fn quoted(update: Update) -> Text { "  line {update.line}: {update.source}" }
 
-fn reason(obstacle: Obstacle, program: Program) -> Text {
+fn reason(obstacle: Obstacle, outline: Outline) -> Text {
   match obstacle {
     :unsupported(line, feature) => "line {line} {feature.description}"
-    :needs(variable) => "it depends on {program.variables[variable].name}"
+    :needs(variable) => "it depends on {outline.variables[variable].name}"
     :cycle(variables) => {
-      names = variables.map(variable => program.variables[variable].name)
+      names = variables.map(variable => outline.variables[variable].name)
       "{names[..names.size - 1].join(", ")} and {names[names.size - 1]} depend on each other"
     }
     :multiplied => "a pass multiplies its old value instead of just adding to it"

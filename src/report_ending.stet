@@ -1,27 +1,27 @@
 // What the report says about the loop's end.
 part of report
 
-fn answer_lines(program: Program, answer: Answer, n: Str) -> List<Text> {
-  test = compared(program, program.stop.comparison.symbol)
+fn answer_lines(outline: Outline, answer: Answer, n: Str) -> List<Text> {
+  test = compared(outline, outline.stop.comparison.symbol)
   ending = match answer {
-    :at_once => return [stop_line(program, Integer.from_int(0))]
+    :at_once => return [stop_line(outline, Integer.from_int(0))]
     :found(ending) => ending
     :unknown(obstacle) => return [
-      "The test {test} is unsolved, because {reason(obstacle, program)}.",
+      "The test {test} is unsolved, because {reason(obstacle, outline)}.",
       "The loop may or may not stop.",
     ]
   }
 
-  warnings = program.hazards.map(hazard => warning(hazard))
+  warnings = outline.hazards.map(hazard => warning(hazard))
   stop = ending.stop
     else return ["The loop never stops, because {test} is never true."]
-      + never_lines(program, ending, n)
+      + never_lines(outline, ending, n)
       + warnings
-  [stop_line(program, stop)] + warnings
+  [stop_line(outline, stop)] + warnings
 }
 
-fn stop_line(program: Program, stop: Integer) -> Text {
-  test = compared(program, program.stop.comparison.symbol)
+fn stop_line(outline: Outline, stop: Integer) -> Text {
+  test = compared(outline, outline.stop.comparison.symbol)
   if stop.is_zero() {
     return "The loop stops before its first pass, because {test} already."
   }
@@ -34,16 +34,16 @@ fn warning(hazard: Hazard) -> Text {
   "Warning: line {hazard.line} ends the loop if {hazard.risk.description}."
 }
 
-fn compared(program: Program, symbol: Str) -> Text {
-  "{program.stop.left.source} {symbol} {program.stop.right.source}"
+fn compared(outline: Outline, symbol: Str) -> Text {
+  "{outline.stop.left.source} {symbol} {outline.stop.right.source}"
 }
 
 // The reason is how the two sides compare on every pass, a stretch at a time.
-fn never_lines(program: Program, ending: Ending, n: Str) -> List<Text> {
+fn never_lines(outline: Outline, ending: Ending, n: Str) -> List<Text> {
   rows = List.filled_by(ending.stretches.size, i => {
     stretch = ending.stretches[i]
     passes = passes_from(stretch.first, ending.stretches.get(i + 1)?.first, n)
-    row: List<Text> = [passes, compared(program, stretch.sign.symbol)]
+    row: List<Text> = [passes, compared(outline, stretch.sign.symbol)]
     row
   })
 
@@ -67,23 +67,23 @@ fn passes_from(first: Integer, next: Integer?, n: Str) -> Text {
   }
 }
 
-fn skip_lines(program: Program, answer: Answer) -> List<Text> {
-  proved require answer.is_right(program)
+fn skip_lines(outline: Outline, answer: Answer) -> List<Text> {
+  proved require answer.is_right(outline)
 
   :found(ending) = answer else return []
-  remedy = skips.remedy_for(ending, proof_only(program)) else return []
-  jumps = skips.jumps_of(ending, proof_only(program))
-  jumps.map(jump => jump_line(program, jump)) + [remedy_line(program, remedy)]
+  remedy = skips.remedy_for(ending, proof_only(outline)) else return []
+  jumps = skips.jumps_of(ending, proof_only(outline))
+  jumps.map(jump => jump_line(outline, jump)) + [remedy_line(outline, remedy)]
 }
 
-fn jump_line(program: Program, jump: Jump) -> Text {
+fn jump_line(outline: Outline, jump: Jump) -> Text {
   (before, after) = (sides_text(jump.before), sides_text(jump.after))
-  "Pass {number(jump.pass)} jumps over {compared(program, "==")}: it goes from {before} to {after}."
+  "Pass {number(jump.pass)} jumps over {compared(outline, "==")}: it goes from {before} to {after}."
 }
 
-fn remedy_line(program: Program, remedy: Remedy) -> Text {
-  go_on = compared(program, remedy.stop.opposite().symbol)
-  stop = compared(program, remedy.stop.symbol)
+fn remedy_line(outline: Outline, remedy: Remedy) -> Text {
+  go_on = compared(outline, remedy.stop.opposite().symbol)
+  stop = compared(outline, remedy.stop.symbol)
   "To stop after pass {number(remedy.pass)}, write `while {go_on}` or `until {stop}`."
 }
 
@@ -91,15 +91,15 @@ fn sides_text(sides: Sides) -> Text {
   "{number(sides.left)} {sides.comparison.symbol} {number(sides.right)}"
 }
 
-fn final_lines(program: Program, solution: Solution, answer: Answer) -> List<Text> {
-  proved require solver.are_right(solution.outcomes, program), answer.is_right(program)
+fn final_lines(outline: Outline, solution: Solution, answer: Answer) -> List<Text> {
+  proved require solver.are_right(solution.outcomes, outline), answer.is_right(outline)
 
-  value_lines(program, values.at_the_end(answer, solution.outcomes, program) else return [])
+  value_lines(outline, values.at_the_end(answer, solution.outcomes, outline) else return [])
 }
 
-fn value_lines(program: Program, final: [Integer?]) -> List<Text> {
+fn value_lines(outline: Outline, final: [Integer?]) -> List<Text> {
   List.filled_by(final.size, i => {
-    name = program.variables[i].name
+    name = outline.variables[i].name
     if final[i] is some(value) { "{name} = {number(value)}" } else { "{name} is unsolved" }
   })
 }

@@ -5,15 +5,15 @@ fn trace_title(answer: Answer) -> Str {
   if answer is :unknown(_) { "Trace, if the loop gets that far" } else { "Trace" }
 }
 
-fn trace_lines(program: Program, solution: Solution, answer: Answer, n: Str) -> List<Text> {
-  proved require solver.are_right(solution.outcomes, program), answer.is_right(program)
+fn trace_lines(outline: Outline, solution: Solution, answer: Answer, n: Str) -> List<Text> {
+  proved require solver.are_right(solution.outcomes, outline), answer.is_right(outline)
 
   var names = List<Text>()
   for i, outcome in solution.outcomes {
-    if outcome is :solved(_) { names.push(program.variables[i].name) }
+    if outcome is :solved(_) { names.push(outline.variables[i].name) }
   }
 
-  table_lines(n, names, values.trace_rows(answer, solution.outcomes, proof_only(program)))
+  table_lines(n, names, values.trace_rows(answer, solution.outcomes, proof_only(outline)))
 }
 
 // `names` are those of the variables that have values in the rows.

@@ -1,4 +1,4 @@
-// A student's loop just as it's written.
+// A student's loop just as it's written. The solver works from a simpler copy, which is an Outline.
 //
 // A row of operators is kept as a list, so that a long line doesn't make a deep tree.
 import big { Integer }
@@ -9,7 +9,7 @@ pub data Script { variables: List<Variable>, stop: Stop<Arithmetic>, body: List<
 pub data Variable { name: Text, start: Integer }
 
 // The loop stops when this is true. It's tested before each pass. T is the form that its sides
-// are in, which is another in the solver's copy of the loop.
+// are in, since an Outline has the same test in its own form.
 pub data Stop<T> { left: Side<T>, comparison: Comparison, right: Side<T>, line: Int }
 pub data Side<T> { value: T, source: Text }
 

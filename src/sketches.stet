@@ -4,7 +4,7 @@
 // to leave the result unsolved. This follows the same steps as symbolic.stet does, with one small
 // number in place of each formula. It finds the same obstacle, or else none.
 import big { Integer }
-import ./program { Expression, Program }
+import ./outline { Expression, Outline }
 import ./script { Stop }
 import ./sequence { Sequence }
 import ./solver { Outcome }
@@ -28,16 +28,16 @@ pub fn of(variable: Size, outcome: Outcome) -> Sketch {
   }
 }
 
-// `start` goes with the program's variables, and `is_needed` with its updates.
+// `start` goes with the outline's variables, and `is_needed` with its updates.
 pub fn obstacle_to_variable(
   variable: Size,
-  program: Program,
+  outline: Outline,
   start: [Sketch],
   is_needed: [Bool],
 ) -> Obstacle? {
   var sketches = copy start
   sketches[variable] = :linear(factor: exactly(1), rest: exactly(0))
-  for index, update in program.updates {
+  for index, update in outline.updates {
     if is_needed[index] {
       sketches[update.target] = sketch_of(update.value, sketches, update.line)
     }

@@ -1,8 +1,8 @@
 // Finds each variable's formula, starting with those that the others depend on.
 import big
 import graph { Graph }
+import ./outline { Expression, Outline }
 import ./pass { Pass }
-import ./program { Expression, Program }
 import ./sequence { Sequence }
 import ./sketches { Sketch }
 import ./symbolic { Form, Linear, Obstacle, Snapshot, describe }
@@ -11,19 +11,19 @@ part proofs/solver
 
 pub type Outcome = solved(Sequence) | unsolved(Obstacle)
 
-// `outcomes` goes with the program's variables, and `order` is the order that they were taken in.
+// `outcomes` goes with the outline's variables, and `order` is the order that they were taken in.
 pub data Solution { outcomes: List<Outcome>, order: List<Int> }
 
 // The formula gives what running the updates gives, after any number of passes.
-pub spec fn matches_running(formula: Sequence, program: Program, variable: Int) -> Bool {
+pub spec fn matches_running(formula: Sequence, outline: Outline, variable: Int) -> Bool {
   every pass: Pass {
-    program.after_passes(pass.number).get(variable) == :known(formula.at(pass.number))
+    outline.after_passes(pass.number).get(variable) == :known(formula.at(pass.number))
   }
 }
 
-pub spec fn are_right(outcomes: [Outcome], program: Program) -> Bool {
-  outcomes.size == program.variables.size and every variable in 0..outcomes.size {
-    if outcomes[variable] is :solved(formula) { matches_running(formula, program, variable) }
+pub spec fn are_right(outcomes: [Outcome], outline: Outline) -> Bool {
+  outcomes.size == outline.variables.size and every variable in 0..outcomes.size {
+    if outcomes[variable] is :solved(formula) { matches_running(formula, outline, variable) }
   }
 }
 
@@ -32,19 +32,19 @@ pub spec fn Solution.has_all_in_order(self) -> Bool {
   every variable in 0..@outcomes.size { @order.has(variable) }
 }
 
-pub fn solve(program: Program) -> Solution {
-  claim are_right(result.outcomes, program)
+pub fn solve(outline: Outline) -> Solution {
+  claim are_right(result.outcomes, outline)
   claim result.has_all_in_order()
 
   // Until a variable is solved, it's an obstacle to anything that reads it.
   var outcomes =
-    List.filled_by(program.variables.size, variable => Outcome.unsolved(:needs(variable)))
+    List.filled_by(outline.variables.size, variable => Outcome.unsolved(:needs(variable)))
   var sketched =
     List.filled_by(outcomes.size, variable => sketches.of(variable, outcomes[variable]))
   var order = List<Int>()
-  groups = dependency_groups(program)
+  groups = dependency_groups(outline)
   for done, group in groups {
-    invariant are_right(outcomes, program)
+    invariant are_right(outcomes, outline)
     invariant every i in 0..done {
       every variable in groups[i] { order.has(variable) }
     }
@@ -53,7 +53,7 @@ pub fn solve(program: Program) -> Solution {
       outcomes[variable] = if group.size > 1 {
         :unsolved(:cycle(group))
       } else {
-        solve_variable(program, outcomes, sketched, variable)
+        solve_variable(outline, outcomes, sketched, variable)
       }
 
       sketched[variable] = sketches.of(variable, outcomes[variable])
@@ -66,14 +66,14 @@ pub fn solve(program: Program) -> Solution {
 }
 
 // Groups the variables that depend on each other. A group comes after those that it depends on.
-fn dependency_groups(program: Program) -> List<List<Int>> {
-  claim every variable in 0..program.variables.size {
+fn dependency_groups(outline: Outline) -> List<List<Int>> {
+  claim every variable in 0..outline.variables.size {
     any group in result { group.has(variable) }
   }
 
   // For each variable, the ones whose values at the start of the pass have gone into it so far.
-  var sources = List.filled_by(program.variables.size, variable => Set<Int>.of([variable]))
-  for update in program.updates {
+  var sources = List.filled_by(outline.variables.size, variable => Set<Int>.of([variable]))
+  for update in outline.updates {
     var found = Set<Int>()
     add_sources(edit found, update.value, sources)
     sources[update.target] = found
@@ -115,34 +115,34 @@ fn known_forms(outcomes: [Outcome]) -> List<Form> {
 }
 
 fn solve_variable(
-  program: Program,
+  outline: Outline,
   outcomes: [Outcome],
   sketched: [Sketch],
   variable: Size,
 ) -> Outcome {
-  proved require are_right(outcomes, program)
-  claim if result is :solved(formula) { matches_running(formula, program, variable) }
+  proved require are_right(outcomes, outline)
+  claim if result is :solved(formula) { matches_running(formula, outline, variable) }
 
-  is_needed = symbolic.updates_needed_for(variable, program)
-  if sketches.obstacle_to_variable(variable, program, sketched, is_needed) is some(obstacle) {
+  is_needed = symbolic.updates_needed_for(variable, outline)
+  if sketches.obstacle_to_variable(variable, outline, sketched, is_needed) is some(obstacle) {
     return :unsolved(obstacle)
   }
 
   var forms = known_forms(outcomes)
   forms[variable] = :linear(Linear.x())
-  effect = match symbolic.run_pass(program, forms, is_needed)[variable] {
+  effect = match symbolic.run_pass(outline, forms, is_needed)[variable] {
     :linear(linear) => linear
     :blocked(obstacle) => return :unsolved(obstacle)
   }
 
   // `effect` is what every real pass does to the variable.
   prove every now: Snapshot {
-    if is_real(now, program, variable) {
-      program.after_passes(now.pass.number + 1)[variable] == :known(effect.at(now))
+    if is_real(now, outline, variable) {
+      outline.after_passes(now.pass.number + 1)[variable] == :known(effect.at(now))
     }
   }
 
-  start = program.variables[variable].start
+  start = outline.variables[variable].start
   formula = if effect.factor.is_zero() {
     effect.rest.assigned_to(start)
   } else if effect.factor.plus(Sequence.constant(big.Integer.from_int(-1))).is_zero() {
@@ -152,33 +152,33 @@ fn solve_variable(
   }
 
   prove every pass: Pass {
-    program.after_passes(pass.number).get(variable) == :known(formula.at(pass.number))
+    outline.after_passes(pass.number).get(variable) == :known(formula.at(pass.number))
   } by {
-    matches_by_induction(program, variable, effect, formula, pass.number)
+    matches_by_induction(outline, variable, effect, formula, pass.number)
   }
 
   :solved(formula)
 }
 
 // The formula for an expression's value after each pass. Fails with an Obstacle if it has none.
-pub fn formula_of(expression: Expression, program: Program, outcomes: [Outcome]) -> Sequence {
-  proved require are_right(outcomes, program)
+pub fn formula_of(expression: Expression, outline: Outline, outcomes: [Outcome]) -> Sequence {
+  proved require are_right(outcomes, outline)
   claim if succeeds {
     every pass: Pass {
-      expression.evaluate(program.after_passes(pass.number)) == :known(result.at(pass.number))
+      expression.evaluate(outline.after_passes(pass.number)) == :known(result.at(pass.number))
     }
   }
 
   forms = known_forms(outcomes)
-  formula = match symbolic.form_of(expression, forms, program.stop.line) {
+  formula = match symbolic.form_of(expression, forms, outline.stop.line) {
     :linear(linear) => linear.rest
     :blocked(obstacle) => fail obstacle
   }
 
   prove every pass: Pass {
-    expression.evaluate(program.after_passes(pass.number)) == :known(formula.at(pass.number))
+    expression.evaluate(outline.after_passes(pass.number)) == :known(formula.at(pass.number))
   } by {
-    now = Snapshot { pass, x: 0, state: program.after_passes(pass.number) }
+    now = Snapshot { pass, x: 0, state: outline.after_passes(pass.number) }
     prove describe(forms, now)
   }
 

@@ -1,8 +1,8 @@
-import ./helpers { program_of, whole }
+import ./helpers { outline_of, whole }
 import ./model { Sample }
 
 fn solved(updates: Str) -> Solution {
-  solve(program_of("a = 1;b = 2;c = 3;until a > 0:; " + updates))
+  solve(outline_of("a = 1;b = 2;c = 3;until a > 0:; " + updates))
 }
 
 fn expect_formulas_match(sample: Sample, outcomes: [Outcome]) {
@@ -14,12 +14,12 @@ fn expect_formulas_match(sample: Sample, outcomes: [Outcome]) {
 }
 
 test "any formula matches running the loop" (sample: Sample) {
-  expect_formulas_match(sample, solve(program_of(sample.source("until a > 0:"))).outcomes)
+  expect_formulas_match(sample, solve(outline_of(sample.source("until a > 0:"))).outcomes)
 }
 
 test "a loop in the supported forms is solved in full" (generated: Sample) {
   sample = generated.solvable()
-  outcomes = solve(program_of(sample.source("until a > 0:"))).outcomes
+  outcomes = solve(outline_of(sample.source("until a > 0:"))).outcomes
   expect outcomes.all(outcome => outcome is :solved(_))
   expect_formulas_match(sample, outcomes)
 }
@@ -53,10 +53,10 @@ test "an unsolved variable doesn't hold back the others" {
 }
 
 // What the formulas themselves run into, when every update is worked out.
-fn plain_obstacle(program: Program, outcomes: [Outcome], variable: Size) -> Obstacle? {
+fn plain_obstacle(outline: Outline, outcomes: [Outcome], variable: Size) -> Obstacle? {
   var forms = known_forms(outcomes)
   forms[variable] = :linear(Linear.x())
-  match symbolic.run_pass(program, forms, List.filled(program.updates.size, true))[variable] {
+  match symbolic.run_pass(outline, forms, List.filled(outline.updates.size, true))[variable] {
     :blocked(obstacle) => obstacle
     :linear(effect) if effect.factor.is_zero() or effect.factor == Linear.x().factor => none
     :linear(_) => :multiplied
@@ -64,13 +64,13 @@ fn plain_obstacle(program: Program, outcomes: [Outcome], variable: Size) -> Obst
 }
 
 test "a sketch only finds the obstacle that the formulas would" (sample: Sample) {
-  program = program_of(sample.source("until a > 0:"))
-  outcomes = solve(program).outcomes
+  outline = outline_of(sample.source("until a > 0:"))
+  outcomes = solve(outline).outcomes
   sketched = List.filled_by(outcomes.size, variable => sketches.of(variable, outcomes[variable]))
   for variable in 0..outcomes.size {
-    is_needed = symbolic.updates_needed_for(variable, program)
-    if sketches.obstacle_to_variable(variable, program, sketched, is_needed) is some(obstacle) {
-      expect plain_obstacle(program, outcomes, variable) == obstacle
+    is_needed = symbolic.updates_needed_for(variable, outline)
+    if sketches.obstacle_to_variable(variable, outline, sketched, is_needed) is some(obstacle) {
+      expect plain_obstacle(outline, outcomes, variable) == obstacle
     }
   }
 }

@@ -1,8 +1,8 @@
 // Finds the first pass that meets the stopping comparison, or shows that there's none.
 import big { Integer }
 import ./comparisons { Comparison, Sign, is_met, sign_of }
+import ./outline { Expression, Outline }
 import ./pass { Pass }
-import ./program { Expression, Program }
 import ./sequence { Sequence }
 import ./signs { Stretch, are_signs_of, is_in }
 import ./sketches
@@ -26,30 +26,30 @@ pub type Answer =
   | unknown(Obstacle)
 
 // Running the loop for n passes gives the comparison's left side minus its right this value.
-pub spec fn has_gap(program: Program, n: Int, gap: Int) -> Bool {
-  :known(left) = program.stop.left.value.evaluate(program.after_passes(n)) else return false
-  :known(right) = program.stop.right.value.evaluate(program.after_passes(n)) else return false
+pub spec fn has_gap(outline: Outline, n: Int, gap: Int) -> Bool {
+  :known(left) = outline.stop.left.value.evaluate(outline.after_passes(n)) else return false
+  :known(right) = outline.stop.right.value.evaluate(outline.after_passes(n)) else return false
   left - right == gap
 }
 
 // Running the loop for n passes gives the comparison's sides these values.
-pub spec fn has_sides(program: Program, n: Int, left: Int, right: Int) -> Bool {
-  program.stop.left.value.evaluate(program.after_passes(n)) == :known(left)
-    and program.stop.right.value.evaluate(program.after_passes(n)) == :known(right)
+pub spec fn has_sides(outline: Outline, n: Int, left: Int, right: Int) -> Bool {
+  outline.stop.left.value.evaluate(outline.after_passes(n)) == :known(left)
+    and outline.stop.right.value.evaluate(outline.after_passes(n)) == :known(right)
 }
 
 // Running the loop for n passes makes this comparison of the two sides true.
-pub spec fn meets(program: Program, comparison: Comparison, n: Int) -> Bool {
-  :known(left) = program.stop.left.value.evaluate(program.after_passes(n)) else return false
-  :known(right) = program.stop.right.value.evaluate(program.after_passes(n)) else return false
+pub spec fn meets(outline: Outline, comparison: Comparison, n: Int) -> Bool {
+  :known(left) = outline.stop.left.value.evaluate(outline.after_passes(n)) else return false
+  :known(right) = outline.stop.right.value.evaluate(outline.after_passes(n)) else return false
   comparison.holds(left, right)
 }
 
 // The pass meets the comparison, and no earlier one does.
-pub spec fn first_meets(program: Program, comparison: Comparison, pass: Int) -> Bool {
+pub spec fn first_meets(outline: Outline, comparison: Comparison, pass: Int) -> Bool {
   pass >= 0
-    and meets(program, comparison, pass)
-    and every n in 0..pass { not meets(program, comparison, n) }
+    and meets(outline, comparison, pass)
+    and every n in 0..pass { not meets(outline, comparison, n) }
 }
 
 // The loop is still going when pass n begins.
@@ -63,96 +63,96 @@ pub spec fn jumps_zero(gap: Sequence, n: Int) -> Bool {
 }
 
 // The loop stops on the pass that it's said to, and one that's said never to stop doesn't.
-pub spec fn Ending.has_right_stop(self, program: Program) -> Bool {
+pub spec fn Ending.has_right_stop(self, outline: Outline) -> Bool {
   match @stop {
-    some(stop) => first_meets(program, program.stop.comparison, stop.value())
-    none => every pass: Pass { not meets(program, program.stop.comparison, pass.number) }
+    some(stop) => first_meets(outline, outline.stop.comparison, stop.value())
+    none => every pass: Pass { not meets(outline, outline.stop.comparison, pass.number) }
   }
 }
 
 // The sides are the running loop's.
-pub spec fn Ending.has_right_sides(self, program: Program) -> Bool {
+pub spec fn Ending.has_right_sides(self, outline: Outline) -> Bool {
   every pass: Pass {
-    has_sides(program, pass.number, @left.at(pass.number), @right.at(pass.number))
+    has_sides(outline, pass.number, @left.at(pass.number), @right.at(pass.number))
   }
 }
 
 // The reason is true: the gap is the real one, and has the signs that it's said to have.
-pub spec fn Ending.has_right_reason(self, program: Program) -> Bool {
+pub spec fn Ending.has_right_reason(self, outline: Outline) -> Bool {
   are_signs_of(@stretches, @gap)
-    and every pass: Pass { has_gap(program, pass.number, @gap.at(pass.number)) }
+    and every pass: Pass { has_gap(outline, pass.number, @gap.at(pass.number)) }
 }
 
 // The skips of an equality test are the jumps that the loop makes before it stops, in order.
 // No other test has any.
-pub spec fn Ending.has_right_skips(self, program: Program) -> Bool {
-  if program.stop.comparison is not :equal { return @skips.is_empty() }
+pub spec fn Ending.has_right_skips(self, outline: Outline) -> Bool {
+  if outline.stop.comparison is not :equal { return @skips.is_empty() }
   are_skips(@skips, @gap, @stop) and is_increasing(@skips)
 }
 
-pub spec fn Ending.is_right(self, program: Program) -> Bool {
-  @has_right_stop(program)
-    and @has_right_sides(program)
-    and @has_right_reason(program)
-    and @has_right_skips(program)
+pub spec fn Ending.is_right(self, outline: Outline) -> Bool {
+  @has_right_stop(outline)
+    and @has_right_sides(outline)
+    and @has_right_reason(outline)
+    and @has_right_skips(outline)
 }
 
 // The starting values meet the comparison. They can't if it uses something unsupported.
-pub spec fn never_runs(program: Program) -> Bool { meets(program, program.stop.comparison, 0) }
+pub spec fn never_runs(outline: Outline) -> Bool { meets(outline, outline.stop.comparison, 0) }
 
-pub spec fn Answer.is_right(self, program: Program) -> Bool {
+pub spec fn Answer.is_right(self, outline: Outline) -> Bool {
   match self {
-    :at_once => never_runs(program)
-    :found(ending) => not never_runs(program) and ending.is_right(program)
-    :unknown(_) => not never_runs(program)
+    :at_once => never_runs(outline)
+    :found(ending) => not never_runs(outline) and ending.is_right(outline)
+    :unknown(_) => not never_runs(outline)
   }
 }
 
-pub fn answer_for(program: Program, outcomes: [Outcome]) -> Answer {
-  proved require are_right(outcomes, program)
-  claim result.is_right(program)
+pub fn answer_for(outline: Outline, outcomes: [Outcome]) -> Answer {
+  proved require are_right(outcomes, outline)
+  claim result.is_right(outline)
 
-  if is_met_at_start(program) { return :at_once }
-  ending = find_ending(program, outcomes) catch obstacle { return :unknown(obstacle) }
+  if is_met_at_start(outline) { return :at_once }
+  ending = find_ending(outline, outcomes) catch obstacle { return :unknown(obstacle) }
   :found(ending)
 }
 
-fn is_met_at_start(program: Program) -> Bool {
-  claim result == never_runs(program)
+fn is_met_at_start(outline: Outline) -> Bool {
+  claim result == never_runs(outline)
 
-  left = value_at_start(program.stop.left.value, program) else return false
-  right = value_at_start(program.stop.right.value, program) else return false
-  is_met(program.stop.comparison, Sign.of(left.sub(right)))
+  left = value_at_start(outline.stop.left.value, outline) else return false
+  right = value_at_start(outline.stop.right.value, outline) else return false
+  is_met(outline.stop.comparison, Sign.of(left.sub(right)))
 }
 
 // Returns none if the expression uses something unsupported.
-fn value_at_start(expression: Expression, program: Program) -> Integer? {
-  claim expression.evaluate(program.after_passes(0))
+fn value_at_start(expression: Expression, outline: Outline) -> Integer? {
+  claim expression.evaluate(outline.after_passes(0))
     == if result is some(number) { :known(number.value()) } else { :unknown }
 
   match expression {
     :number(number) => number
-    :variable(index) => program.variables[index].start
-    :negation(inner) => (try value_at_start(inner, program)).neg()
-    :sum(left, right) => (try value_at_start(left, program)).add(try value_at_start(right, program))
+    :variable(index) => outline.variables[index].start
+    :negation(inner) => (try value_at_start(inner, outline)).neg()
+    :sum(left, right) => (try value_at_start(left, outline)).add(try value_at_start(right, outline))
     :product(left, right) =>
-      (try value_at_start(left, program)).mul(try value_at_start(right, program))
+      (try value_at_start(left, outline)).mul(try value_at_start(right, outline))
     :unsupported(_) => none
   }
 }
 
 // Fails with an Obstacle if a side of the comparison has no formula.
-fn find_ending(program: Program, outcomes: [Outcome]) -> Ending {
-  proved require are_right(outcomes, program)
-  claim if succeeds { result.is_right(program) }
+fn find_ending(outline: Outline, outcomes: [Outcome]) -> Ending {
+  proved require are_right(outcomes, outline)
+  claim if succeeds { result.is_right(outline) }
 
-  if sketches.obstacle_to_comparison(program.stop, outcomes) is some(obstacle) { fail obstacle }
-  left = solver.formula_of(program.stop.left.value, program, outcomes)
-  right = solver.formula_of(program.stop.right.value, program, outcomes)
+  if sketches.obstacle_to_comparison(outline.stop, outcomes) is some(obstacle) { fail obstacle }
+  left = solver.formula_of(outline.stop.left.value, outline, outcomes)
+  right = solver.formula_of(outline.stop.right.value, outline, outcomes)
   gap = left.plus(right.negated())
   stretches = signs.stretches_of(gap)
-  stop = first_stop(program.stop.comparison, gap, stretches)
-  skips = if program.stop.comparison is :equal { find_skips(gap, stretches, stop) } else { [] }
+  stop = first_stop(outline.stop.comparison, gap, stretches)
+  skips = if outline.stop.comparison is :equal { find_skips(gap, stretches, stop) } else { [] }
 
   Ending { left, right, gap, stretches, stop, skips }
 }

@@ -1,9 +1,9 @@
-import ./helpers { program_of, whole }
+import ./helpers { outline_of, whole }
 import ./model { Sample, Term }
 
 fn ending_of(source: Str) -> Ending {
-  program = program_of(source)
-  find_ending(program, solver.solve(program).outcomes)
+  outline = outline_of(source)
+  find_ending(outline, solver.solve(outline).outcomes)
 }
 
 fn is_true(symbol: Str, order: Int) -> Bool {

@@ -1,7 +1,7 @@
 // Runs one pass with formulas in place of numbers, to see what it does to one variable.
 import big { Integer }
+import ./outline { Expression, Feature, Outline, Value }
 import ./pass { Pass }
-import ./program { Expression, Feature, Program, Value }
 import ./sequence { Sequence }
 
 // Why a value has no formula.
@@ -20,8 +20,8 @@ pub type Form = linear(Linear) | blocked(Obstacle)
 // A moment in a real run: the passes before this one, x, and the variables' values.
 pub spec data Snapshot { pass: Pass, x: Int, state: List<Value> }
 
-pub spec fn Snapshot.after_updates(self, program: Program, count: Int) -> Snapshot {
-  Snapshot { ..self, state: program.after_updates(@state, count) }
+pub spec fn Snapshot.after_updates(self, outline: Outline, count: Int) -> Snapshot {
+  Snapshot { ..self, state: outline.after_updates(@state, count) }
 }
 
 pub spec fn Linear.at(self, now: Snapshot) -> Int {
@@ -113,9 +113,9 @@ pub fn form_of(expression: Expression, forms: [Form], line: Int) -> Form {
 }
 
 // For each update, whether its result goes into this variable's value at the end of the pass.
-pub fn updates_needed_for(variable: Size, program: Program) -> List<Bool> {
-  var is_needed = List.filled(program.updates.size, false), wanted = Set<Size>.of([variable])
-  for index, update in reverse program.updates {
+pub fn updates_needed_for(variable: Size, outline: Outline) -> List<Bool> {
+  var is_needed = List.filled(outline.updates.size, false), wanted = Set<Size>.of([variable])
+  for index, update in reverse outline.updates {
     if not wanted.has(update.target) { continue }
     is_needed[index] = true
     _ = wanted.swap_remove(update.target)
@@ -139,18 +139,18 @@ fn add_variables(edit found: Set<Size>, expression: Expression) {
 
 // Takes the variables' forms from the start of a pass to its end. An update that isn't needed could
 // have any degree, so it isn't worked out, and leaves its variable with no form.
-pub fn run_pass(program: Program, start: [Form], is_needed: [Bool]) -> List<Form> {
+pub fn run_pass(outline: Outline, start: [Form], is_needed: [Bool]) -> List<Form> {
   claim result.size == start.size
   claim every now: Snapshot {
     if describe(start, now) {
-      describe(result, now.after_updates(program, program.updates.size))
+      describe(result, now.after_updates(outline, outline.updates.size))
     }
   }
 
   var forms = copy start
-  for done, update in program.updates {
+  for done, update in outline.updates {
     invariant every now: Snapshot {
-      if describe(start, now) { describe(forms, now.after_updates(program, done)) }
+      if describe(start, now) { describe(forms, now.after_updates(outline, done)) }
     }
 
     forms[update.target] = if is_needed[done] {

@@ -1,13 +1,13 @@
-import ./helpers { program_of, whole }
+import ./helpers { outline_of, whole }
 
 // What one pass does to x, when i is the pass number and u is unsolved.
 fn effect(updates: Str) -> Form {
-  program = loop_with(updates)
+  outline = loop_with(updates)
   start: List<Form> = [:linear(Linear.x()), :linear(Linear.of(count())), :blocked(:needs(2))]
-  run_pass(program, start, updates_needed_for(0, program))[0]
+  run_pass(outline, start, updates_needed_for(0, outline))[0]
 }
 
-fn loop_with(updates: Str) -> Program { program_of("x = 0;i = 0;u = 0;until x > 0:; " + updates) }
+fn loop_with(updates: Str) -> Outline { outline_of("x = 0;i = 0;u = 0;until x > 0:; " + updates) }
 
 fn fixed(n: Int) -> Sequence { Sequence.constant(whole(n)) }
 fn count() -> Sequence { fixed(1).added_to(whole(0)) }
@@ -32,7 +32,7 @@ test "an obstacle is passed on" {
 }
 
 test "an update is needed just if its result goes into the variable's" {
-  program = loop_with("x *= x; i++; u = i; u++; x = -(2 * i); x += 1; i++")
-  expect updates_needed_for(0, program) == [false, true, false, false, true, true, false]
-  expect updates_needed_for(2, program) == [false, true, true, true, false, false, false]
+  outline = loop_with("x *= x; i++; u = i; u++; x = -(2 * i); x += 1; i++")
+  expect updates_needed_for(0, outline) == [false, true, false, false, true, true, false]
+  expect updates_needed_for(2, outline) == [false, true, true, true, false, false, false]
 }

@@ -1,7 +1,7 @@
 // The values that the report shows: a short trace, and those that the loop ends with.
 import big { Integer }
+import ./outline { Outline }
 import ./pass { Pass }
-import ./program { Program }
 import ./solver { Outcome, are_right }
 import ./stopping { Answer, is_increasing }
 import ./trace { Mark, Row, Values, first_passes }
@@ -13,12 +13,12 @@ const distant_pass = 1_000_000
 pub spec fn are_values_after(
   n: Int,
   values: [Integer?],
-  program: Program,
+  outline: Outline,
   outcomes: [Outcome],
 ) -> Bool {
   values.size == outcomes.size and every i in 0..values.size {
     (values[i] is not none) == (outcomes[i] is :solved(_))
-      and if values[i] is some(value) { program.after_passes(n).get(i) == :known(value.value()) }
+      and if values[i] is some(value) { outline.after_passes(n).get(i) == :known(value.value()) }
   }
 }
 
@@ -50,34 +50,34 @@ pub spec fn is_traced(n: Int, answer: Answer) -> Bool {
 }
 
 // Returns none unless the loop is known to stop.
-pub fn at_the_end(answer: Answer, outcomes: [Outcome], program: Program) -> Values? {
-  proved require are_right(outcomes, program), answer.is_right(program)
+pub fn at_the_end(answer: Answer, outcomes: [Outcome], outline: Outline) -> Values? {
+  proved require are_right(outcomes, outline), answer.is_right(outline)
   claim (result is not none)
     == (answer is :at_once or (answer is :found(ending) and ending.stop is not none))
-  claim if result is some(values) and not stopping.never_runs(program) {
+  claim if result is some(values) and not stopping.never_runs(outline) {
     every pass: Pass {
-      if stopping.first_meets(program, program.stop.comparison, pass.number) {
-        are_values_after(pass.number, values, program, outcomes)
+      if stopping.first_meets(outline, outline.stop.comparison, pass.number) {
+        are_values_after(pass.number, values, outline, outcomes)
       }
     }
   }
 
   // A loop that never runs ends as it started, whether or not its variables are solved.
-  claim if stopping.never_runs(program) {
+  claim if stopping.never_runs(outline) {
     result is some(values)
-      and values.size == program.variables.size
-      and every i in 0..values.size { values[i] == program.variables[i].start }
+      and values.size == outline.variables.size
+      and every i in 0..values.size { values[i] == outline.variables[i].start }
   }
 
   if answer is :at_once {
-    return program.variables.map(variable => some(variable.start))
+    return outline.variables.map(variable => some(variable.start))
   }
 
-  values_after(try last_pass(answer), outcomes, proof_only(program))
+  values_after(try last_pass(answer), outcomes, proof_only(outline))
 }
 
-pub fn trace_rows(answer: Answer, outcomes: [Outcome], program: ProofOnly<Program>) -> List<Row> {
-  proved require are_right(outcomes, program), answer.is_right(program)
+pub fn trace_rows(answer: Answer, outcomes: [Outcome], outline: ProofOnly<Outline>) -> List<Row> {
+  proved require are_right(outcomes, outline), answer.is_right(outline)
 
   // It has the passes that it should and no others, once each and in order.
   claim every row in result { is_traced(row.pass.value(), answer) }
@@ -91,7 +91,7 @@ pub fn trace_rows(answer: Answer, outcomes: [Outcome], program: ProofOnly<Progra
 
   // Each row has the running loop's values, and is marked just if its pass stops or skips.
   claim every row in result {
-    are_values_after(row.pass.value(), row.values, program, outcomes)
+    are_values_after(row.pass.value(), row.values, outline, outcomes)
       and (row.mark == :stop) == stops_on(row.pass.value(), answer)
       and (row.mark == :skip) == skips_on(row.pass.value(), answer)
   }
@@ -99,15 +99,15 @@ pub fn trace_rows(answer: Answer, outcomes: [Outcome], program: ProofOnly<Progra
   // It never shows a pass that a loop with a known ending doesn't get to.
   claim if answer is not :unknown(_) {
     every row in result {
-      every n in 0..row.pass.value() { not stopping.meets(program, program.stop.comparison, n) }
+      every n in 0..row.pass.value() { not stopping.meets(outline, outline.stop.comparison, n) }
     }
   }
 
-  passes = in_order(passes_to_trace(answer, program))
+  passes = in_order(passes_to_trace(answer, outline))
   List.filled_by(passes.size, i => Row {
     pass: passes[i],
-    values: values_after(passes[i], outcomes, program),
-    mark: mark_for(passes[i], answer, program),
+    values: values_after(passes[i], outcomes, outline),
+    mark: mark_for(passes[i], answer, outline),
   })
 }
 
@@ -119,9 +119,9 @@ fn last_pass(answer: Answer) -> Integer? {
   }
 }
 
-fn values_after(passes: Integer, outcomes: [Outcome], program: ProofOnly<Program>) -> Values {
-  proved require are_right(outcomes, program), passes.value() >= 0
-  claim are_values_after(passes.value(), result, program, outcomes)
+fn values_after(passes: Integer, outcomes: [Outcome], outline: ProofOnly<Outline>) -> Values {
+  proved require are_right(outcomes, outline), passes.value() >= 0
+  claim are_values_after(passes.value(), result, outline, outcomes)
 
   List.filled_by(outcomes.size, i => match outcomes[i] {
     :solved(formula) => some(formula.value_at(passes))
@@ -134,22 +134,22 @@ spec fn has_pass(passes: [Integer], n: Int) -> Bool {
 }
 
 // They're in no order, and some may be repeated.
-fn passes_to_trace(answer: Answer, program: ProofOnly<Program>) -> List<Integer> {
-  proved require answer.is_right(program)
+fn passes_to_trace(answer: Answer, outline: ProofOnly<Outline>) -> List<Integer> {
+  proved require answer.is_right(outline)
   claim every pass in result { pass.value() >= 0 and is_traced(pass.value(), answer) }
   claim every pass: Pass {
     if is_traced(pass.number, answer) { has_pass(result, pass.number) }
   }
 
-  passes = early_and_skipping_passes(answer, program)
+  passes = early_and_skipping_passes(answer, outline)
   match last_pass(answer) {
     some(stop) => up_to(stop, with_pass(with_pass(passes, stop.sub_int(1)), stop))
     none => with_pass(passes, Integer.from_int(distant_pass))
   }
 }
 
-fn early_and_skipping_passes(answer: Answer, program: ProofOnly<Program>) -> List<Integer> {
-  proved require answer.is_right(program)
+fn early_and_skipping_passes(answer: Answer, outline: ProofOnly<Outline>) -> List<Integer> {
+  proved require answer.is_right(outline)
   claim every pass in result {
     pass.value() >= 0 and is_early_or_by_a_skip(pass.value(), answer)
   }
@@ -211,8 +211,8 @@ fn in_order(passes: [Integer]) -> List<Integer> {
   sorted
 }
 
-fn mark_for(pass: Integer, answer: Answer, program: ProofOnly<Program>) -> Mark? {
-  proved require answer.is_right(program)
+fn mark_for(pass: Integer, answer: Answer, outline: ProofOnly<Outline>) -> Mark? {
+  proved require answer.is_right(outline)
   claim (result == :stop) == stops_on(pass.value(), answer)
   claim (result == :skip) == skips_on(pass.value(), answer)
 

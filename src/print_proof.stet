@@ -1,7 +1,7 @@
-// A print never changes a variable's formula.
-import ./outline { update_lines }
+// Proves that a print never changes a variable's formula.
+import ./outline { Outline, Value }
+import ./outliner { update_lines }
 import ./pass { Pass }
-import ./program { Program, Value }
 import ./script { Script }
 import ./solver
 
@@ -15,23 +15,24 @@ pub spec fn have_same_updates(a: Script, b: Script) -> Bool {
 
 pub proof fn changes_no_formula(plain: Script, printing: Script, variable: Int, pass: Pass) {
   require have_same_updates(plain, printing)
-  claim if solver.solve(outline.of(plain)).outcomes.get(variable) is some(:solved(before))
-      and solver.solve(outline.of(printing)).outcomes.get(variable) is some(:solved(after)) {
+  claim if solver.solve(outliner.outline_of(plain)).outcomes.get(variable) is some(:solved(before))
+      and solver.solve(outliner.outline_of(printing)).outcomes.get(variable)
+        is some(:solved(after)) {
     before.at(pass.number) == after.at(pass.number)
   }
 
-  if outline.of(plain) returns a and outline.of(printing) returns b {
+  if outliner.outline_of(plain) returns a and outliner.outline_of(printing) returns b {
     same_after_passes(a, b, pass.number)
   }
 }
 
-spec fn are_alike(a: Program, b: Program) -> Bool {
+spec fn are_alike(a: Outline, b: Outline) -> Bool {
   a.variables == b.variables and a.updates.size == b.updates.size and every i in 0..a.updates.size {
     a.updates[i].target == b.updates[i].target and a.updates[i].value == b.updates[i].value
   }
 }
 
-proof fn same_after_passes(a: Program, b: Program, n: Int) {
+proof fn same_after_passes(a: Outline, b: Outline, n: Int) {
   require are_alike(a, b)
   claim a.after_passes(n) == b.after_passes(n)
 
@@ -41,7 +42,7 @@ proof fn same_after_passes(a: Program, b: Program, n: Int) {
   }
 }
 
-proof fn same_after_updates(a: Program, b: Program, state: [Value], count: Int) {
+proof fn same_after_updates(a: Outline, b: Outline, state: [Value], count: Int) {
   require are_alike(a, b)
   claim a.after_updates(state, count) == b.after_updates(state, count)
 

@@ -1,5 +1,5 @@
 // Why whatever the outline knows is what running the written lines gives.
-part of outline
+part of outliner
 
 // The variables at some moment, as they really are and as the outline knows them.
 spec data Views { real: List<Int>, known: List<Value> }
@@ -72,32 +72,32 @@ spec fn are_updates_of(updates: [Update], body: [Line], count: Int) -> Bool {
 }
 
 // A pass that agrees before line `at` still does at its end.
-proof fn lines_agree(program: Program, body: [Line], at: Int, now: Progress, start: [Value]) {
-  require are_updates_of(program.updates, body, body.size), 0 <= at <= body.size
-  require agree(program.after_updates(start, updates_among(body, at)), now.state)
+proof fn lines_agree(outline: Outline, body: [Line], at: Int, now: Progress, start: [Value]) {
+  require are_updates_of(outline.updates, body, body.size), 0 <= at <= body.size
+  require agree(outline.after_updates(start, updates_among(body, at)), now.state)
   decreases body.size - at
   claim if meaning.after_lines(body[at..], now) returns state {
-    agree(program.after_updates(start, program.updates.size), state)
+    agree(outline.after_updates(start, outline.updates.size), state)
   }
 
   if at < body.size and meaning.after_line(body[at], now) returns after {
-    lines_agree(program, body, at + 1, after, start)
+    lines_agree(outline, body, at + 1, after, start)
   }
 }
 
-proof fn passes_agree(program: Program, written: Script, n: Int) {
-  require program.variables == written.variables
-  require are_updates_of(program.updates, written.body, written.body.size)
-  claim if meaning.after_passes(written, n) returns state { agree(program.after_passes(n), state) }
+proof fn passes_agree(outline: Outline, written: Script, n: Int) {
+  require outline.variables == written.variables
+  require are_updates_of(outline.updates, written.body, written.body.size)
+  claim if meaning.after_passes(written, n) returns state { agree(outline.after_passes(n), state) }
 
   if n > 0 and meaning.after_passes(written, n - 1) returns before {
-    passes_agree(program, written, n - 1)
+    passes_agree(outline, written, n - 1)
     lines_agree(
-      program,
+      outline,
       written.body,
       0,
       Progress { state: before, skipping: :nothing },
-      program.after_passes(n - 1),
+      outline.after_passes(n - 1),
     )
   }
 }

@@ -1,81 +1,0 @@
-// A student's loop, and what it means to run it.
-import big { Integer }
-import ./hazards { Hazard }
-import ./script { Stop, Variable }
-
-pub data Program {
-  variables: List<Variable>,
-  updates: List<Update>,
-  stop: Stop<Expression>,
-  hazards: List<Hazard>,  // These are in line order.
-}
-
-// `target` is a position in the list of variables. `x += 1` is kept as `x = x + 1`.
-pub data Update { target: Size, value: Expression, line: Int, source: Text }
-
-pub type Expression =
-  | number(Integer)
-  | variable(Size)
-  | negation(Expression)
-  | sum(Expression, Expression)
-  | product(Expression, Expression)
-  | unsupported(Feature)
-
-// What can be read but not solved.
-pub table Feature | description: Str {
-  division        | "uses division"
-  remainder       | "uses a remainder"
-  power           | "uses a power (write a square as i * i)"
-  bits            | "uses a bit operation"
-  fraction        | "uses a number with a decimal point"
-  call            | "calls a function"
-  branch          | "depends on an `if`"
-}
-
-// The rest of this file is the plain way to run a loop, which the claims compare the solver with.
-// An unsupported expression is unknown, and so is anything that's worked out from one.
-pub spec type Value = known(Int) | unknown
-
-pub spec fn Expression.evaluate(self, state: [Value]) -> Value {
-  match self {
-    :number(number) => :known(number.value())
-    :variable(index) => state.get(index) else :unknown
-    :negation(inner) => {
-      :known(x) = inner.evaluate(state) else return :unknown
-      :known(-x)
-    }
-    :sum(left, right) => {
-      :known(x) = left.evaluate(state) else return :unknown
-      :known(y) = right.evaluate(state) else return :unknown
-      :known(x + y)
-    }
-    :product(left, right) => {
-      :known(x) = left.evaluate(state) else return :unknown
-      :known(y) = right.evaluate(state) else return :unknown
-      :known(x * y)
-    }
-    :unsupported(_) => :unknown
-  }
-}
-
-// Runs the first `count` updates, in their written order.
-pub spec fn Program.after_updates(self, state: [Value], count: Int) -> [Value] {
-  claim result.size == state.size
-
-  if count <= 0 or count > @updates.size { return state }
-  earlier = @after_updates(state, count - 1)
-  update = @updates[count - 1]
-  if update.target >= earlier.size { return earlier }
-  earlier.with_item_at(update.target, update.value.evaluate(earlier))
-}
-
-// The value of each variable after n passes.
-pub spec fn Program.after_passes(self, n: Int) -> [Value] {
-  claim result.size == @variables.size
-
-  if n <= 0 {
-    return @variables.map(variable => Value.known(variable.start.value()))
-  }
-
-  @after_updates(@after_passes(n - 1), @updates.size)
-}
