@@ -1,6 +1,4 @@
-// Which loops are run, and which get the hint to run them.
 import ./helpers { report_of, section_of }
-import ./unrunnable { Unrunnable }
 
 test "--run is suggested just where it would run the loop" {
   (source, is_suggested) = each(

@@ -1,9 +1,9 @@
 import big { Integer }
+import ./explanation
 import ./outline { Outline }
 import ./outliner
 import ./parser
 import ./polynomial { Polynomial }
-import ./report
 import ./script { Script }
 
 pub type Small = Int where -6 <= it <= 6
@@ -32,7 +32,7 @@ pub fn verbatim_refusal(source: Str) -> Text {
 }
 
 pub fn report_of(source: Str, may_run: Bool = false) -> Text {
-  report.explain(script_of(source), may_run)
+  explanation.explain(script_of(source), may_run)
 }
 
 // The lines of the section whose title starts with these words.

@@ -4,8 +4,8 @@
 import cli
 import io
 import system
+import ./explanation
 import ./parser
-import ./report
 
 // Turns a loop of additions into exact formulas, and finds the pass on which it stops. Write
 // starting values such as `i = 0`, one to a line, then a line such as `while i < 10:` or
@@ -40,7 +40,7 @@ fn main() -> u8 {
     return complain(1, place + refusal.message)
   }
 
-  text = report.explain(script, may_run: options.run) catch refusal {
+  text = explanation.explain(script, may_run: options.run) catch refusal {
     return complain(1, "line {refusal.line}: --run can't run {refusal.reason.description}")
   }
 

@@ -130,5 +130,5 @@ test "a damaged loop is refused or explained" (position: u16, new_byte: u8?) {
   index = Int(position) % input.size
   if new_byte is some(byte) { input[index] = byte } else { input.truncate(index) }
   script = parser.parse(input.utf8_lossy()) catch _ { return }
-  expect not report.explain(script).is_empty()
+  expect not explanation.explain(script).is_empty()
 }

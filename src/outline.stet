@@ -1,15 +1,9 @@
 // The solver's simpler copy of a loop, and what it means to run that. The loop as it's written is a
 // Script. An Outline has no prints or conditions, and just a mark for whatever can't be solved.
 import big { Integer }
-import ./hazards { Hazard }
 import ./script { Stop, Variable }
 
-pub data Outline {
-  variables: List<Variable>,
-  updates: List<Update>,
-  stop: Stop<Expression>,
-  hazards: List<Hazard>,  // These are in line order.
-}
+pub data Outline { variables: List<Variable>, updates: List<Update>, stop: Stop<Expression> }
 
 // `target` is a position in the list of variables. `x += 1` is kept as `x = x + 1`.
 pub data Update { target: Size, value: Expression, line: Int, source: Text }

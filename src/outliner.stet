@@ -1,5 +1,4 @@
 // Turns a Script into its Outline: sums, products, and marks for all the rest.
-import ./hazards
 import ./meaning { Progress }
 import ./outline { Expression, Feature, Outline, Update, Value }
 import ./pass { Pass }
@@ -44,12 +43,7 @@ pub fn outline_of(written: Script) -> Outline {
     line: written.stop.line,
   }
 
-  Outline {
-    variables: written.variables,
-    updates: updates_in(written.body),
-    stop,
-    hazards: hazards.of(written),
-  }
+  Outline { variables: written.variables, updates: updates_in(written.body), stop }
 }
 
 // An update under an `if` is unsupported whatever the condition is.

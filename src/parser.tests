@@ -1,4 +1,5 @@
 import ./comparisons { Comparison }
+import ./hazards
 import ./helpers { outline_of, refusal, verbatim_refusal, whole }
 import ./outline { Expression, Outline, Update }
 
@@ -7,9 +8,11 @@ fn update(code: Str) -> Expression {
 }
 
 test "a whole loop, with comments and a Windows editor's marks" {
-  found = outline_of("\u{feff}x = -1_000 # start\r\n\r\nuntil x  +\t1 >= 5:\r\n\tx  += 2 # go\r\n")
+  source = "\u{feff}x = -1_000 # start\r\n\r\nuntil x  +\t1 >= 5:\r\n\tx  += 2 # go\r\n"
+  expect hazards.of(parse(source)).is_empty()
+
   x = Expression.variable(0)
-  expect found == Outline {
+  expect outline_of(source) == Outline {
     variables: [Variable { name: "x", start: whole(-1000) }],
     updates: [Update { target: 0, value: :sum(x, :number(whole(2))), line: 4, source: "x += 2" }],
     stop: Stop {
@@ -18,7 +21,6 @@ test "a whole loop, with comments and a Windows editor's marks" {
       right: Side { value: :number(whole(5)), source: "5" },
       line: 3,
     },
-    hazards: [],
   }
 }
 

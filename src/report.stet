@@ -3,64 +3,70 @@ import big { Integer }
 import unicode
 import ./agreement
 import ./comparisons { Jump, Remedy, Sides }
+import ./findings { Findings }
 import ./hazards { Hazard }
-import ./notices
+import ./notices { Notice }
 import ./outline { Outline, Update }
-import ./outliner
 import ./outlook
 import ./powers { Powers }
 import ./runner { Run }
-import ./script { Script }
 import ./sequence { Sequence }
 import ./skips
 import ./solver { Solution }
 import ./stopping { Answer, Ending }
 import ./symbolic { Obstacle }
 import ./trace { Mark, Row }
-import ./unrunnable
 import ./values
 
 part report_ending, report_run, report_trace
 
-// Fails with an Unrunnable if the loop is to be run for what's unsolved in it, and can't be.
-pub fn explain(script: Script, may_run: Bool = false) -> Text {
-  outline = outliner.outline_of(script)
-  solution = solver.solve(outline)
-  n = name_for_passes(outline)
-  answer = stopping.answer_for(outline, solution.outcomes)
-  unsolved = unsolved_lines(outline, solution)
-  needs_run = answer is :unknown(_) or (answer is :found(_) and not unsolved.is_empty())
-  has_warning = answer is :found(_) and not outline.hazards.is_empty()
-  refusal = unrunnable.first_in(script)
-  if may_run and needs_run and refusal is some(unrunnable_line) { fail unrunnable_line }
-  is_worth_running = (needs_run or has_warning) and refusal is none
+// The lines of the sections from "When it stops" on, which come from the formulas or from a run.
+type Account {
+  verdict: List<Text>,
+  skips: List<Text>,
+  trace_title: Text,
+  trace: List<Text>,
+  final_values: List<Text>,
+}
 
-  var sections: List<Text> = [
-    section("Formulas, after {n} passes", formula_lines(outline, solution, n)),
-    section("Left unsolved", unsolved),
+// All of this one comes from the formulas.
+pub fn usual(findings: Findings) -> Text {
+  n = name_for_passes(findings.outline)
+  laid_out(findings, formulas_account(findings, n), n)
+}
+
+pub fn with_hint(findings: Findings) -> Text {
+  usual(findings) + "\nTo run this loop pass by pass, add --run.\n"
+}
+
+pub fn of_run(findings: Findings, run: Run) -> Text {
+  proved require agreement.holds(run, findings.solution.outcomes, findings.answer)
+
+  n = name_for_passes(findings.outline)
+  laid_out(findings, run_account(run, findings, n), n)
+}
+
+fn laid_out(findings: Findings, account: Account, n: Str) -> Text {
+  sections: List<Text> = [
+    section("Formulas, after {n} passes", formula_lines(findings.outline, findings.solution, n)),
+    section("Left unsolved", unsolved_lines(findings.outline, findings.notices)),
+    section("When it stops", account.verdict),
+    section("Skipped equality test", account.skips),
+    section(account.trace_title, account.trace),
+    section("Final values", account.final_values),
   ]
-
-  if may_run and is_worth_running {
-    proof agreement.always_holds(script, outline, solution.outcomes, answer)
-    sections.append(run_sections(runner.run(script), outline, solution, answer, n))
-  } else {
-    sections.push(section("When it stops", answer_lines(outline, answer, n)))
-    sections.append(later_sections(outline, solution, answer, n))
-    if is_worth_running { sections.push("To run this loop pass by pass, add --run.\n") }
-  }
 
   sections.filter(text => not text.is_empty()).join("\n")
 }
 
-// These are the sections after "When it stops", as the formulas give them.
-fn later_sections(outline: Outline, solution: Solution, answer: Answer, n: Str) -> List<Text> {
-  proved require solver.are_right(solution.outcomes, outline), answer.is_right(outline)
-
-  [
-    section("Skipped equality test", skip_lines(outline, answer)),
-    section(trace_title(answer), trace_lines(outline, solution, answer, n)),
-    section("Final values", final_lines(outline, solution, answer)),
-  ]
+fn formulas_account(findings: Findings, n: Str) -> Account {
+  Account {
+    verdict: answer_lines(findings, n),
+    skips: skip_lines(findings.outline, findings.answer),
+    trace_title: trace_title(findings.answer),
+    trace: trace_lines(findings.outline, findings.solution, findings.answer, n),
+    final_values: final_lines(findings.outline, findings.solution, findings.answer),
+  }
 }
 
 // A section with no lines is left out.
@@ -95,11 +101,9 @@ fn written(formula: Sequence, n: Str) -> Text {
   "{later}  (for {n} >= {formula.early.size}; before that it's {early})"
 }
 
-fn unsolved_lines(outline: Outline, solution: Solution) -> List<Text> {
-  proved require solution.has_all_in_order()
-
+fn unsolved_lines(outline: Outline, notices: [Notice]) -> List<Text> {
   var lines = List<Text>()
-  for notice in notices.of(outline, solution) {
+  for notice in notices {
     match notice {
       :unsolved(variable, obstacle, updates) => {
         name = outline.variables[variable].name

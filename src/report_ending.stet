@@ -1,9 +1,10 @@
 // What the report says about the loop's end.
 part of report
 
-fn answer_lines(outline: Outline, answer: Answer, n: Str) -> List<Text> {
+fn answer_lines(findings: Findings, n: Str) -> List<Text> {
+  outline = findings.outline
   test = compared(outline, outline.stop.comparison.symbol)
-  ending = match answer {
+  ending = match findings.answer {
     :at_once => return [stop_line(outline, Integer.from_int(0))]
     :found(ending) => ending
     :unknown(obstacle) => return [
@@ -12,7 +13,7 @@ fn answer_lines(outline: Outline, answer: Answer, n: Str) -> List<Text> {
     ]
   }
 
-  warnings = outline.hazards.map(hazard => warning(hazard))
+  warnings = findings.hazards.map(hazard => warning(hazard))
   stop = ending.stop
     else return ["The loop never stops, because {test} is never true."]
       + never_lines(outline, ending, n)

@@ -1,30 +1,23 @@
 // What the report says about a loop that has been run pass by pass.
 part of report
 
-// These are the sections from "When it stops" on.
-fn run_sections(
-  run: Run,
-  outline: Outline,
-  solution: Solution,
-  answer: Answer,
-  n: Str,
-) -> List<Text> {
-  proved require solver.are_right(solution.outcomes, outline), answer.is_right(outline)
-  proved require agreement.holds(run, solution.outcomes, answer)
-
-  var verdict: List<Text> = [end_line(run, outline)]
-  if run.end.gave_up() { verdict.append(answer_lines(outline, answer, n)) }
-  later: List<Text> = if run.end.gave_up() and answer is :found(_) {
-    later_sections(outline, solution, answer, n)
-  } else {
-    [
-      section("Skipped equality test", run_skip_lines(run, outline)),
-      section("Trace", run_trace_lines(run, outline, n)),
-      section("Final values", run_final_lines(run, outline)),
-    ]
+// If the run gave up, the formulas' verdict follows its own. If they solve the comparison, they
+// give the later sections too.
+fn run_account(run: Run, findings: Findings, n: Str) -> Account {
+  var verdict: List<Text> = [end_line(run, findings.outline)]
+  if run.end.gave_up() and findings.answer is :found(_) {
+    formulas = formulas_account(findings, n)
+    return Account { ..formulas, verdict: verdict + formulas.verdict }
   }
 
-  [section("When it stops", verdict)] + later
+  if run.end.gave_up() { verdict.append(answer_lines(findings, n)) }
+  Account {
+    verdict,
+    skips: run_skip_lines(run, findings.outline),
+    trace_title: "Trace",
+    trace: run_trace_lines(run, findings.outline, n),
+    final_values: run_final_lines(run, findings.outline),
+  }
 }
 
 fn end_line(run: Run, outline: Outline) -> Text {
