@@ -1,11 +1,12 @@
 // A run and the formulas share a report, so they must never contradict each other.
+import ./outcome { Outcome }
 import ./outline { Outline }
 import ./outliner
 import ./pass { Pass }
 import ./passes { State }
 import ./runner { Run }
 import ./script { Script }
-import ./solver { Outcome }
+import ./solver
 import ./stopping { Answer }
 
 pub spec fn fits_formulas(state: State, outcomes: [Outcome]) -> Bool {

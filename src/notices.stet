@@ -1,7 +1,7 @@
 // Picks out the updates that the report has to name, because they couldn't be solved.
+import ./outcome { Obstacle, Outcome }
 import ./outline { Expression, Feature, Outline, Update }
-import ./solver { Outcome, Solution }
-import ./symbolic { Obstacle }
+import ./solver { Solution }
 
 pub type Notice =
   | unsolved(variable: Size, Obstacle, updates: List<Update>)

@@ -6,6 +6,7 @@ import ./comparisons { Jump, Remedy, Sides }
 import ./findings { Findings }
 import ./hazards { Hazard }
 import ./notices { Notice }
+import ./outcome { Obstacle }
 import ./outline { Outline, Update }
 import ./outlook
 import ./powers { Powers }
@@ -14,7 +15,6 @@ import ./sequence { Sequence }
 import ./skips
 import ./solver { Solution }
 import ./stopping { Answer, Ending }
-import ./symbolic { Obstacle }
 import ./trace { Mark, Row }
 import ./values
 

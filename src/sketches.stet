@@ -4,11 +4,10 @@
 // to leave the result unsolved. This follows the same steps as symbolic.stet does, with one small
 // number in place of each formula. It finds the same obstacle, or else none.
 import big { Integer }
+import ./outcome { Obstacle, Outcome }
 import ./outline { Expression, Outline }
 import ./script { Stop }
 import ./sequence { Sequence }
-import ./solver { Outcome }
-import ./symbolic { Obstacle }
 
 // Others would give the same answers, but these make a chance remainder of 0 or 1 rare.
 const sample_pass = 1_000_003
@@ -26,6 +25,10 @@ pub fn of(variable: Size, outcome: Outcome) -> Sketch {
     :solved(formula) => :linear(factor: exactly(0), rest: sample_of(formula))
     :unsolved(_) => :blocked(:needs(variable))
   }
+}
+
+pub fn of_all(outcomes: [Outcome]) -> List<Sketch> {
+  List.filled_by(outcomes.size, variable => of(variable, outcomes[variable]))
 }
 
 // `start` goes with the outline's variables, and `is_needed` with its updates.
@@ -51,7 +54,7 @@ pub fn obstacle_to_variable(
 }
 
 pub fn obstacle_to_comparison(stop: Stop<Expression>, outcomes: [Outcome]) -> Obstacle? {
-  sketches = List.filled_by(outcomes.size, variable => of(variable, outcomes[variable]))
+  sketches = of_all(outcomes)
   left = sketch_of(stop.left.value, sketches, stop.line)
   right = sketch_of(stop.right.value, sketches, stop.line)
   if sum_of(left, right) is :blocked(obstacle) { obstacle } else { none }

@@ -1,15 +1,15 @@
 // Finds each variable's formula, starting with those that the others depend on.
 import big
 import graph { Graph }
+import ./outcome { Outcome }
 import ./outline { Expression, Outline }
 import ./pass { Pass }
 import ./sequence { Sequence }
-import ./sketches { Sketch }
-import ./symbolic { Form, Linear, Obstacle, Snapshot, describe }
+import ./sketches
+import ./so_far { SoFar }
+import ./symbolic { Form, Linear, Snapshot, describe }
 
 part proofs/solver
-
-pub type Outcome = solved(Sequence) | unsolved(Obstacle)
 
 // `outcomes` goes with the outline's variables, and `order` is the order that they were taken in.
 pub data Solution { outcomes: List<Outcome>, order: List<Int> }
@@ -36,33 +36,28 @@ pub fn solve(outline: Outline) -> Solution {
   claim are_right(result.outcomes, outline)
   claim result.has_all_in_order()
 
-  // Until a variable is solved, it's an obstacle to anything that reads it.
-  var outcomes =
-    List.filled_by(outline.variables.size, variable => Outcome.unsolved(:needs(variable)))
-  var sketched =
-    List.filled_by(outcomes.size, variable => sketches.of(variable, outcomes[variable]))
-  var order = List<Int>()
+  var so_far = SoFar(outline.variables.size), order = List<Int>()
   groups = dependency_groups(outline)
   for done, group in groups {
-    invariant are_right(outcomes, outline)
+    invariant are_right(so_far.outcomes, outline)
     invariant every i in 0..done {
       every variable in groups[i] { order.has(variable) }
     }
 
     for variable in group {
-      outcomes[variable] = if group.size > 1 {
+      outcome: Outcome = if group.size > 1 {
         :unsolved(:cycle(group))
       } else {
-        solve_variable(outline, outcomes, sketched, variable)
+        solve_variable(outline, so_far, variable)
       }
 
-      sketched[variable] = sketches.of(variable, outcomes[variable])
+      so_far.record(variable, outcome)
     }
 
     order.extend(group)
   }
 
-  Solution { outcomes, order }
+  Solution { outcomes: so_far.into_outcomes(), order }
 }
 
 // Groups the variables that depend on each other. A group comes after those that it depends on.
@@ -114,21 +109,17 @@ fn known_forms(outcomes: [Outcome]) -> List<Form> {
   })
 }
 
-fn solve_variable(
-  outline: Outline,
-  outcomes: [Outcome],
-  sketched: [Sketch],
-  variable: Size,
-) -> Outcome {
-  proved require are_right(outcomes, outline)
+fn solve_variable(outline: Outline, so_far: SoFar, variable: Size) -> Outcome {
+  proved require are_right(so_far.outcomes, outline)
   claim if result is :solved(formula) { matches_running(formula, outline, variable) }
 
   is_needed = symbolic.updates_needed_for(variable, outline)
-  if sketches.obstacle_to_variable(variable, outline, sketched, is_needed) is some(obstacle) {
+  if sketches.obstacle_to_variable(variable, outline, so_far.sketches, is_needed)
+      is some(obstacle) {
     return :unsolved(obstacle)
   }
 
-  var forms = known_forms(outcomes)
+  var forms = known_forms(so_far.outcomes)
   forms[variable] = :linear(Linear.x())
   effect = match symbolic.run_pass(outline, forms, is_needed)[variable] {
     :linear(linear) => linear

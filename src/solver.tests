@@ -1,5 +1,6 @@
 import ./helpers { outline_of, whole }
 import ./model { Sample }
+import ./outcome { Obstacle }
 
 fn solved(updates: Str) -> Solution {
   solve(outline_of("a = 1;b = 2;c = 3;until a > 0:; " + updates))
@@ -66,7 +67,7 @@ fn plain_obstacle(outline: Outline, outcomes: [Outcome], variable: Size) -> Obst
 test "a sketch only finds the obstacle that the formulas would" (sample: Sample) {
   outline = outline_of(sample.source("until a > 0:"))
   outcomes = solve(outline).outcomes
-  sketched = List.filled_by(outcomes.size, variable => sketches.of(variable, outcomes[variable]))
+  sketched = sketches.of_all(outcomes)
   for variable in 0..outcomes.size {
     is_needed = symbolic.updates_needed_for(variable, outline)
     if sketches.obstacle_to_variable(variable, outline, sketched, is_needed) is some(obstacle) {

@@ -1,13 +1,13 @@
 // Finds the first pass that meets the stopping comparison, or shows that there's none.
 import big { Integer }
 import ./comparisons { Comparison, Sign, is_met, sign_of }
+import ./outcome { Obstacle, Outcome }
 import ./outline { Expression, Outline }
 import ./pass { Pass }
 import ./sequence { Sequence }
 import ./signs { Stretch, are_signs_of, is_in }
 import ./sketches
-import ./solver { Outcome, are_right }
-import ./symbolic { Obstacle }
+import ./solver { are_right }
 
 part proofs/stopping
 

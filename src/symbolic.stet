@@ -1,15 +1,9 @@
 // Runs one pass with formulas in place of numbers, to see what it does to one variable.
 import big { Integer }
-import ./outline { Expression, Feature, Outline, Value }
+import ./outcome { Obstacle }
+import ./outline { Expression, Outline, Value }
 import ./pass { Pass }
 import ./sequence { Sequence }
-
-// Why a value has no formula.
-pub type Obstacle =
-  | unsupported(line: Int, Feature)
-  | needs(variable: Size)
-  | cycle(variables: List<Int>)
-  | multiplied
 
 // A value partway through a pass. It's `factor * x + rest`, where x is the value that the variable
 // which is being solved had when the pass began.

@@ -1,8 +1,9 @@
 // The values that the report shows: a short trace, and those that the loop ends with.
 import big { Integer }
+import ./outcome { Outcome }
 import ./outline { Outline }
 import ./pass { Pass }
-import ./solver { Outcome, are_right }
+import ./solver { are_right }
 import ./stopping { Answer, is_increasing }
 import ./trace { Mark, Row, Values, first_passes }
 
