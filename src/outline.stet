@@ -16,6 +16,19 @@ pub type Expression =
   | product(Expression, Expression)
   | unsupported(Feature)
 
+// Visits a variable once for each time that it's read.
+pub fn Expression.each_variable(self, visit: fn(Size)) {
+  match self {
+    :number(_) | :unsupported(_) => {}
+    :variable(index) => visit(index)
+    :negation(inner) => inner.each_variable(visit)
+    :sum(left, right) | :product(left, right) => {
+      left.each_variable(visit)
+      right.each_variable(visit)
+    }
+  }
+}
+
 // What can be read but not solved.
 pub table Feature | description: Str {
   division        | "uses division"

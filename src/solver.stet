@@ -70,7 +70,7 @@ fn dependency_groups(outline: Outline) -> List<List<Int>> {
   var sources = List.filled_by(outline.variables.size, variable => Set<Int>.of([variable]))
   for update in outline.updates {
     var found = Set<Int>()
-    add_sources(edit found, update.value, sources)
+    update.value.each_variable(variable => found.add_all(sources[variable]))
     sources[update.target] = found
   }
 
@@ -84,18 +84,6 @@ fn dependency_groups(outline: Outline) -> List<List<Int>> {
   }
 
   groups
-}
-
-fn add_sources(edit found: Set<Int>, expression: Expression, sources: [Set<Int>]) {
-  match expression {
-    :number(_) | :unsupported(_) => {}
-    :variable(index) => found.add_all(sources[index])
-    :negation(inner) => add_sources(edit found, inner, sources)
-    :sum(left, right) | :product(left, right) => {
-      add_sources(edit found, left, sources)
-      add_sources(edit found, right, sources)
-    }
-  }
 }
 
 // The variables' forms at the start of a pass.

@@ -113,22 +113,10 @@ pub fn updates_needed_for(variable: Size, outline: Outline) -> List<Bool> {
     if not wanted.has(update.target) { continue }
     is_needed[index] = true
     _ = wanted.swap_remove(update.target)
-    add_variables(edit wanted, update.value)
+    update.value.each_variable(source => _ = wanted.add(source))
   }
 
   is_needed
-}
-
-fn add_variables(edit found: Set<Size>, expression: Expression) {
-  match expression {
-    :number(_) | :unsupported(_) => {}
-    :variable(index) => _ = found.add(index)
-    :negation(inner) => add_variables(edit found, inner)
-    :sum(left, right) | :product(left, right) => {
-      add_variables(edit found, left)
-      add_variables(edit found, right)
-    }
-  }
 }
 
 // Takes the variables' forms from the start of a pass to its end. An update that isn't needed could
