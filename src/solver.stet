@@ -109,10 +109,8 @@ fn solve_variable(outline: Outline, so_far: SoFar, variable: Size) -> Outcome {
 
   var forms = known_forms(so_far.outcomes)
   forms[variable] = :linear(Linear.x())
-  effect = match symbolic.run_pass(outline, forms, is_needed)[variable] {
-    :linear(linear) => linear
-    :blocked(obstacle) => return :unsolved(obstacle)
-  }
+  var after = symbolic.run_pass(outline, forms, is_needed)
+  effect = after.swap_remove(variable).into_linear() catch obstacle { return :unsolved(obstacle) }
 
   // `effect` is what every real pass does to the variable.
   prove every now: Snapshot {
@@ -149,11 +147,7 @@ pub fn formula_of(expression: Expression, outline: Outline, outcomes: [Outcome])
   }
 
   forms = known_forms(outcomes)
-  formula = match symbolic.form_of(expression, forms, outline.stop.line) {
-    :linear(linear) => linear.rest
-    :blocked(obstacle) => fail obstacle
-  }
-
+  formula = symbolic.form_of(expression, forms, outline.stop.line).into_linear().rest
   prove every pass: Pass {
     expression.evaluate(outline.after_passes(pass.number)) == :known(formula.at(pass.number))
   } by {

@@ -61,6 +61,7 @@ fn plain_obstacle(outline: Outline, outcomes: [Outcome], variable: Size) -> Obst
     :blocked(obstacle) => obstacle
     :linear(effect) if effect.factor.is_zero() or effect.factor == Linear.x().factor => none
     :linear(_) => :multiplied
+    :skipped => panic("every update is worked out")
   }
 }
 

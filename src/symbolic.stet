@@ -9,7 +9,8 @@ import ./sequence { Sequence }
 // which is being solved had when the pass began.
 pub data Linear { factor: Sequence, rest: Sequence }
 
-pub type Form = linear(Linear) | blocked(Obstacle)
+// A `skipped` value hasn't been worked out, since nothing needs it. It's never a reason to show.
+pub type Form = linear(Linear) | blocked(Obstacle) | skipped
 
 // A moment in a real run: the passes before this one, x, and the variables' values.
 pub spec data Snapshot { pass: Pass, x: Int, state: List<Value> }
@@ -78,6 +79,15 @@ fn Linear.times(self, other: Linear) -> Linear? {
   }
 }
 
+// Fails with the Obstacle if it's blocked.
+pub fn Form.into_linear(take self) -> Linear {
+  match take self {
+    :linear(linear) => linear
+    :blocked(obstacle) => fail obstacle
+    :skipped => panic("no update that goes into a result is skipped")
+  }
+}
+
 pub fn form_of(expression: Expression, forms: [Form], line: Int) -> Form {
   claim every now: Snapshot {
     if describe(forms, now) { result.describes(expression.evaluate(now.state), now) }
@@ -88,11 +98,11 @@ pub fn form_of(expression: Expression, forms: [Form], line: Int) -> Form {
     :variable(index) => forms[index]
     :negation(inner) => match form_of(inner, forms, line) {
       :linear(linear) => :linear(linear.negated())
-      :blocked(obstacle) => :blocked(obstacle)
+      other => other
     }
     :sum(left, right) => match (form_of(left, forms, line), form_of(right, forms, line)) {
       (:linear(a), :linear(b)) => :linear(a.plus(b))
-      (:blocked(obstacle), _) | (_, :blocked(obstacle)) => :blocked(obstacle)
+      (:linear(_), other) | (other, _) => other
     }
     :product(left, right) => match (form_of(left, forms, line), form_of(right, forms, line)) {
       (:linear(a), :linear(b)) => if a.times(b) is some(product) {
@@ -100,7 +110,7 @@ pub fn form_of(expression: Expression, forms: [Form], line: Int) -> Form {
       } else {
         :blocked(:multiplied)
       }
-      (:blocked(obstacle), _) | (_, :blocked(obstacle)) => :blocked(obstacle)
+      (:linear(_), other) | (other, _) => other
     }
     :unsupported(feature) => :blocked(:unsupported(line, feature))
   }
@@ -120,7 +130,7 @@ pub fn updates_needed_for(variable: Size, outline: Outline) -> List<Bool> {
 }
 
 // Takes the variables' forms from the start of a pass to its end. An update that isn't needed could
-// have any degree, so it isn't worked out, and leaves its variable with no form.
+// have any degree, so it's skipped.
 pub fn run_pass(outline: Outline, start: [Form], is_needed: [Bool]) -> List<Form> {
   claim result.size == start.size
   claim every now: Snapshot {
@@ -138,7 +148,7 @@ pub fn run_pass(outline: Outline, start: [Form], is_needed: [Bool]) -> List<Form
     forms[update.target] = if is_needed[done] {
       form_of(update.value, forms, update.line)
     } else {
-      :blocked(:needs(update.target))
+      :skipped
     }
   }
 

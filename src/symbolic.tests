@@ -36,3 +36,10 @@ test "an update is needed just if its result goes into the variable's" {
   expect updates_needed_for(0, outline) == [false, true, false, false, true, true, false]
   expect updates_needed_for(2, outline) == [false, true, true, true, false, false, false]
 }
+
+test "an update that isn't needed is skipped, which isn't an obstacle" {
+  outline = loop_with("u = i * i; x += 1")
+  start: List<Form> = [:linear(Linear.x()), :linear(Linear.of(count())), :blocked(:needs(2))]
+  expect run_pass(outline, start, updates_needed_for(0, outline))
+    == [linear(fixed(1), fixed(1)), start[1], :skipped]
+}
