@@ -2,6 +2,7 @@
 // Prints can be among the updates, and can follow the loop.
 import big
 import scan { Scanner }
+import ./comments
 import ./conditions
 import ./expressions { Mistake, Names, expected, read_expression, read_name, read_one_of }
 import ./prints
@@ -34,7 +35,7 @@ pub fn parse(source: [u8]) -> Script {
   var reader = Reader {}
   for index, bytes in lines_of(source) {
     line = bytes.utf8() else fail Refusal { line: index + 1, message: "this line isn't UTF-8 text" }
-    code = prints.without_comment(line)
+    code = comments.without_comment(line)
     if code.is_blank() { continue }
     reader.read_line(code.trim_end(), index + 1) catch e {
       // An unusual space is enough to get a line refused, and would make other advice baffling.

@@ -2,9 +2,7 @@
 import scan { Scanner }
 import ./expressions { Mistake, Names, expected, read_expression, read_name }
 import ./script { Argument, Arithmetic, Operation }
-
-const quotes = ascii_set("\"'")
-const quotes_and_hash = ascii_set("\"'#")
+import ./texts { eat_text, is_at_quote }
 
 // Moves past `print(`, if that comes next. It's only a print where an update could start.
 fn eat_opening(edit input: Scanner) -> Bool {
@@ -18,41 +16,6 @@ pub fn is_print(code: Str) -> Bool {
   var input = scan.new(code)
   eat_opening(edit input)
 }
-
-// Only a print can have texts, and a `#` in one doesn't start a comment.
-pub fn without_comment(line: Str) -> Str {
-  (code, _) = line.cut('#')
-  (_, after_branch) = code.cut(':')
-  if not is_print(code) and not is_print(after_branch else "") { return code }
-
-  var input = scan.new(line)
-  loop {
-    _ = input.eat_until_one_of(quotes_and_hash)
-    if not eat_text(edit input) { break }
-  }
-
-  // A text that isn't closed runs to the end of the line.
-  if is_at_quote(input) { line } else { input.text_since(0) }
-}
-
-// Moves past a text, if one comes next and is closed.
-pub fn eat_text(edit input: Scanner) -> Bool {
-  if not is_at_quote(input) { return false }
-  var ahead = input
-  quote = ahead.next()
-  while ahead.next() is some(char) {
-    if char == '\\' {
-      _ = ahead.next()
-    } else if char == quote {
-      input = ahead
-      return true
-    }
-  }
-
-  false
-}
-
-fn is_at_quote(input: Scanner) -> Bool { input.peek_byte() is some(byte) and quotes.has(byte) }
 
 // Returns none if the code doesn't start as a print does.
 pub fn read_print(code: Str, names: Names) -> List<Argument>? {
@@ -111,8 +74,8 @@ fn read_text(edit input: Scanner) -> Bool {
     }
   }
 
-  if not is_at_quote(input) { return false }
-  if not eat_text(edit input) { fail Mistake { message: "a text has no closing quote" } }
+  closing = eat_text(edit input) else return false
+  if closing is :unclosed { fail Mistake { message: "a text has no closing quote" } }
   if input.skip_to_token() is some('+' | '-' | '*' | '/' | '%') {
     fail Mistake { message: "a text can't be used in arithmetic" }
   }

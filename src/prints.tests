@@ -58,12 +58,6 @@ test "nothing in a text is code or a comment" {
   expect hazards.of(script).is_empty()
 }
 
-test "a line without a print still ends at its first #" {
-  expect without_comment(`x = "#"`) == `x = "`
-  expect without_comment(`x++  # and: print("#")`) == "x++  "
-  expect without_comment(`# print("#")`) == ""
-}
-
 test "mistakes in a print's texts" {
   (code, message) = each(
     (`print("a)`, "a text has no closing quote"),

@@ -1,17 +1,8 @@
 // Finds the spaces that come with pasted text, which look like ordinary ones or can't be seen.
-import scan
-import ./prints
+import ./texts
 
 // `code` is a line without its comment. A text can hold any space.
-pub fn first_unusual(code: Str) -> Char? {
-  var input = scan.new(code)
-  loop {
-    if prints.eat_text(edit input) { continue }
-    char = try input.next()
-    if char is '"' | '\'' { return none }  // A text that isn't closed runs to the end of the line.
-    if is_unusual(char) { return char }
-  }
-}
+pub fn first_unusual(code: Str) -> Char? { texts.find_outside(code, is_unusual)?.char }
 
 fn is_unusual(char: Char) -> Bool {
   match char {
