@@ -207,7 +207,8 @@ fn powers_of(bases: [Base], exponent: Arithmetic, values: [Integer]) -> Integer 
   power
 }
 
-fn apply(operator: Operator, left: Integer, right: Integer) -> Integer {
+// Without `inline`, a long run takes more time.
+inline fn apply(operator: Operator, left: Integer, right: Integer) -> Integer {
   claim if succeeds {
     result.value() == meaning.applied(operator, left.value(), right.value())
   }

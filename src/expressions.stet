@@ -101,8 +101,9 @@ fn read_term(edit input: Scanner, names: Names, place: Place) -> Arithmetic {
 }
 
 fn eat_operator(edit input: Scanner, rank: Rank) -> Operator? {
+  _ = input.skip_to_token()
   for operator in Operator.all {
-    if operator.rank == rank and input.eat_token(operator.symbol) { return operator }
+    if operator.rank == rank and input.eat(operator.symbol) { return operator }
   }
 
   none

@@ -187,7 +187,9 @@ fn bitwise_of(first: Arithmetic, operations: [Operation]) -> Expression {
     add_terms(edit terms, operation.operand)
   }
 
-  joined(terms.map(factors => joined(factors, :product)), :sum)
+  var products = List<Expression>()
+  for factors in take terms { products.push(joined(factors, :product)) }
+  joined(products, :sum)
 }
 
 // Each term is a list of factors. The first of the new ones carries on the last of the old.
@@ -202,7 +204,7 @@ fn add_terms(edit terms: List<List<Expression>>, arithmetic: Arithmetic) {
 type Join = sum | product
 
 // Joins by halves, so that a long line doesn't make a deep tree.
-fn joined(operands: [Expression], join: Join) -> Expression {
+fn joined(take operands: List<Expression>, join: Join) -> Expression {
   require operands.size > 0
   claim every now: Views {
     result.evaluate(now.known) == total(operands, join, now.known)
@@ -214,9 +216,9 @@ fn joined(operands: [Expression], join: Join) -> Expression {
     if is_unknown(operand) { is_unknown(result) }
   }
 
-  if operands.size == 1 { return operands[0] }
-  half = operands.size / 2
-  (left, right) = (joined(operands[..half], join), joined(operands[half..], join))
+  if operands.size == 1 { return operands.remove(0) }
+  later = operands.split_off(operands.size / 2)
+  (left, right) = (joined(operands, join), joined(later, join))
   match join {
     :sum => :sum(left, right)
     :product => :product(left, right)

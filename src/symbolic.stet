@@ -131,7 +131,7 @@ pub fn updates_needed_for(variable: Size, outline: Outline) -> List<Bool> {
 
 // Takes the variables' forms from the start of a pass to its end. An update that isn't needed could
 // have any degree, so it's skipped.
-pub fn run_pass(outline: Outline, start: [Form], is_needed: [Bool]) -> List<Form> {
+pub fn run_pass(outline: Outline, take start: List<Form>, is_needed: [Bool]) -> List<Form> {
   claim result.size == start.size
   claim every now: Snapshot {
     if describe(start, now) {
@@ -139,10 +139,10 @@ pub fn run_pass(outline: Outline, start: [Form], is_needed: [Bool]) -> List<Form
     }
   }
 
-  var forms = copy start
+  var forms = start
   for done, update in outline.updates {
     invariant every now: Snapshot {
-      if describe(start, now) { describe(forms, now.after_updates(outline, done)) }
+      if describe(old start, now) { describe(forms, now.after_updates(outline, done)) }
     }
 
     forms[update.target] = if is_needed[done] {
