@@ -1,15 +1,13 @@
 #!/usr/bin/env python3
 """Adds prints that can't fail to random loops, and checks that only the line numbers change."""
-import os
 import re
-import subprocess
 
+from asking import ask
 from drawing import NAMES, any_loop, rng, tangled_loop, turning_loop, whole_loop, with_prints
 
 
 def answer(source, options):
-    command = [os.environ["PROGRAM"], *options]
-    run = subprocess.run(command, input=source, capture_output=True, text=True)
+    run = ask(source, *options)
     return run.returncode, run.stdout + run.stderr
 
 

@@ -3,9 +3,9 @@
 
 It compares processor times with a plain loop's, so the machine's speed doesn't matter.
 """
-import os
 import resource
-import subprocess
+
+from asking import report_of
 
 TOTALS = 150
 SLOWEST = 10  # A form can take this many times as long as the plain one.
@@ -27,7 +27,7 @@ def seconds_for(form):
     updates = [" " + form.format(x=f"v{i}", y=f"v{i - 1}") for i in range(1, TOTALS)]
     source = "\n".join([*starts, "until v0 == 5:", " v0++", *updates])
     before = resource.getrusage(resource.RUSAGE_CHILDREN)
-    report = subprocess.check_output([os.environ["PROGRAM"]], input=source, text=True)
+    report = report_of(source)
     after = resource.getrusage(resource.RUSAGE_CHILDREN)
     assert f"n^{TOTALS} " in report and "unsolved" not in report
     return after.ru_utime + after.ru_stime - before.ru_utime - before.ru_stime

@@ -5,12 +5,11 @@ Python's own parser says whether the loop is still in the forms that README.md g
 report has to be right for the damaged loop. If it isn't, the first bad line has to be refused.
 """
 import ast
-import os
 import re
-import subprocess
 import warnings
 from collections import Counter
 
+from asking import ask
 from drawing import any_loop, printing_loop, rng, tangled_loop
 from loops import FEATURES, SOLVED, Loop, in_python, is_print
 from reports import check_report
@@ -154,7 +153,7 @@ def check_damaged(source):
     ends = range(at + 1, len(lines) + 1)
     bad = next((end for end in ends if not begins_a_loop(lines[:end], end == len(lines))), None)
 
-    run = subprocess.run([os.environ["PROGRAM"]], input=source, capture_output=True, text=True)
+    run = ask(source)
     if bad is None:
         assert run.returncode == 0, f"{source}\n{run.stderr}"
         check_report(Loop(source, is_scrambled=True))

@@ -1,10 +1,9 @@
 """Checks every line of a printed report against the loop as Python runs it."""
-import os
 import re
-import subprocess
 from fractions import Fraction
 from itertools import takewhile
 
+from asking import report_of
 from loops import feature_of, names_in, parts_of
 
 FAR = 10**30  # A formula's highest power has won by this pass.
@@ -30,9 +29,7 @@ def whole(text):
 
 
 def sections_of(source):
-    report = subprocess.run(
-        [os.environ["PROGRAM"]], input=source, stdout=subprocess.PIPE, text=True, check=True
-    ).stdout
+    report = report_of(source)
     sections = {}
     for text in report.split("\n\n"):
         title, *lines = text.splitlines()

@@ -5,12 +5,11 @@ What the program says without the option is taken as given, since against_python
 """
 import ast
 import operator
-import os
 import re
-import subprocess
 from collections import Counter
 from functools import lru_cache
 
+import asking
 from drawing import any_loop, averaging_loop, solved_printing_loop, tangled_loop, whole_loop
 from drawing import whole_printing_loop
 from loops import in_python, parse
@@ -168,10 +167,7 @@ def sections_in(report):
     return [[" ".join(line.split()) for line in text.splitlines()] for text in texts]
 
 
-@lru_cache(maxsize=2)  # Both checks ask about the same loop.
-def ask(source, *options):
-    command = [os.environ["PROGRAM"], *options]
-    return subprocess.run(command, input=source, capture_output=True, text=True)
+ask = lru_cache(maxsize=2)(asking.ask)  # Both checks ask about the same loop.
 
 
 def check(source, may_be_long):

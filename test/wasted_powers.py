@@ -4,11 +4,9 @@
 Each report has to come within a second of processor time. It also has to be the same as the report
 for a small power, which Python checks.
 """
-import os
 import re
-import resource
-import subprocess
 
+from asking import report_of
 from drawing import any_loop, rng, tangled_loop
 from loops import Loop
 from reports import check_report
@@ -33,19 +31,9 @@ def wasteful_loop():
     return "\n".join([*rng.sample(["i = 0", "t = 0", "u = 1", "v = 2"], 4), *lines]) + "\n"
 
 
-def within_a_second():
-    resource.setrlimit(resource.RLIMIT_CPU, (1, 1))
-
-
-def report_of(source):
-    options = {"input": source, "capture_output": True, "text": True, "preexec_fn": within_a_second}
-    run = subprocess.run([os.environ["PROGRAM"]], **options)
-    assert run.returncode == 0, f"no report within a second for:\n{source}"
-    return run.stdout
-
-
 for _ in range(300):
     huge = wasteful_loop()
     small = huge.replace(SQUARING, NO_CHANGE, 29)
     check_report(Loop(small, is_scrambled=True))
-    assert report_of(huge) == report_of(small).replace(NO_CHANGE, SQUARING), huge
+    expected = report_of(small, cpu_seconds=1).replace(NO_CHANGE, SQUARING)
+    assert report_of(huge, cpu_seconds=1) == expected, huge
