@@ -16,12 +16,18 @@ from loops import in_python, parse
 from reports import OPPOSITES, evaluate
 
 HINT = "\nTo run this loop pass by pass, add --run.\n"
-MILLION, TOO_LONG = 1_000_000, 10**1000
-BY_ZERO, NEGATIVE = "divides by zero", "has a negative exponent"
-LONG = "makes a number of more than 1,000 digits"
+MILLION, LARGEST = 1_000_000, 10**1000 - 1
+ZERO_DIVISOR, NEGATIVE_EXPONENT = "divides by zero", "has a negative exponent"
+TOO_LONG = "makes a number of more than 1,000 digits"
 STEPS = {ast.Add: "add", ast.Sub: "sub", ast.Mult: "mul", ast.FloorDiv: "floordiv", ast.Mod: "mod"}
 STEPS |= {ast.Pow: "pow", ast.USub: "neg", ast.Div: "truediv"}
 ADVICE = {"<": ("<", ">="), ">": (">", "<=")}
+
+# The drawn loops have to show all of these. The first list has words that a run's report can have.
+PHRASES = ["stops after", "stops before", "never stops", ZERO_DIVISOR, NEGATIVE_EXPONENT, TOO_LONG]
+PHRASES += ["such jumps", "To stop"]
+CASES = ["usual", "refused", "too slow for Python", "formulas take over", "a solved loop crashes"]
+OUT_OF_PASSES = "gave up after"  # Python is slow to get there, so it only goes on until two have.
 
 
 class Fault(Exception):
@@ -32,15 +38,15 @@ def step(line, name, *operands):
     if name == "truediv":
         operands = 0, min(abs(operands[1]), 1)  # It only matters whether the divisor is zero.
     if name == "pow" and operands[1] < 0:
-        raise Fault(line, NEGATIVE)
+        raise Fault(line, NEGATIVE_EXPONENT)
     if name == "pow" and abs(operands[0]) > 1 and operands[1] > 4000:
-        raise Fault(line, LONG)
+        raise Fault(line, TOO_LONG)
     try:
         value = getattr(operator, name)(*operands)
     except ZeroDivisionError:
-        raise Fault(line, BY_ZERO)
-    if abs(value) >= TOO_LONG:
-        raise Fault(line, LONG)
+        raise Fault(line, ZERO_DIVISOR)
+    if abs(value) > LARGEST:
+        raise Fault(line, TOO_LONG)
     return value
 
 
@@ -132,7 +138,7 @@ class Run:
                     yield n
             self.end = "The run gave up after 1,000,000 passes."
         except Fault as fault:
-            what = "The loop crashes" if fault.args[1] == BY_ZERO else "The run gave up"
+            what = "The loop crashes" if fault.args[1] == ZERO_DIVISOR else "The run gave up"
             self.end = "{} on pass {:,}, because line {} {}.".format(what, n + 1, *fault.args)
 
     def later_sections(self):
@@ -149,7 +155,7 @@ class Run:
             jumps.append(f"To stop after pass {listed[0]:,}, write `while {go_on}` or `until {stop}`.")
 
         shown = {*range(6), *listed, *(n - 1 for n in listed)}
-        shown |= set() if LONG in self.end else {last - 1, last}
+        shown |= set() if TOO_LONG in self.end else {last - 1, last}
         rows = [" ".join(["n", *self.starts])]
         for n in sorted(n for n in shown if 0 <= n <= last):
             rows += ["..."] if n > 0 and n - 1 not in shown else []
@@ -198,16 +204,15 @@ def check(source, may_be_long):
         name, formula = line.replace(" (for n", "  (for n").split(" = ", 1)
         for n in {0, len(run.states) // 2, len(run.states) - 1}:
             assert evaluate(formula, n) == run.states[n][list(run.starts).index(name)]
-    kinds = ["stops after", "stops before", "never stops", BY_ZERO, NEGATIVE, LONG, "up after"]
-    kinds += ["such jumps", "To stop"]
     said = run.end + str(run.later_sections())
-    return [kind for kind in kinds if kind in said] + ["formulas take over"] * (gave_up and is_solved)
+    kinds = [phrase for phrase in [*PHRASES, OUT_OF_PASSES] if phrase in said]
+    return kinds + ["formulas take over"] * (gave_up and is_solved)
 
 
 def check_crash(source):
     """Whatever the usual report says, --run finds a division by zero that ends the loop early."""
     run = Run(source)
-    if run.refused or any(n > 200 for n in run.run()) or BY_ZERO not in run.end:
+    if run.refused or any(n > 200 for n in run.run()) or ZERO_DIVISOR not in run.end:
         return []
     report = ask(source, "--run").stdout
     assert f"\n  {run.end}\n" in report
@@ -222,10 +227,11 @@ for draw, count in draws:
         source = draw()
         try:
             seen.update(check_crash(source))
-            seen.update(check(source, may_be_long=seen["up after"] < 2))
+            seen.update(check(source, may_be_long=seen[OUT_OF_PASSES] < 2))
         except Exception:
             print(source, ask(source, "--run"), sep="\n")
             raise
 
 print(seen)
-assert len(seen) == 14 and all(count >= 10 or kind == "up after" for kind, count in seen.items())
+assert set(seen) == {*PHRASES, *CASES, OUT_OF_PASSES}
+assert all(seen[kind] >= 10 for kind in PHRASES + CASES)
