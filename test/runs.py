@@ -19,8 +19,10 @@ HINT = "\nTo run this loop pass by pass, add --run.\n"
 MILLION, LARGEST = 1_000_000, 10**1000 - 1
 ZERO_DIVISOR, NEGATIVE_EXPONENT = "divides by zero", "has a negative exponent"
 TOO_LONG = "makes a number of more than 1,000 digits"
-STEPS = {ast.Add: "add", ast.Sub: "sub", ast.Mult: "mul", ast.FloorDiv: "floordiv", ast.Mod: "mod"}
-STEPS |= {ast.Pow: "pow", ast.USub: "neg", ast.Div: "truediv"}
+# The first kind of step can only make a number that's too long. The second can fail in other ways.
+PLAIN_STEPS = {ast.Add, ast.Sub, ast.Mult, ast.USub}
+RISKY_STEPS = {ast.FloorDiv: "floordiv", ast.Mod: "mod", ast.Pow: "pow", ast.Div: "truediv"}
+STEPS = {*PLAIN_STEPS, *RISKY_STEPS}
 ADVICE = {"<": ("<", ">="), ">": (">", "<=")}
 
 # The drawn loops have to show all of these. The first list has words that a run's report can have.
@@ -34,38 +36,45 @@ class Fault(Exception):
     """It has a line and a problem."""
 
 
-def step(line, name, *operands):
-    if name == "truediv":
-        operands = 0, min(abs(operands[1]), 1)  # It only matters whether the divisor is zero.
-    if name == "pow" and operands[1] < 0:
-        raise Fault(line, NEGATIVE_EXPONENT)
-    if name == "pow" and abs(operands[0]) > 1 and operands[1] > 4000:
-        raise Fault(line, TOO_LONG)
-    try:
-        value = getattr(operator, name)(*operands)
-    except ZeroDivisionError:
-        raise Fault(line, ZERO_DIVISOR)
+def limited(line, value):
     if abs(value) > LARGEST:
         raise Fault(line, TOO_LONG)
     return value
 
 
-class Stepper(ast.NodeTransformer):
-    """Sends each operator through `step`, and leaves the order and the conditions to Python."""
+def risky(line, name, left, right):
+    if name == "truediv":
+        left, right = 0, min(abs(right), 1)  # It only matters whether the divisor is zero.
+    if name == "pow" and right < 0:
+        raise Fault(line, NEGATIVE_EXPONENT)
+    if name == "pow" and abs(left) > 1 and right > 4000:
+        raise Fault(line, TOO_LONG)
+    try:
+        return limited(line, getattr(operator, name)(left, right))
+    except ZeroDivisionError:
+        raise Fault(line, ZERO_DIVISOR)
 
-    def call(self, node, *operands):
-        labels = [ast.Constant(node.lineno), ast.Constant(STEPS[type(node.op)])]
-        return ast.Call(ast.Name("step", ast.Load()), [*labels, *map(self.visit, operands)], [])
+
+class Stepper(ast.NodeTransformer):
+    """Has each step checked, and leaves the order and the conditions to Python."""
+
+    def call(self, name, node, *arguments):
+        return ast.Call(ast.Name(name, ast.Load()), [ast.Constant(node.lineno), *arguments], [])
 
     def visit_BinOp(self, node):
-        return self.call(node, node.left, node.right)
+        self.generic_visit(node)
+        if type(node.op) in PLAIN_STEPS:
+            return self.call("limited", node, node)
+        name = ast.Constant(RISKY_STEPS[type(node.op)])
+        return self.call("risky", node, name, node.left, node.right)
 
     def visit_UnaryOp(self, node):
-        return self.call(node, node.operand) if type(node.op) in STEPS else self.generic_visit(node)
+        self.generic_visit(node)
+        return self.call("limited", node, node) if type(node.op) in PLAIN_STEPS else node
 
     def visit_AugAssign(self, node):
-        current = ast.Name(node.target.id, ast.Load())
-        return ast.Assign([node.target], self.call(node, current, node.value))
+        value = ast.BinOp(ast.Name(node.target.id, ast.Load()), node.op, node.value)
+        return ast.Assign([node.target], self.visit(ast.copy_location(value, node)))
 
 
 def compiled(node, mode):
@@ -105,6 +114,11 @@ class Run:
         header = re.fullmatch(r"(\w+) (.*) ([=!<>]=|[<>]) (.*):", lines[len(starts)])
         keyword, self.left, symbol, self.right = header.groups()
         self.symbol = symbol if keyword == "until" else OPPOSITES[symbol]
+        self.source, self.passes = source, self.run()
+
+    def goes_past(self, limit):
+        """Runs it on from where it had got to, so each limit has to be above the last."""
+        return any(n > limit for n in self.passes)
 
     def test(self, symbol):
         return f"{self.left} {symbol} {self.right}"
@@ -113,7 +127,8 @@ class Run:
         """Yields after each pass, and leaves its sentence in `end`."""
         pair = ast.Tuple([self.loop.test.left, *self.loop.test.comparators], ast.Load())
         sides = compiled(ast.Expression(pair), "eval")
-        body, scope = compiled(ast.Module(self.loop.body, []), "exec"), {"step": step}
+        body = compiled(ast.Module(self.loop.body, []), "exec")
+        scope = {"limited": limited, "risky": risky}
         is_met = eval(f"lambda left, right: left {self.symbol} right")
         state, self.states, self.skips, before = dict(self.starts), [], {}, (0, 0)
         try:
@@ -176,9 +191,9 @@ def sections_in(report):
 ask = lru_cache(maxsize=2)(asking.ask)  # Both checks ask about the same loop.
 
 
-def check(source, may_be_long):
+def check(run, may_be_long):
     """Returns the kinds of thing that it saw."""
-    run, plain = Run(source), ask(source).stdout
+    source, plain = run.source, ask(run.source).stdout
     has_runnable_warning = "Warning" in plain and not run.refused
     if not ("unsolved" in plain or has_runnable_warning) or "stops before its first pass" in plain:
         assert HINT not in plain and ask(source, "--run").stdout == plain
@@ -190,7 +205,7 @@ def check(source, may_be_long):
         return ["refused"]
 
     assert plain.endswith(HINT)
-    if any(n > 4000 and not may_be_long for n in run.run()):
+    if run.goes_past(MILLION if may_be_long else 4000):
         return ["too slow for Python"]
     usual = sections_in(plain)
     at = [section[0] for section in usual].index("When it stops")
@@ -209,12 +224,11 @@ def check(source, may_be_long):
     return kinds + ["formulas take over"] * (gave_up and is_solved)
 
 
-def check_crash(source):
+def check_crash(run):
     """Whatever the usual report says, --run finds a division by zero that ends the loop early."""
-    run = Run(source)
-    if run.refused or any(n > 200 for n in run.run()) or ZERO_DIVISOR not in run.end:
+    if run.refused or run.goes_past(200) or ZERO_DIVISOR not in run.end:
         return []
-    report = ask(source, "--run").stdout
+    report = ask(run.source, "--run").stdout
     assert f"\n  {run.end}\n" in report
     return [] if "unsolved" in report else ["a solved loop crashes"]
 
@@ -226,8 +240,9 @@ for draw, count in draws:
     for _ in range(count):
         source = draw()
         try:
-            seen.update(check_crash(source))
-            seen.update(check(source, may_be_long=seen[OUT_OF_PASSES] < 2))
+            run = Run(source)
+            seen.update(check_crash(run))
+            seen.update(check(run, may_be_long=seen[OUT_OF_PASSES] < 2))
         except Exception:
             print(source, ask(source, "--run"), sep="\n")
             raise
