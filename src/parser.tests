@@ -201,6 +201,15 @@ test "nothing between a branch's keyword and its colon is skipped" {
   expect refusal(top + " if " + "(".repeat(5000)) == "4: the brackets are nested too deeply"
 }
 
+test "brackets are counted afresh inside a condition's call" {
+  around = each(600, 999, 1000)
+  inside = each(600, 999, 1000)
+  call = "f({"(".repeat(inside)}x{")".repeat(inside)})"
+  condition = "{"(".repeat(around)}{call}{")".repeat(around)}"
+  expect refusal("x = 0;while x < 9:; if {condition}: x++")
+    == if max(around, inside) < 1000 { "accepted" } else { "3: the brackets are nested too deeply" }
+}
+
 // No line can have any of these, so one that's accepted has been passed over.
 test "a stray character is refused wherever it is, with its line" {
   lines: List<Text> = [

@@ -91,6 +91,16 @@ expect_line 'Warning: line 6 ends the loop if it divides by zero.'
 expect_line 'Warning: line 6 ends the loop if it shifts by a negative amount.'
 [ "$(grep -c Warning out)" = 2 ]
 
+# A division in a call that has 200,000 arguments.
+printf 'i = 0\nuntil i > 0:\n i++\n print(f(%s 1 / i))\n' "$(repeated 200000 'i, ')" > loop
+expect_line 'Warning: line 4 ends the loop if it divides by zero.'
+
+# One under brackets that are as deep as they can be, both around a call and inside it.
+inside="$(repeated 999 'i << 1 + i * 2 ** -(')1 / i$(repeated 999 ')')"
+around="$(repeated 999 '0 or i and not 1 < i << 1 + i * 2 ** -(')f($inside)$(repeated 999 ')')"
+printf 'i = 0\nuntil i > 0:\n i++\n if %s: print()\n' "$around" > loop
+expect_line 'Warning: line 4 ends the loop if it divides by zero.'
+
 ## Runs of many passes
 
 # A million passes take about half a second.
