@@ -41,11 +41,7 @@ fn is_any_true(parts: [Condition], values: [Integer]) -> Bool {
   claim if succeeds { result == meaning.any_true(parts, numbers(values)) }
   claim if fails problem { meaning.any_true(parts, numbers(values)) fails problem }
 
-  for i, condition in parts {
-    invariant if meaning.any_true(parts[i..], numbers(values)) returns rest {
-      meaning.any_true(parts, numbers(values)) == rest
-    }
-
+  for condition in parts {
     if is_true(condition, values) { return true }
   }
 

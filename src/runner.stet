@@ -67,8 +67,10 @@ pub fn run(script: Script) -> Run {
   loop {
     decreases max_passes - last.passes
 
-    // The run has followed the loop this far, and nothing has ended it.
+    // The run has followed the loop this far.
     invariant last.is_right(script) and passes.is_before(before, last, script)
+
+    // Nothing has ended it yet, so whatever does is the first.
     invariant every n in 0..last.passes { goes_on(script, n) and not stands_still(script, n) }
 
     journal.add(before, last, proof_only(script))
